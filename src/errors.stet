@@ -1,0 +1,54 @@
+// The errors that the supply reports, and the queue that holds them until they're read.
+
+// The negative numbers are SCPI's own, and the positive ones are this instrument's.
+pub table Code     | number: Int | message: Str {
+  extra_parameter  | -108        | "Parameter not allowed"
+  undefined_header | -113        | "Undefined header"
+  queue_overflow   | -350        | "Queue overflow"
+  line_too_long    | -363        | "Input buffer overrun"
+}
+
+// The detail says which command or channel it was about, and may be empty.
+pub data Entry { code: Code, detail: Text = "" }
+
+pub fn Entry.text(self) -> Text {
+  detail = if @detail.is_empty() { "" } else { ";{@detail.replace("\"", "\"\"")}" }
+  "{@code.number},\"{@code.message}{detail}\""
+}
+
+const capacity = 256
+
+pub type ErrorQueue { pub readonly entries: List<Entry> = [] }
+  claim @entries.size <= capacity or (@entries.size == capacity + 1 and ends_in_overflow(@entries))
+
+pub fn ErrorQueue.new() -> ErrorQueue { ErrorQueue {} }
+
+fn ends_in_overflow(entries: [Entry]) -> Bool {
+  entries.last() is some(newest) and newest.code is :queue_overflow
+}
+
+// A full queue keeps the errors that it has, and one more entry stands for all that didn't fit.
+pub fn ErrorQueue.push(edit self, take entry: Entry) {
+  claim if old @entries.size < capacity { @entries == old @entries + [old entry] }
+  claim if old @entries.size >= capacity {
+    @entries[@entries.size - 1].code is :queue_overflow
+      and (@entries == old @entries or @entries[..@entries.size - 1] == old @entries)
+  }
+
+  if @entries.size < capacity {
+    @entries.push(entry)
+  } else if not ends_in_overflow(@entries) {
+    @entries.push(Entry { code: :queue_overflow })
+  }
+}
+
+pub fn ErrorQueue.pop(edit self) -> Entry? {
+  claim match result {
+    some(entry) => old @entries == [entry] + @entries
+    none => (old @entries).is_empty() and @entries.is_empty()
+  }
+
+  if @entries.is_empty() { none } else { @entries.remove(0) }
+}
+
+pub fn ErrorQueue.clear(edit self) { @entries.clear() }

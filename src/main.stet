@@ -1,0 +1,31 @@
+// bench-supply --listen HOST:PORT
+//
+// A simulated three-channel power supply, which takes SCPI-style commands over TCP.
+
+import cli
+import net
+import shared_state
+import tasks
+import server/listener
+import ./instrument { Instrument }
+import ./talk { Bench }
+
+data Options is cli.Cli {
+  listen: net.Address,  // where clients connect
+}
+
+// The exit code is 2 for a bad option, and 1 for any other failure.
+fn main() {
+  Options { listen: address } = cli.read<Options>("bench-supply")
+  with Bench = shared_state.new(Instrument.new()) {
+    has_listened = listener.serve(
+      address.host,
+      address.port,
+      talk.options,
+      port => Console.line("listening on {address.line_with_port(port)}"),
+      connection => talk.handle_connection(edit connection),
+      (_, _) => {},  // An instrument only speaks when it's asked, so there's no goodbye.
+    )
+    if not has_listened { tasks.quit(1) }
+  }
+}

@@ -1,0 +1,57 @@
+// These tests run the real main on a simulated network and clock.
+import tasks
+import server/scenarios { checkpoint, send_sigterm, wait, write_bytes }
+
+fn with_server(scenario: fn()) {
+  scenarios.run(main, settings: ["--listen", "127.0.0.1:8090"], scenario)
+}
+
+// Sends text on the named connection, which stays open, and returns what arrives within a second.
+fn send(connection: Str, text: Str) -> Text {
+  write_bytes(connection, text, 1s).bytes().utf8_lossy()
+}
+
+test "only queries are answered, and an error leaves the connection open" with scenarios {
+  with_server(() => {
+    expect send("a", "*CLS\r\n\nOOPS?\n*ID") == ""
+    expect send("a", "N?\r\n") == "Stet,Bench Power Supply,0,1.0\n"
+    expect send("b", "SYST:ERR?\n") == "-113,\"Undefined header;OOPS?\"\n"
+  })
+}
+
+test "a line that's too long closes the connection, and is reported" with scenarios {
+  with_server(() => {
+    expect send("a", "*OPC?".pad_end(1024) + "\n") == "1\n"
+    reply = write_bytes("a", "*OPC?".pad_end(1025) + "\n*OPC?\n", 1s)
+    expect reply.bytes().is_empty() and reply.is_closed()
+    expect send("b", "SYST:ERR?\n") == "-363,\"Input buffer overrun\"\n"
+  })
+}
+
+test "a web page can't send commands" with scenarios {
+  with_server(() => {
+    expect write_bytes("a", "POST / HTTP/1.1\r\nHost: x\r\n\r\nOOPS\n", 1s).is_closed()
+    expect send("b", "SYST:ERR:COUN?\n") == "0\n"
+  })
+}
+
+test "clients that read errors at once each get a different one" with scenarios {
+  with_server(() => {
+    _ = send("a", "A\nB\nC\n")
+    replies = simulate(only: [], () => tasks.map_index(3, i => send("client-{i}", "SYST:ERR?\n")))
+    expect replies.sorted() == ["A", "B", "C"].map(name => "-113,\"Undefined header;{name}\"\n")
+  })
+}
+
+test "a script may sleep overnight, and a shutdown doesn't wait for it" with scenarios {
+  with_server(() => {
+    expect send("a", "*OPC?\n") == "1\n"
+    wait(12h)
+    expect not write_bytes("a", "*OPC?\n", 1s).is_closed()
+
+    since = checkpoint()
+    send_sigterm()
+    expect since.exit_codes() == [0]
+    expect checkpoint().at - since.at < 1000
+  })
+}

@@ -1,0 +1,33 @@
+// Handles one connection: it reads each line, runs it on the instrument, and sends any reply.
+import shared_state { SharedState }
+import tasks
+import server/listener
+import ./instrument { Instrument }
+
+pub shared port Bench = SharedState<Instrument>
+
+const max_line_size = 1024
+
+pub const options: listener.Options = listener.Options {
+  // A script may sleep through a long ramp or an overnight charge.
+  idle_timeout: 48h,
+  read_timeout: 60s,
+  evict_when_full: :any_idle,
+  shutdown_timeout: 4s,
+  files_per_connection: 0,
+  limits: tasks.Limits { cpu: :per_slice(10s), memory: 4 << 20 },
+}
+
+pub fn handle_connection(edit connection: listener.Connection) {
+  loop {
+    connection.mark_idle()  // A shutdown doesn't wait for a connection that is between requests.
+    line = connection.read_line(max_line_size) catch :too_long {
+      // The client may be speaking some other protocol, so nothing more of its input is run.
+      shared_state.change(Bench, (bench, _) => bench.report_long_line())
+      fail listener.EndReason.too_long
+    }
+
+    reply = shared_state.change(Bench, (bench, _) => bench.run_line(line.utf8_lossy()))
+    if reply is some(text) { connection.send("{text}\n") }
+  }
+}

@@ -1,0 +1,33 @@
+import ./load { Ohms }
+
+type SetVolts = F64 where 0.0 <= it <= 90.0
+type SetAmps = F64 where 0.0 <= it <= 9.0
+
+test "a resistor follows Ohm's law on both sides of the crossover" (
+  volts: SetVolts,
+  limit: SetAmps,
+  ohms: Ohms,
+) {
+  point = operating_point(Drive { volts, limit }, [Load.resistor(ohms)])
+  expect point.volts.is_near(min(volts, limit * ohms), 1e-9)
+  expect point.amps.is_near(min(volts / ohms, limit), 1e-9)
+}
+
+test "exactly at the limit, the voltage is still held" {
+  expect operating_point(Drive { volts: 5.0, limit: 0.5 }, [Load.resistor(10.0)])
+    == Point { mode: :constant_voltage, volts: 5.0, amps: 0.5 }
+}
+
+test "an open output holds its voltage, even with a limit of 0" {
+  expect operating_point(Drive { volts: 5.0, limit: 0.0 }, [])
+    == Point { mode: :constant_voltage, volts: 5.0, amps: 0.0 }
+}
+
+test "the loads draw the current that the output reports" (
+  volts: SetVolts,
+  limit: SetAmps,
+  loads: List<Load>,
+) {
+  point = operating_point(Drive { volts, limit }, loads)
+  expect total_amps(loads, point.volts).is_near(point.amps, 1e-7)
+}

@@ -1,34 +1,96 @@
-// Reads the text of one command. Every number is checked against its range here.
+// Reads the text of one command.
+import ./arguments { Arguments }
+import ./channel { ChannelId, Level, Quantity }
 import ./errors { Code }
+import ./load { Load, Ohms }
 
-pub type Command = identify | sync | clear_errors | next_error | count_errors
+pub type Command =
+  | identify
+  | sync
+  | reset
+  | clear_errors
+  | next_error
+  | count_errors
+  | set(ChannelId, Quantity, Level)
+  | get(ChannelId, Quantity)
+  | switch(ChannelId, Bool)
+  | get_switch(ChannelId)
+  | get_mode(ChannelId)
+  | measure(ChannelId, Quantity)
+  | measure_all(ChannelId)
+  | add_load(ChannelId, Load)
+  | remove_load(ChannelId, index: Int)
+  | clear_loads(ChannelId)
+  | list_loads(ChannelId)
 
 // A keyword may be written in full, or as just its capitals.
-table Header   | pattern: Str {
-  identify     | "*IDN?"
-  sync         | "*OPC?"
-  clear_errors | "*CLS"
-  next_error   | "SYSTem:ERRor?"
-  count_errors | "SYSTem:ERRor:COUNt?"
+table Header      | pattern: Str {
+  identify        | "*IDN?"
+  sync            | "*OPC?"
+  reset           | "*RST"
+  clear_errors    | "*CLS"
+  next_error      | "SYSTem:ERRor?"
+  count_errors    | "SYSTem:ERRor:COUNt?"
+  set_voltage     | "VOLTage"
+  get_voltage     | "VOLTage?"
+  set_current     | "CURRent"
+  get_current     | "CURRent?"
+  switch          | "OUTPut"
+  get_switch      | "OUTPut?"
+  get_mode        | "OUTPut:MODE?"
+  measure_voltage | "MEASure:VOLTage?"
+  measure_current | "MEASure:CURRent?"
+  measure_all     | "MEASure?"
+  add_resistor    | "LOAD:RESistor"
+  add_diode       | "LOAD:DIODe"
+  remove_load     | "LOAD:REMove"
+  clear_loads     | "LOAD:CLEar"
+  list_loads      | "LOAD?"
 }
 
 pub fn parse(text: Str) -> Command {
   header_size = text.find_in(blank) else text.size
-  header = Header.all.first_where(
-    each => spells(text[..header_size].trim_prefix(":"), each.pattern)
-  ) else fail Code.undefined_header
+  name = text[..header_size].trim_prefix(":")
+  header =
+    Header.all.first_where(each => spells(name, each.pattern)) else fail Code.undefined_header
 
-  command: Command = match header {
+  var args = Arguments(text[header_size..])
+  command = read_command(header, edit args)
+  if not args.is_finished() { fail Code.extra_parameter }
+  command
+}
+
+fn read_command(header: Header, edit args: Arguments) -> Command {
+  match header {
     :identify => :identify
     :sync => :sync
+    :reset => :reset
     :clear_errors => :clear_errors
     :next_error => :next_error
     :count_errors => :count_errors
+    :set_voltage => read_set(edit args, :voltage)
+    :get_voltage => :get(args.channel(), :voltage)
+    :set_current => read_set(edit args, :current)
+    :get_current => :get(args.channel(), :current)
+    :switch => :switch(args.channel(), args.is_on())
+    :get_switch => :get_switch(args.channel())
+    :get_mode => :get_mode(args.channel())
+    :measure_voltage => :measure(args.channel(), :voltage)
+    :measure_current => :measure(args.channel(), :current)
+    :measure_all => :measure_all(args.channel())
+    :add_resistor => :add_load(args.channel(), :resistor(read_ohms(edit args)))
+    :add_diode => :add_load(args.channel(), :diode(args.number(0.1, 100.0), read_ohms(edit args)))
+    :remove_load => :remove_load(args.channel(), args.index())
+    :clear_loads => :clear_loads(args.channel())
+    :list_loads => :list_loads(args.channel())
   }
-
-  if not text[header_size..].is_blank() { fail Code.extra_parameter }
-  command
 }
+
+fn read_set(edit args: Arguments, quantity: Quantity) -> Command {
+  :set(args.channel(), quantity, args.number(0.0, quantity.rating))
+}
+
+fn read_ohms(edit args: Arguments) -> Ohms { args.number(0.001, 1e9) }
 
 const blank = ascii_set(" \t")
 

@@ -1,11 +1,17 @@
 // The errors that the supply reports, and the queue that holds them until they're read.
 
 // The negative numbers are SCPI's own, and the positive ones are this instrument's.
-pub table Code     | number: Int | message: Str {
-  extra_parameter  | -108        | "Parameter not allowed"
-  undefined_header | -113        | "Undefined header"
-  queue_overflow   | -350        | "Queue overflow"
-  line_too_long    | -363        | "Input buffer overrun"
+pub table Code      | number: Int | message: Str {
+  not_a_number      | -104        | "Data type error"
+  extra_parameter   | -108        | "Parameter not allowed"
+  missing_parameter | -109        | "Missing parameter"
+  undefined_header  | -113        | "Undefined header"
+  out_of_range      | -222        | "Data out of range"
+  illegal_value     | -224        | "Illegal parameter value"
+  queue_overflow    | -350        | "Queue overflow"
+  line_too_long     | -363        | "Input buffer overrun"
+  too_many_loads    | 101         | "Too many loads"
+  no_such_load      | 102         | "No such load"
 }
 
 // The detail says which command or channel it was about, and may be empty.

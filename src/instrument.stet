@@ -1,8 +1,11 @@
 // The instrument as a script sees it: it runs lines of commands, and words the replies.
+import ./channel { ChannelId }
 import ./command { Command }
 import ./errors { Entry, ErrorQueue }
+import ./load { Load }
+import ./supply { Supply }
 
-pub type Instrument { errors: ErrorQueue = ErrorQueue() }
+pub type Instrument { supply: Supply = Supply(), errors: ErrorQueue = ErrorQueue() }
 
 pub fn Instrument.new() -> Instrument { Instrument {} }
 
@@ -30,12 +33,48 @@ fn Instrument.run(edit self, request: Command) -> Text? {
   match request {
     :identify => return "Stet,Bench Power Supply,0,1.0"
     :sync => return "1"
+    :reset => @supply.reset()
     :clear_errors => @errors.clear()
     :next_error => return @errors.pop()?.text() else `0,"No error"`
     :count_errors => return "{@errors.entries.size}"
+    :set(id, quantity, level) => @supply.set(id, quantity, level)
+    :get(id, quantity) => return number_text(@supply.channels[id].control(quantity).setting)
+    :switch(id, is_on) => @supply.switch(id, is_on)
+    :get_switch(id) => return if @supply.is_on[id] { "1" } else { "0" }
+    :get_mode(id) => return @mode_text(id)
+    :measure(id, :voltage) => return number_text(@supply.measure(id).volts)
+    :measure(id, :current) => return number_text(@supply.measure(id).amps)
+    :measure_all(id) => {
+      point = @supply.measure(id)
+      return "{number_text(point.volts)},{number_text(point.amps)},{@mode_text(id)}"
+    }
+    :add_load(id, load) => @supply.add_load(id, load)
+    :remove_load(id, index) => @supply.remove_load(id, index)
+    :clear_loads(id) => @supply.clear_loads(id)
+    :list_loads(id) => {
+      loads = @supply.channels[id].loads
+      return if loads.is_empty() { "NONE" } else { loads.map(load_text).join(",") }
+    }
   }
 
   none
+}
+
+fn Instrument.mode_text(self, id: ChannelId) -> Text {
+  if @supply.is_on[id] { @supply.measure(id).mode.label } else { "OFF" }
+}
+
+fn load_text(load: Load) -> Text {
+  match load {
+    :resistor(ohms) => "\"RES {ohms}\""
+    :diode(knee, ohms) => "\"DIOD {knee},{ohms}\""
+  }
+}
+
+// Volts and amps are shown to four places, and never as a negative zero.
+fn number_text(number: F64) -> Text {
+  text = number.to_fixed(4)
+  if text == "-0.0000" { "0.0000" } else { text }
 }
 
 const max_detail_size = 80

@@ -27,3 +27,66 @@ test "an error quotes the command safely" {
   _ = bench.ask("X".repeat(500))
   expect bench.ask("SYST:ERR?") == "-113,\"Undefined header;{"X".repeat(80)}\""
 }
+
+// Returns an instrument that has run these commands without an error.
+fn bench_after(line: Str) -> Instrument {
+  var bench = Instrument.new()
+  _ = bench.ask(line)
+  expect bench.ask("SYST:ERR?") == `0,"No error"`
+  bench
+}
+
+// Runs a command that must be refused and change nothing, and returns its error's number.
+fn Instrument.refusal(edit self, line: Str) -> Int? {
+  before = copy @supply
+  expect @ask(line) == ""
+  expect @supply == before
+  @errors.pop()?.code.number
+}
+
+test "an output crosses between constant voltage and constant current" {
+  var bench = bench_after("LOAD:RES CH2,10;VOLT CH2,5;CURR ch2, 1")
+  expect bench.ask("OUTP? CH2;MEAS? CH2") == "0;0.0000,0.0000,OFF"
+  expect bench.ask("OUTP CH2,ON;OUTP? CH2;MEAS? CH2") == "1;5.0000,0.5000,CV"
+  expect bench.ask("VOLT CH2,12;MEAS? CH2") == "10.0000,1.0000,CC"
+  expect bench.ask("MEAS:VOLT? CH2;MEAS:CURR? CH2;OUTP:MODE? CH2") == "10.0000;1.0000;CC"
+  expect bench.ask("VOLT? CH2;CURR? CH2;MEAS? CH1") == "12.0000;1.0000;0.0000,0.0000,OFF"
+  expect bench.ask("CURR CH2,3;MEAS? CH2") == "12.0000,1.2000,CV"
+}
+
+test "loads are added in parallel, and can be taken away" {
+  var bench = bench_after("VOLT CH1,5;OUTP CH1,1;LOAD:DIOD CH1,2,10;LOAD:RES CH1,100")
+  expect bench.ask("MEAS? CH1") == "5.0000,0.3500,CV"
+  expect bench.ask("LOAD:RES CH1,1e-3;MEAS? CH1") == "0.0010,1.0000,CC"
+  expect bench.ask("LOAD:REM CH1,2;LOAD? CH1") == `"DIOD 2,10","RES 0.001"`
+  expect bench.refusal("LOAD:REM CH1,3") == 102
+  expect bench.ask("LOAD:CLE CH1;LOAD? CH1;MEAS? CH1") == "NONE;5.0000,0.0000,CV"
+
+  expect bench.ask("LOAD:RES CH1,800;".repeat(16) + "MEAS:CURR? CH1") == "0.1000"
+  expect bench.refusal("LOAD:RES CH1,800") == 101
+}
+
+test "a bad argument is refused" {
+  (line, number) = each(
+    ("VOLT CH1,30.001", -222),
+    ("VOLT CH1,-1", -222),
+    ("CURR CH1,3.001", -222),
+    ("LOAD:RES CH1,0", -222),
+    ("LOAD:REM CH1,0", -222),
+    ("VOLT CH1,nan", -104),
+    ("VOLT CH1,5V", -104),
+    ("VOLT CH4,1", -224),
+    ("OUTP CH1,2", -224),
+    ("VOLT CH1", -109),
+    ("VOLT ,5", -109),
+    ("MEAS?", -109),
+    ("VOLT CH1,1,5", -108),
+  )
+  var bench = Instrument.new()
+  expect bench.refusal(line) == number
+}
+
+test "a reset restores the settings, and leaves the loads" {
+  var bench = bench_after("LOAD:RES CH3,10;VOLT CH3,30;CURR CH3,3;OUTP CH3,ON;*RST")
+  expect bench.ask("VOLT? CH3;CURR? CH3;OUTP? CH3;LOAD? CH3") == `0.0000;1.0000;0;"RES 10"`
+}

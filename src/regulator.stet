@@ -9,6 +9,9 @@ pub table Mode     | label: Str {
 // What an output is asked for.
 pub data Drive { volts: F64, limit: F64 }
 
+// An output that's off passes no current, so its loads alone decide the voltage.
+pub const switched_off: Drive = Drive { volts: 0.0, limit: 0.0 }
+
 // The current is negative if the loads push it back into the output.
 pub data Point { mode: Mode, volts: F64, amps: F64 }
 

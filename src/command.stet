@@ -1,8 +1,9 @@
 // Reads the text of one command.
 import ./arguments { Arguments }
-import ./channel { ChannelId, Level, Quantity }
+import ./channel { ChannelId, Level, Quantity, channel_count }
 import ./errors { Code }
 import ./load { Load, Ohms }
+import ./switchboard { Coupling, Group }
 
 pub type Command =
   | identify
@@ -18,6 +19,10 @@ pub type Command =
   | get_mode(ChannelId)
   | measure(ChannelId, Quantity)
   | measure_all(ChannelId)
+  | measure_output(ChannelId)
+  | join(Group)
+  | separate
+  | get_group
   | add_load(ChannelId, Load)
   | remove_load(ChannelId, index: Int)
   | clear_loads(ChannelId)
@@ -41,6 +46,10 @@ table Header      | pattern: Str {
   measure_voltage | "MEASure:VOLTage?"
   measure_current | "MEASure:CURRent?"
   measure_all     | "MEASure?"
+  measure_output  | "MEASure:TOTal?"
+  join            | "JOIN"
+  separate        | "SEParate"
+  get_group       | "JOIN?"
   add_resistor    | "LOAD:RESistor"
   add_diode       | "LOAD:DIODe"
   remove_load     | "LOAD:REMove"
@@ -78,6 +87,10 @@ fn read_command(header: Header, edit args: Arguments) -> Command {
     :measure_voltage => :measure(args.channel(), :voltage)
     :measure_current => :measure(args.channel(), :current)
     :measure_all => :measure_all(args.channel())
+    :measure_output => :measure_output(args.channel())
+    :join => :join(read_group(edit args))
+    :separate => :separate
+    :get_group => :get_group
     :add_resistor => :add_load(args.channel(), :resistor(read_ohms(edit args)))
     :add_diode => :add_load(args.channel(), :diode(args.number(0.1, 100.0), read_ohms(edit args)))
     :remove_load => :remove_load(args.channel(), args.index())
@@ -88,6 +101,26 @@ fn read_command(header: Header, edit args: Arguments) -> Command {
 
 fn read_set(edit args: Arguments, quantity: Quantity) -> Command {
   :set(args.channel(), quantity, args.number(0.0, quantity.rating))
+}
+
+fn read_group(edit args: Arguments) -> Group {
+  word = args.word()
+  coupling: Coupling = if is_keyword(word, "SERies") {
+    :series
+  } else if is_keyword(word, "PARallel") {
+    :parallel
+  } else {
+    fail Code.illegal_value
+  }
+
+  var group = Group { coupling, has: [false; channel_count] }
+  while group.members().size < 2 or not args.is_finished() {
+    id = args.channel()
+    if group.has[id] { fail Code.illegal_value }
+    group.has[id] = true
+  }
+
+  group
 }
 
 fn read_ohms(edit args: Arguments) -> Ohms { args.number(0.001, 1e9) }

@@ -12,6 +12,7 @@ pub table Code      | number: Int | message: Str {
   line_too_long     | -363        | "Input buffer overrun"
   too_many_loads    | 101         | "Too many loads"
   no_such_load      | 102         | "No such load"
+  channel_is_live   | 201         | "Channel is live"
 }
 
 // The detail says which command or channel it was about, and may be empty.

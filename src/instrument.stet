@@ -1,9 +1,11 @@
 // The instrument as a script sees it: it runs lines of commands, and words the replies.
-import ./channel { ChannelId }
+import ./channel { ChannelId, channel_name }
 import ./command { Command }
 import ./errors { Entry, ErrorQueue }
 import ./load { Load }
+import ./regulator { Point }
 import ./supply { Supply }
+import ./switchboard { Group }
 
 pub type Instrument { supply: Supply = Supply(), errors: ErrorQueue = ErrorQueue() }
 
@@ -40,14 +42,15 @@ fn Instrument.run(edit self, request: Command) -> Text? {
     :set(id, quantity, level) => @supply.set(id, quantity, level)
     :get(id, quantity) => return number_text(@supply.channels[id].control(quantity).setting)
     :switch(id, is_on) => @supply.switch(id, is_on)
-    :get_switch(id) => return if @supply.is_on[id] { "1" } else { "0" }
-    :get_mode(id) => return @mode_text(id)
+    :get_switch(id) => return if @supply.board.is_on[id] { "1" } else { "0" }
+    :get_mode(id) => return @mode_text(id, @supply.measure(id))
     :measure(id, :voltage) => return number_text(@supply.measure(id).volts)
     :measure(id, :current) => return number_text(@supply.measure(id).amps)
-    :measure_all(id) => {
-      point = @supply.measure(id)
-      return "{number_text(point.volts)},{number_text(point.amps)},{@mode_text(id)}"
-    }
+    :measure_all(id) => return @point_text(id, @supply.measure(id))
+    :measure_output(id) => return @point_text(id, @supply.measure_output(id))
+    :join(group) => @supply.join(group)
+    :separate => @supply.separate()
+    :get_group => return @supply.board.group.map(group_text) else "NONE"
     :add_load(id, load) => @supply.add_load(id, load)
     :remove_load(id, index) => @supply.remove_load(id, index)
     :clear_loads(id) => @supply.clear_loads(id)
@@ -60,8 +63,16 @@ fn Instrument.run(edit self, request: Command) -> Text? {
   none
 }
 
-fn Instrument.mode_text(self, id: ChannelId) -> Text {
-  if @supply.is_on[id] { @supply.measure(id).mode.label } else { "OFF" }
+fn Instrument.point_text(self, id: ChannelId, point: Point) -> Text {
+  "{number_text(point.volts)},{number_text(point.amps)},{@mode_text(id, point)}"
+}
+
+fn Instrument.mode_text(self, id: ChannelId, point: Point) -> Text {
+  if @supply.board.is_on[id] { point.mode.label } else { "OFF" }
+}
+
+fn group_text(group: Group) -> Text {
+  "{group.coupling.label},{group.members().map(channel_name).join(",")}"
 }
 
 fn load_text(load: Load) -> Text {

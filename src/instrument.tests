@@ -77,6 +77,9 @@ test "a bad argument is refused" {
     ("VOLT CH1,5V", -104),
     ("VOLT CH4,1", -224),
     ("OUTP CH1,2", -224),
+    ("JOIN SER,CH1,CH1", -224),
+    ("JOIN BOTH,CH1,CH2", -224),
+    ("JOIN SER,CH1", -109),
     ("VOLT CH1", -109),
     ("VOLT ,5", -109),
     ("MEAS?", -109),
@@ -89,4 +92,29 @@ test "a bad argument is refused" {
 test "a reset restores the settings, and leaves the loads" {
   var bench = bench_after("LOAD:RES CH3,10;VOLT CH3,30;CURR CH3,3;OUTP CH3,ON;*RST")
   expect bench.ask("VOLT? CH3;CURR? CH3;OUTP? CH3;LOAD? CH3") == `0.0000;1.0000;0;"RES 10"`
+}
+
+test "in series the voltages add, under one current limit" {
+  var bench = bench_after("VOLT CH1,30;CURR CH1,2;VOLT CH3,10;LOAD:RES CH1,80;JOIN SERIES,CH3,CH1")
+  expect bench.ask("JOIN?;CURR? CH1;CURR? CH3") == "SER,CH1,CH3;1.0000;1.0000"
+  expect bench.ask("OUTP CH3,ON;OUTP? CH1;OUTP? CH2;MEAS:TOT? CH1") == "1;0;40.0000,0.5000,CV"
+  expect bench.ask("MEAS? CH1;MEAS? CH3") == "30.0000,0.5000,CV;10.0000,0.5000,CV"
+  expect bench.ask("CURR CH3,0.25;MEAS:TOT? CH3;CURR? CH2") == "20.0000,0.2500,CC;1.0000"
+  expect bench.ask("MEAS? CH1;MEAS? CH3") == "15.0000,0.2500,CC;5.0000,0.2500,CC"
+}
+
+test "in parallel the current limits add, at one voltage" {
+  var bench = bench_after("VOLT CH1,12;VOLT CH2,6;VOLT CH3,9;CURR CH1,3;JOIN PAR,CH1,CH2,CH3")
+  expect bench.ask("LOAD:RES CH1,3;LOAD:RES CH3,3;OUTP CH1,ON;MEAS:TOT? CH2") == "6.0000,4.0000,CV"
+  expect bench.ask("MEAS? CH1;MEAS? CH2") == "6.0000,2.4000,CV;6.0000,0.8000,CV"
+  expect bench.ask("VOLT CH2,20;MEAS:TOT? CH2;MEAS? CH1") == "7.5000,5.0000,CC;7.5000,3.0000,CC"
+  expect bench.ask("OUTP CH3,OFF;SEP;JOIN?;OUTP CH3,ON;MEAS? CH3") == "NONE;3.0000,1.0000,CC"
+}
+
+test "channels can't be joined or separated while live" {
+  var bench = bench_after("VOLT CH1,5;OUTP CH1,ON")
+  expect bench.refusal("JOIN PAR,CH1,CH2") == 201
+  expect bench.ask("JOIN PAR,CH2,CH3;OUTP CH1,OFF;OUTP CH2,ON;JOIN?") == "PAR,CH2,CH3"
+  expect bench.refusal(each("SEP", "JOIN SER,CH2,CH3", "JOIN PAR,CH1,CH2")) == 201
+  expect bench.ask("*RST;JOIN?;OUTP? CH2;OUTP? CH3") == "NONE;0;0"
 }

@@ -55,3 +55,14 @@ test "a script may sleep overnight, and a shutdown doesn't wait for it" with sce
     expect checkpoint().at - since.at < 1000
   })
 }
+
+test "a join and a switch that race never leave half of a group on" with scenarios {
+  with_server(() => {
+    lines = ["JOIN SER,CH1,CH2\n", "OUTP CH1,ON\n"]
+    _ = simulate(only: [], () => tasks.map_index(2, i => send("client-{i}", lines[i])))
+    joined_first = "SER,CH1,CH2;1;1;0\n"
+    switched_first = "NONE;1;0;1\n"
+    reply = send("a", "JOIN?;OUTP? CH1;OUTP? CH2;SYST:ERR:COUN?\n")
+    expect reply == joined_first or reply == switched_first
+  })
+}

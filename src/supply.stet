@@ -2,28 +2,49 @@
 import ./channel { Channel, ChannelId, Level, Quantity, channel_count }
 import ./errors { Code }
 import ./load { Load }
-import ./regulator { Drive, Point, operating_point }
+import ./output { Output, common_quantity }
+import ./regulator { Point }
+import ./switchboard { Group, Switchboard, group_of }
 
 const max_loads = 16  // for each channel
 
 pub type Supply {
   pub readonly channels: [Channel; channel_count] = [Channel {}, Channel {}, Channel {}],
-  pub readonly is_on: [Bool; channel_count] = [false; channel_count],
+  pub readonly board: Switchboard = Switchboard(),
 }
 
 pub fn Supply.new() -> Supply { Supply {} }
 
 // The loads stay, since they're on the bench and not in the supply.
 pub fn Supply.reset(edit self) {
-  @is_on = [false; channel_count]
+  for id in 0..channel_count { @board.switch(id, false) }
+  @board.rewire(none)
   for edit each in @channels { each = Channel { loads: each.loads } }
 }
 
 pub fn Supply.set(edit self, id: ChannelId, quantity: Quantity, level: Level) {
-  @channels[id].control(quantity).setting = level
+  for each in @sharing(id, quantity) { @channels[each].control(quantity).setting = level }
 }
 
-pub fn Supply.switch(edit self, id: ChannelId, is_on: Bool) { @is_on[id] = is_on }
+// Returns the channels that have one setting for this quantity between them.
+fn Supply.sharing(self, id: ChannelId, quantity: Quantity) -> List<ChannelId> {
+  is_common =
+    group_of(@board.group, id) is some(group) and common_quantity(group.coupling) == quantity
+  if is_common { @board.partners(id) } else { [id] }
+}
+
+pub fn Supply.switch(edit self, id: ChannelId, is_on: Bool) { @board.switch(id, is_on) }
+
+// The setting that the channels will have in common starts at the lowest of theirs, for safety.
+pub fn Supply.join(edit self, group: Group) {
+  @board.rewire(group)
+  quantity = common_quantity(group.coupling)
+  lowest = group.members().min_by(id => F64(@channels[id].control(quantity).setting))
+    else panic("a group has members")
+  @set(lowest, quantity, @channels[lowest].control(quantity).setting)
+}
+
+pub fn Supply.separate(edit self) { @board.rewire(none) }
 
 pub fn Supply.add_load(edit self, id: ChannelId, load: Load) {
   if @channels[id].loads.size >= max_loads { fail Code.too_many_loads }
@@ -37,13 +58,18 @@ pub fn Supply.remove_load(edit self, id: ChannelId, index: Int) {
 
 pub fn Supply.clear_loads(edit self, id: ChannelId) { @channels[id].loads.clear() }
 
-pub fn Supply.measure(self, id: ChannelId) -> Point {
-  channel = @channels[id]
-  drive = if @is_on[id] {
-    Drive { volts: channel.voltage.setting, limit: channel.current.setting }
-  } else {
-    regulator.switched_off
+fn Supply.output(self, id: ChannelId) -> Output {
+  Output {
+    coupling: group_of(@board.group, id)?.coupling else :series,
+    is_on: @board.is_on[id],
+    channels: @board.partners(id).map(each => @channels[each]),
   }
-
-  operating_point(drive, channel.loads)
 }
+
+pub fn Supply.measure(self, id: ChannelId) -> Point {
+  whole = @output(id)
+  whole.reading(@channels[id], whole.point())
+}
+
+// Measures across all of the output that the channel is part of.
+pub fn Supply.measure_output(self, id: ChannelId) -> Point { @output(id).point() }

@@ -1,0 +1,44 @@
+// An output is a lone channel, or joined channels that work as one against all of their loads.
+import ./channel { Channel, Quantity }
+import ./load { Load }
+import ./regulator { Drive, Point, operating_point }
+import ./switchboard { Coupling }
+
+// A lone channel behaves the same with either coupling.
+pub data Output { coupling: Coupling, is_on: Bool, channels: List<Channel> }
+  where not channels.is_empty()
+
+// Joined channels have one of these in common, so they have one setting for it. The other adds up.
+pub table common_quantity(coupling: Coupling) -> Quantity {
+  :series   => :current
+  :parallel => :voltage
+}
+
+fn Output.setting(self, quantity: Quantity) -> F64 {
+  if quantity == common_quantity(@coupling) { return @channels[0].control(quantity).setting }
+  @channels.sum(each => F64(each.control(quantity).setting))
+}
+
+fn Output.drive(self) -> Drive {
+  if not @is_on { return regulator.switched_off }
+  Drive { volts: @setting(:voltage), limit: @setting(:current) }
+}
+
+fn Output.loads(self) -> List<Load> { @channels.flat_map(each => copy each.loads) }
+
+pub fn Output.point(self) -> Point { operating_point(@drive(), @loads()) }
+
+// Returns what one channel's own meters show, when the whole output is at this point. The quantity
+// that adds up is divided in proportion to the settings, so the channels reach their limits
+// together.
+pub fn Output.reading(self, channel: Channel, whole: Point) -> Point {
+  match @coupling {
+    :series => Point { ..whole, volts: whole.volts * @share(channel, :voltage) }
+    :parallel => Point { ..whole, amps: whole.amps * @share(channel, :current) }
+  }
+}
+
+fn Output.share(self, channel: Channel, quantity: Quantity) -> F64 {
+  total = @setting(quantity)
+  if total == 0.0 { 1.0 / F64(@channels.size) } else { channel.control(quantity).setting / total }
+}

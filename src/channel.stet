@@ -1,4 +1,5 @@
 // One channel's settings, and the loads on its terminals.
+import ./errors { Code }
 import ./load { Load }
 
 pub const channel_count = 3
@@ -8,20 +9,20 @@ pub type ChannelId = Int where 0 <= it < channel_count
 
 pub fn channel_name(id: ChannelId) -> Text { "CH{id + 1}" }
 
-// A channel's rating is the most that can be set.
-pub table Quantity | rating: F64 {
-  voltage          | 30.0
-  current          | 3.0
+// The rating is the most that can be set. Protection can be set a tenth higher, and starts there.
+pub table Quantity | rating: F64 | max_protection: F64 | trip_label: Str | trip_code: Code {
+  voltage          | 30.0        | 33.0                | "OVP"           | :overvoltage
+  current          | 3.0         | 3.3                 | "OCP"           | :overcurrent
 }
 
 // A setting, in volts or amps.
 pub type Level = F64 where 0.0 <= it <= 33.0
 
-pub data Control { setting: Level }
+pub data Control { setting: Level, protection: Level }
 
 pub data Channel {
-  voltage: Control = Control { setting: 0.0 },
-  current: Control = Control { setting: 1.0 },
+  voltage: Control = Control { setting: 0.0, protection: Quantity.voltage.max_protection },
+  current: Control = Control { setting: 1.0, protection: Quantity.current.max_protection },
   loads: List<Load> = [],
 }
 
@@ -30,4 +31,14 @@ pub fn Channel.control(self, quantity: Quantity) -> edit Control {
     :voltage => @voltage
     :current => @current
   }
+}
+
+// Rounding mustn't trip an output that sits exactly at its protection level.
+const trip_margin = 1e-6
+
+// Returns the protection that these readings trip, if any.
+pub fn Channel.fault(self, volts: F64, amps: F64) -> Quantity? {
+  if volts > @voltage.protection + trip_margin { return :voltage }
+  if amps.abs() > @current.protection + trip_margin { return :current }
+  none
 }

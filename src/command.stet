@@ -14,6 +14,10 @@ pub type Command =
   | count_errors
   | set(ChannelId, Quantity, Level)
   | get(ChannelId, Quantity)
+  | set_protection(ChannelId, Quantity, Level)
+  | get_protection(ChannelId, Quantity)
+  | get_trip(ChannelId)
+  | clear_trips(ChannelId)
   | switch(ChannelId, Bool)
   | get_switch(ChannelId)
   | get_mode(ChannelId)
@@ -40,6 +44,12 @@ table Header      | pattern: Str {
   get_voltage     | "VOLTage?"
   set_current     | "CURRent"
   get_current     | "CURRent?"
+  set_overvoltage | "VOLTage:PROTection"
+  get_overvoltage | "VOLTage:PROTection?"
+  set_overcurrent | "CURRent:PROTection"
+  get_overcurrent | "CURRent:PROTection?"
+  get_trip        | "OUTPut:PROTection:TRIPped?"
+  clear_trips     | "OUTPut:PROTection:CLEar"
   switch          | "OUTPut"
   get_switch      | "OUTPut?"
   get_mode        | "OUTPut:MODE?"
@@ -81,6 +91,12 @@ fn read_command(header: Header, edit args: Arguments) -> Command {
     :get_voltage => :get(args.channel(), :voltage)
     :set_current => read_set(edit args, :current)
     :get_current => :get(args.channel(), :current)
+    :set_overvoltage => read_protection(edit args, :voltage)
+    :get_overvoltage => :get_protection(args.channel(), :voltage)
+    :set_overcurrent => read_protection(edit args, :current)
+    :get_overcurrent => :get_protection(args.channel(), :current)
+    :get_trip => :get_trip(args.channel())
+    :clear_trips => :clear_trips(args.channel())
     :switch => :switch(args.channel(), args.is_on())
     :get_switch => :get_switch(args.channel())
     :get_mode => :get_mode(args.channel())
@@ -101,6 +117,10 @@ fn read_command(header: Header, edit args: Arguments) -> Command {
 
 fn read_set(edit args: Arguments, quantity: Quantity) -> Command {
   :set(args.channel(), quantity, args.number(0.0, quantity.rating))
+}
+
+fn read_protection(edit args: Arguments, quantity: Quantity) -> Command {
+  :set_protection(args.channel(), quantity, args.number(0.0, quantity.max_protection))
 }
 
 fn read_group(edit args: Arguments) -> Group {

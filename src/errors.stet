@@ -13,6 +13,9 @@ pub table Code      | number: Int | message: Str {
   too_many_loads    | 101         | "Too many loads"
   no_such_load      | 102         | "No such load"
   channel_is_live   | 201         | "Channel is live"
+  still_tripped     | 202         | "Protection is tripped"
+  overvoltage       | 301         | "Overvoltage trip"
+  overcurrent       | 302         | "Overcurrent trip"
 }
 
 // The detail says which command or channel it was about, and may be empty.

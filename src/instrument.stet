@@ -24,12 +24,19 @@ pub fn Instrument.run_line(edit self, line: Str) -> Text? {
     }
 
     if reply is some(answer) { replies.push(answer) }
+    @protect()
   }
 
   if replies.is_empty() { none } else { replies.join(";") }
 }
 
 pub fn Instrument.report_long_line(edit self) { @errors.push(Entry { code: :line_too_long }) }
+
+fn Instrument.protect(edit self) {
+  for trip in @supply.protect() {
+    @errors.push(Entry { code: trip.cause.trip_code, detail: channel_name(trip.id) })
+  }
+}
 
 fn Instrument.run(edit self, request: Command) -> Text? {
   match request {
@@ -41,6 +48,11 @@ fn Instrument.run(edit self, request: Command) -> Text? {
     :count_errors => return "{@errors.entries.size}"
     :set(id, quantity, level) => @supply.set(id, quantity, level)
     :get(id, quantity) => return number_text(@supply.channels[id].control(quantity).setting)
+    :set_protection(id, quantity, level) => @supply.set_protection(id, quantity, level)
+    :get_protection(id, quantity) =>
+      return number_text(@supply.channels[id].control(quantity).protection)
+    :get_trip(id) => return @supply.board.trips[id]?.trip_label else "NONE"
+    :clear_trips(id) => @supply.clear_trips(id)
     :switch(id, is_on) => @supply.switch(id, is_on)
     :get_switch(id) => return if @supply.board.is_on[id] { "1" } else { "0" }
     :get_mode(id) => return @mode_text(id, @supply.measure(id))

@@ -71,6 +71,7 @@ test "a bad argument is refused" {
     ("VOLT CH1,30.001", -222),
     ("VOLT CH1,-1", -222),
     ("CURR CH1,3.001", -222),
+    ("CURR:PROT CH1,3.31", -222),
     ("LOAD:RES CH1,0", -222),
     ("LOAD:REM CH1,0", -222),
     ("VOLT CH1,nan", -104),
@@ -117,4 +118,38 @@ test "channels can't be joined or separated while live" {
   expect bench.ask("JOIN PAR,CH2,CH3;OUTP CH1,OFF;OUTP CH2,ON;JOIN?") == "PAR,CH2,CH3"
   expect bench.refusal(each("SEP", "JOIN SER,CH2,CH3", "JOIN PAR,CH1,CH2")) == 201
   expect bench.ask("*RST;JOIN?;OUTP? CH2;OUTP? CH3") == "NONE;0;0"
+}
+
+test "a trip is reported, and holds the output off until it's cleared" {
+  var bench =
+    bench_after("LOAD:RES CH1,10;VOLT CH1,3;VOLT:PROT CH1,6;CURR:PROT CH1,0.3;OUTP CH1,ON")
+  expect bench.ask("VOLT:PROT? CH1;CURR:PROT? CH1;OUTP:PROT:TRIP? CH1") == "6.0000;0.3000;NONE"
+  expect bench.ask("VOLT CH1,3.001;VOLT CH1,1;MEAS? CH1;OUTP:PROT:TRIP? CH1")
+    == "0.0000,0.0000,OFF;OCP"
+  expect bench.ask("SYST:ERR?") == `302,"Overcurrent trip;CH1"`
+  expect bench.refusal("OUTP CH1,ON") == 202
+  expect bench.ask("OUTP:PROT:CLE CH1;OUTP? CH1;OUTP CH1,ON;MEAS? CH1") == "0;1.0000,0.1000,CV"
+  expect bench.ask("VOLT:PROT CH1,0.9;OUTP:PROT:TRIP? CH1;SYST:ERR?")
+    == `OVP;301,"Overvoltage trip;CH1"`
+  expect bench.ask("*RST;OUTP:PROT:TRIP? CH1;VOLT:PROT? CH1") == "NONE;33.0000"
+}
+
+test "protection goes by what's measured, and not by what's set" {
+  var bench = bench_after("LOAD:RES CH1,4;VOLT:PROT CH1,5;VOLT CH1,30;OUTP CH1,ON")
+  expect bench.ask("MEAS? CH1;LOAD:CLE CH1;OUTP:PROT:TRIP? CH1") == "4.0000,1.0000,CC;OVP"
+}
+
+test "a trip turns off the channel's partners, and no others" {
+  var bench = bench_after("JOIN {each("SER", "PAR")},CH1,CH3;VOLT CH3,5;OUTP CH1,ON;OUTP CH2,ON")
+  expect bench.ask("VOLT:PROT CH3,4;OUTP? CH1;OUTP? CH2;OUTP? CH3") == "0;1;0"
+  expect bench.ask("OUTP:PROT:TRIP? CH1;OUTP:PROT:TRIP? CH3") == "NONE;OVP"
+  expect bench.ask("SYST:ERR?;SYST:ERR?") == `301,"Overvoltage trip;CH3";0,"No error"`
+  expect bench.refusal("OUTP CH1,ON") == 202
+  expect bench.ask("VOLT:PROT CH3,5;OUTP:PROT:CLE CH1;OUTP CH1,ON;OUTP? CH3") == "1"
+}
+
+test "joining a tripped channel doesn't get it switched on" {
+  var bench = bench_after("VOLT CH1,5;OUTP CH1,ON")
+  _ = bench.ask("VOLT:PROT CH1,4;*CLS;JOIN SER,CH1,CH2")
+  expect bench.refusal("OUTP CH2,ON") == 202
 }

@@ -42,3 +42,11 @@ fn Output.share(self, channel: Channel, quantity: Quantity) -> F64 {
   total = @setting(quantity)
   if total == 0.0 { 1.0 / F64(@channels.size) } else { channel.control(quantity).setting / total }
 }
+
+// Returns the protection that each channel would trip at this point. Only a live output can trip.
+pub fn Output.faults(self, whole: Point) -> List<Quantity?> {
+  @channels.map(channel => {
+    own = @reading(channel, whole)
+    if @is_on { channel.fault(own.volts, own.amps) } else { none }
+  })
+}

@@ -17,7 +17,11 @@ pub fn Supply.new() -> Supply { Supply {} }
 
 // The loads stay, since they're on the bench and not in the supply.
 pub fn Supply.reset(edit self) {
-  for id in 0..channel_count { @board.switch(id, false) }
+  for id in 0..channel_count {
+    @board.switch_off(id)
+    @board.clear_trips(id)
+  }
+
   @board.rewire(none)
   for edit each in @channels { each = Channel { loads: each.loads } }
 }
@@ -33,7 +37,15 @@ fn Supply.sharing(self, id: ChannelId, quantity: Quantity) -> List<ChannelId> {
   if is_common { @board.partners(id) } else { [id] }
 }
 
-pub fn Supply.switch(edit self, id: ChannelId, is_on: Bool) { @board.switch(id, is_on) }
+pub fn Supply.switch(edit self, id: ChannelId, is_on: Bool) {
+  if is_on { @board.switch_on(id) } else { @board.switch_off(id) }
+}
+
+pub fn Supply.set_protection(edit self, id: ChannelId, quantity: Quantity, level: Level) {
+  @channels[id].control(quantity).protection = level
+}
+
+pub fn Supply.clear_trips(edit self, id: ChannelId) { @board.clear_trips(id) }
 
 // The setting that the channels will have in common starts at the lowest of theirs, for safety.
 pub fn Supply.join(edit self, group: Group) {
@@ -73,3 +85,22 @@ pub fn Supply.measure(self, id: ChannelId) -> Point {
 
 // Measures across all of the output that the channel is part of.
 pub fn Supply.measure_output(self, id: ChannelId) -> Point { @output(id).point() }
+
+pub data Trip { id: ChannelId, cause: Quantity }
+
+// Trips every channel that's over a protection level, and returns those trips.
+pub fn Supply.protect(edit self) -> List<Trip> {
+  var trips = List<Trip>()
+  for id in 0..channel_count {
+    members = @board.partners(id)
+    if members[0] != id { continue }  // Each output is visited once, at its first channel.
+    whole = @output(id)
+    for at, fault in whole.faults(whole.point()) {
+      cause = fault else continue
+      @board.trip(members[at], cause)
+      trips.push(Trip { id: members[at], cause })
+    }
+  }
+
+  trips
+}

@@ -1,5 +1,5 @@
-// Which channels are joined, and which are on.
-import ./channel { ChannelId, channel_count }
+// Which channels are joined, which are on, and which have tripped.
+import ./channel { ChannelId, Quantity, channel_count }
 import ./errors { Code }
 
 pub table Coupling | label: Str {
@@ -22,7 +22,15 @@ pub fn Group.members(self) -> List<ChannelId> {
 pub type Switchboard {
   pub readonly group: Group? = none,
   pub readonly is_on: [Bool; channel_count] = [false; channel_count],
+  pub readonly trips: [Quantity?; channel_count] = [none, none, none],
 }
+  // While a channel is tripped, it's off and so are its partners.
+  claim every a in 0..channel_count {
+    every b in 0..channel_count {
+      if @trips[a] is not none and are_partners(@group, a, b) { not @is_on[b] }
+    }
+  }
+
   // Partners are on together or off together.
   claim every a in 0..channel_count {
     every b in 0..channel_count {
@@ -36,6 +44,13 @@ pub type Switchboard {
       if (old self).is_on[id] or @is_on[id] {
         group_of(@group, id) == group_of((old self).group, id)
       }
+    }
+  }
+
+  // A trip lasts until it's cleared.
+  claim every method except [clear_trips] {
+    every id in 0..channel_count {
+      if (old self).trips[id] is not none { @trips[id] is not none }
     }
   }
 
@@ -57,13 +72,53 @@ pub fn Switchboard.partners(self, id: ChannelId) -> List<ChannelId> {
   group_of(@group, id)?.members() else [id]
 }
 
-pub fn Switchboard.switch(edit self, id: ChannelId, is_on: Bool) {
-  claim every other in 0..channel_count {
-    @is_on[other] == if are_partners(@group, id, other) { is_on } else { (old self).is_on[other] }
+pub fn Switchboard.switch_on(edit self, id: ChannelId) {
+  claim fails == any other in 0..channel_count {
+    are_partners(@group, id, other) and @trips[other] is not none
+  }
+
+  claim if fails { self == old self } else { is_switched(old self, self, id, true) }
+
+  for other in 0..channel_count {
+    if are_partners(@group, id, other) and @trips[other] is not none { fail Code.still_tripped }
   }
 
   for other in 0..channel_count {
-    if are_partners(@group, id, other) { @is_on[other] = is_on }
+    if are_partners(@group, id, other) { @is_on[other] = true }
+  }
+}
+
+pub fn Switchboard.switch_off(edit self, id: ChannelId) {
+  claim is_switched(old self, self, id, false) and @trips == (old self).trips
+
+  for other in 0..channel_count {
+    if are_partners(@group, id, other) { @is_on[other] = false }
+  }
+}
+
+pub fn Switchboard.trip(edit self, id: ChannelId, cause: Quantity) {
+  claim is_switched(old self, self, id, false) and @trips[id] == cause
+
+  @switch_off(id)
+  @trips[id] = cause
+}
+
+// Clears the trips of the channel and its partners, which stay off.
+pub fn Switchboard.clear_trips(edit self, id: ChannelId) {
+  claim @is_on == (old self).is_on
+  claim every other in 0..channel_count {
+    @trips[other] == if are_partners(@group, id, other) { none } else { (old self).trips[other] }
+  }
+
+  for other in 0..channel_count {
+    if are_partners(@group, id, other) { @trips[other] = none }
+  }
+}
+
+// The channel and its partners have been switched, and no other channel has.
+spec fn is_switched(was: Switchboard, now: Switchboard, id: ChannelId, is_on: Bool) -> Bool {
+  now.group == was.group and every other in 0..channel_count {
+    now.is_on[other] == if are_partners(was.group, id, other) { is_on } else { was.is_on[other] }
   }
 }
 

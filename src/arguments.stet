@@ -42,6 +42,14 @@ pub fn Arguments.number(edit self, low: F64, high: F64) -> F64 {
   number
 }
 
+const max_seconds = 1e6  // over eleven days
+
+// Reads a number of seconds, to the nearest microsecond.
+pub fn Arguments.duration(edit self) -> Duration {
+  micros = (@number(0.0, max_seconds) * 1e6).round().to_int() else panic("it's in range")
+  micros * 1us
+}
+
 // Reads a place in a list, which a user counts from 1, and returns its index.
 pub fn Arguments.index(edit self) -> Int {
   place = @word().to_int() else fail Code.not_a_number

@@ -1,6 +1,7 @@
 // One channel's settings, and the loads on its terminals.
 import ./errors { Code }
 import ./load { Load }
+import ./setting { Level, Setting }
 
 pub const channel_count = 3
 
@@ -15,14 +16,17 @@ pub table Quantity | rating: F64 | max_protection: F64 | trip_label: Str | trip_
   current          | 3.0         | 3.3                 | "OCP"           | :overcurrent
 }
 
-// A setting, in volts or amps.
-pub type Level = F64 where 0.0 <= it <= 33.0
-
-pub data Control { setting: Level, protection: Level }
+pub data Control { setting: Setting, protection: Level }
 
 pub data Channel {
-  voltage: Control = Control { setting: 0.0, protection: Quantity.voltage.max_protection },
-  current: Control = Control { setting: 1.0, protection: Quantity.current.max_protection },
+  voltage: Control = Control {
+    setting: Setting.steady(0.0),
+    protection: Quantity.voltage.max_protection,
+  },
+  current: Control = Control {
+    setting: Setting.steady(1.0),
+    protection: Quantity.current.max_protection,
+  },
   loads: List<Load> = [],
 }
 
@@ -32,6 +36,8 @@ pub fn Channel.control(self, quantity: Quantity) -> edit Control {
     :current => @current
   }
 }
+
+pub fn Channel.level(self, quantity: Quantity) -> Level { @control(quantity).setting.level() }
 
 // Rounding mustn't trip an output that sits exactly at its protection level.
 const trip_margin = 1e-6

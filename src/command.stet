@@ -1,8 +1,9 @@
 // Reads the text of one command.
 import ./arguments { Arguments }
-import ./channel { ChannelId, Level, Quantity, channel_count }
+import ./channel { ChannelId, Quantity, channel_count }
 import ./errors { Code }
 import ./load { Load, Ohms }
+import ./setting { Level }
 import ./switchboard { Coupling, Group }
 
 pub type Command =
@@ -12,7 +13,8 @@ pub type Command =
   | clear_errors
   | next_error
   | count_errors
-  | set(ChannelId, Quantity, Level)
+  | ramp(ChannelId, Quantity, Level, Duration)
+  | get_ramp(ChannelId, Quantity)
   | get(ChannelId, Quantity)
   | set_protection(ChannelId, Quantity, Level)
   | get_protection(ChannelId, Quantity)
@@ -31,40 +33,52 @@ pub type Command =
   | remove_load(ChannelId, index: Int)
   | clear_loads(ChannelId)
   | list_loads(ChannelId)
+  | pause(Bool)
+  | get_pause
+  | advance(Duration)
+  | get_time
 
 // A keyword may be written in full, or as just its capitals.
-table Header      | pattern: Str {
-  identify        | "*IDN?"
-  sync            | "*OPC?"
-  reset           | "*RST"
-  clear_errors    | "*CLS"
-  next_error      | "SYSTem:ERRor?"
-  count_errors    | "SYSTem:ERRor:COUNt?"
-  set_voltage     | "VOLTage"
-  get_voltage     | "VOLTage?"
-  set_current     | "CURRent"
-  get_current     | "CURRent?"
-  set_overvoltage | "VOLTage:PROTection"
-  get_overvoltage | "VOLTage:PROTection?"
-  set_overcurrent | "CURRent:PROTection"
-  get_overcurrent | "CURRent:PROTection?"
-  get_trip        | "OUTPut:PROTection:TRIPped?"
-  clear_trips     | "OUTPut:PROTection:CLEar"
-  switch          | "OUTPut"
-  get_switch      | "OUTPut?"
-  get_mode        | "OUTPut:MODE?"
-  measure_voltage | "MEASure:VOLTage?"
-  measure_current | "MEASure:CURRent?"
-  measure_all     | "MEASure?"
-  measure_output  | "MEASure:TOTal?"
-  join            | "JOIN"
-  separate        | "SEParate"
-  get_group       | "JOIN?"
-  add_resistor    | "LOAD:RESistor"
-  add_diode       | "LOAD:DIODe"
-  remove_load     | "LOAD:REMove"
-  clear_loads     | "LOAD:CLEar"
-  list_loads      | "LOAD?"
+table Header       | pattern: Str {
+  identify         | "*IDN?"
+  sync             | "*OPC?"
+  reset            | "*RST"
+  clear_errors     | "*CLS"
+  next_error       | "SYSTem:ERRor?"
+  count_errors     | "SYSTem:ERRor:COUNt?"
+  set_voltage      | "VOLTage"
+  get_voltage      | "VOLTage?"
+  set_current      | "CURRent"
+  get_current      | "CURRent?"
+  ramp_voltage     | "VOLTage:RAMP"
+  get_voltage_ramp | "VOLTage:RAMP?"
+  ramp_current     | "CURRent:RAMP"
+  get_current_ramp | "CURRent:RAMP?"
+  set_overvoltage  | "VOLTage:PROTection"
+  get_overvoltage  | "VOLTage:PROTection?"
+  set_overcurrent  | "CURRent:PROTection"
+  get_overcurrent  | "CURRent:PROTection?"
+  get_trip         | "OUTPut:PROTection:TRIPped?"
+  clear_trips      | "OUTPut:PROTection:CLEar"
+  switch           | "OUTPut"
+  get_switch       | "OUTPut?"
+  get_mode         | "OUTPut:MODE?"
+  measure_voltage  | "MEASure:VOLTage?"
+  measure_current  | "MEASure:CURRent?"
+  measure_all      | "MEASure?"
+  measure_output   | "MEASure:TOTal?"
+  join             | "JOIN"
+  separate         | "SEParate"
+  get_group        | "JOIN?"
+  add_resistor     | "LOAD:RESistor"
+  add_diode        | "LOAD:DIODe"
+  remove_load      | "LOAD:REMove"
+  clear_loads      | "LOAD:CLEar"
+  list_loads       | "LOAD?"
+  pause            | "SIMulation:PAUSe"
+  get_pause        | "SIMulation:PAUSe?"
+  advance          | "SIMulation:ADVance"
+  get_time         | "SIMulation:TIME?"
 }
 
 pub fn parse(text: Str) -> Command {
@@ -91,6 +105,10 @@ fn read_command(header: Header, edit args: Arguments) -> Command {
     :get_voltage => :get(args.channel(), :voltage)
     :set_current => read_set(edit args, :current)
     :get_current => :get(args.channel(), :current)
+    :ramp_voltage => read_ramp(edit args, :voltage)
+    :get_voltage_ramp => :get_ramp(args.channel(), :voltage)
+    :ramp_current => read_ramp(edit args, :current)
+    :get_current_ramp => :get_ramp(args.channel(), :current)
     :set_overvoltage => read_protection(edit args, :voltage)
     :get_overvoltage => :get_protection(args.channel(), :voltage)
     :set_overcurrent => read_protection(edit args, :current)
@@ -112,11 +130,19 @@ fn read_command(header: Header, edit args: Arguments) -> Command {
     :remove_load => :remove_load(args.channel(), args.index())
     :clear_loads => :clear_loads(args.channel())
     :list_loads => :list_loads(args.channel())
+    :pause => :pause(args.is_on())
+    :get_pause => :get_pause
+    :advance => :advance(args.duration())
+    :get_time => :get_time
   }
 }
 
 fn read_set(edit args: Arguments, quantity: Quantity) -> Command {
-  :set(args.channel(), quantity, args.number(0.0, quantity.rating))
+  :ramp(args.channel(), quantity, args.number(0.0, quantity.rating), 0s)
+}
+
+fn read_ramp(edit args: Arguments, quantity: Quantity) -> Command {
+  :ramp(args.channel(), quantity, args.number(0.0, quantity.rating), args.duration())
 }
 
 fn read_protection(edit args: Arguments, quantity: Quantity) -> Command {

@@ -7,13 +7,19 @@ import ./regulator { Point }
 import ./supply { Supply }
 import ./switchboard { Group }
 
-pub type Instrument { supply: Supply = Supply(), errors: ErrorQueue = ErrorQueue() }
+pub type Instrument {
+  supply: Supply = Supply(),
+  errors: ErrorQueue = ErrorQueue(),
+  is_paused: Bool = false,
+  last_seen: MonotonicTime,  // the real time that the supply has been run up to
+}
 
-pub fn Instrument.new() -> Instrument { Instrument {} }
+pub fn Instrument.new(now: MonotonicTime) -> Instrument { Instrument { last_seen: now } }
 
 // Runs the commands between the semicolons, and returns the replies to those that are queries.
 // It stops at the first error, so that "set the limit; switch on" never does only the second.
-pub fn Instrument.run_line(edit self, line: Str) -> Text? {
+pub fn Instrument.run_line(edit self, line: Str, now: MonotonicTime) -> Text? {
+  @catch_up(now)
   var replies = List<Text>()
   for part in line.split(';') {
     text = part.trim()
@@ -24,17 +30,28 @@ pub fn Instrument.run_line(edit self, line: Str) -> Text? {
     }
 
     if reply is some(answer) { replies.push(answer) }
-    @protect()
+    @advance(0s)  // A command can trip an output, even if the next one would undo it.
   }
 
   if replies.is_empty() { none } else { replies.join(";") }
 }
 
-pub fn Instrument.report_long_line(edit self) { @errors.push(Entry { code: :line_too_long }) }
+pub fn Instrument.report_long_line(edit self, now: MonotonicTime) {
+  @catch_up(now)
+  @errors.push(Entry { code: :line_too_long })
+}
 
-fn Instrument.protect(edit self) {
-  for trip in @supply.protect() {
-    @errors.push(Entry { code: trip.cause.trip_code, detail: channel_name(trip.id) })
+// Nothing runs between lines. The time that has passed is simulated when the next one arrives, and
+// before anything else, so that an earlier trip is ahead of that line's error in the queue.
+fn Instrument.catch_up(edit self, now: MonotonicTime) {
+  if not @is_paused { @advance(now - @last_seen) }
+  @last_seen = now
+}
+
+fn Instrument.advance(edit self, span: Duration) {
+  for trip in @supply.advance(span) {
+    detail = "{channel_name(trip.id)} at {seconds_text(trip.time)} s"
+    @errors.push(Entry { code: trip.cause.trip_code, detail })
   }
 }
 
@@ -46,15 +63,17 @@ fn Instrument.run(edit self, request: Command) -> Text? {
     :clear_errors => @errors.clear()
     :next_error => return @errors.pop()?.text() else `0,"No error"`
     :count_errors => return "{@errors.entries.size}"
-    :set(id, quantity, level) => @supply.set(id, quantity, level)
-    :get(id, quantity) => return number_text(@supply.channels[id].control(quantity).setting)
+    :ramp(id, quantity, target, duration) => @supply.ramp(id, quantity, target, duration)
+    :get_ramp(id, quantity) =>
+      return seconds_text(@supply.channels[id].control(quantity).setting.time_left)
+    :get(id, quantity) => return number_text(@supply.channels[id].level(quantity))
     :set_protection(id, quantity, level) => @supply.set_protection(id, quantity, level)
     :get_protection(id, quantity) =>
       return number_text(@supply.channels[id].control(quantity).protection)
     :get_trip(id) => return @supply.board.trips[id]?.trip_label else "NONE"
     :clear_trips(id) => @supply.clear_trips(id)
     :switch(id, is_on) => @supply.switch(id, is_on)
-    :get_switch(id) => return if @supply.board.is_on[id] { "1" } else { "0" }
+    :get_switch(id) => return flag_text(@supply.board.is_on[id])
     :get_mode(id) => return @mode_text(id, @supply.measure(id))
     :measure(id, :voltage) => return number_text(@supply.measure(id).volts)
     :measure(id, :current) => return number_text(@supply.measure(id).amps)
@@ -70,6 +89,10 @@ fn Instrument.run(edit self, request: Command) -> Text? {
       loads = @supply.channels[id].loads
       return if loads.is_empty() { "NONE" } else { loads.map(load_text).join(",") }
     }
+    :pause(is_paused) => @is_paused = is_paused
+    :get_pause => return flag_text(@is_paused)
+    :advance(span) => @advance(span)
+    :get_time => return seconds_text(@supply.time)
   }
 
   none
@@ -98,6 +121,12 @@ fn load_text(load: Load) -> Text {
 fn number_text(number: F64) -> Text {
   text = number.to_fixed(4)
   if text == "-0.0000" { "0.0000" } else { text }
+}
+
+fn seconds_text(time: Duration) -> Text { time.float_seconds().to_fixed(6) }
+
+fn flag_text(flag: Bool) -> Text {
+  if flag { "1" } else { "0" }
 }
 
 const max_detail_size = 80

@@ -1,8 +1,10 @@
-// Returns the reply to a line, or "" if it has none.
-fn Instrument.ask(edit self, line: Str) -> Text { @run_line(line) else "" }
+fn new_bench() -> Instrument { Instrument(Clock.monotonic()) }
+
+// Returns the reply to a line, or "" if it has none. No real time passes.
+fn Instrument.ask(edit self, line: Str) -> Text { @run_line(line, @last_seen) else "" }
 
 test "errors are read back once each, oldest first" {
-  var bench = Instrument.new()
+  var bench = new_bench()
   expect bench.ask("FIRST") == ""
   expect bench.ask("*IDN? 2") == ""
   expect bench.ask("SYST:ERR:COUN?") == "2"
@@ -15,13 +17,13 @@ test "errors are read back once each, oldest first" {
 }
 
 test "a line's replies are joined, and it stops at its first error" {
-  var bench = Instrument.new()
+  var bench = new_bench()
   expect bench.ask(" *OPC? ;; *OPC?;OOPS;*CLS;*OPC?") == "1;1"
   expect bench.ask("SYST:ERR:COUN?") == "1"
 }
 
 test "an error quotes the command safely" {
-  var bench = Instrument.new()
+  var bench = new_bench()
   _ = bench.ask("\"é\"\rX")
   expect bench.ask("SYST:ERR?") == `-113,"Undefined header;""??""?X"`
   _ = bench.ask("X".repeat(500))
@@ -30,7 +32,7 @@ test "an error quotes the command safely" {
 
 // Returns an instrument that has run these commands without an error.
 fn bench_after(line: Str) -> Instrument {
-  var bench = Instrument.new()
+  var bench = new_bench()
   _ = bench.ask(line)
   expect bench.ask("SYST:ERR?") == `0,"No error"`
   bench
@@ -72,6 +74,9 @@ test "a bad argument is refused" {
     ("VOLT CH1,-1", -222),
     ("CURR CH1,3.001", -222),
     ("CURR:PROT CH1,3.31", -222),
+    ("VOLT:RAMP CH1,31,1", -222),
+    ("VOLT:RAMP CH1,5,-1", -222),
+    ("SIM:ADV 1e300", -222),
     ("LOAD:RES CH1,0", -222),
     ("LOAD:REM CH1,0", -222),
     ("VOLT CH1,nan", -104),
@@ -86,7 +91,7 @@ test "a bad argument is refused" {
     ("MEAS?", -109),
     ("VOLT CH1,1,5", -108),
   )
-  var bench = Instrument.new()
+  var bench = new_bench()
   expect bench.refusal(line) == number
 }
 
@@ -126,11 +131,11 @@ test "a trip is reported, and holds the output off until it's cleared" {
   expect bench.ask("VOLT:PROT? CH1;CURR:PROT? CH1;OUTP:PROT:TRIP? CH1") == "6.0000;0.3000;NONE"
   expect bench.ask("VOLT CH1,3.001;VOLT CH1,1;MEAS? CH1;OUTP:PROT:TRIP? CH1")
     == "0.0000,0.0000,OFF;OCP"
-  expect bench.ask("SYST:ERR?") == `302,"Overcurrent trip;CH1"`
+  expect bench.ask("SYST:ERR?") == `302,"Overcurrent trip;CH1 at 0.000000 s"`
   expect bench.refusal("OUTP CH1,ON") == 202
   expect bench.ask("OUTP:PROT:CLE CH1;OUTP? CH1;OUTP CH1,ON;MEAS? CH1") == "0;1.0000,0.1000,CV"
   expect bench.ask("VOLT:PROT CH1,0.9;OUTP:PROT:TRIP? CH1;SYST:ERR?")
-    == `OVP;301,"Overvoltage trip;CH1"`
+    == `OVP;301,"Overvoltage trip;CH1 at 0.000000 s"`
   expect bench.ask("*RST;OUTP:PROT:TRIP? CH1;VOLT:PROT? CH1") == "NONE;33.0000"
 }
 
@@ -143,7 +148,7 @@ test "a trip turns off the channel's partners, and no others" {
   var bench = bench_after("JOIN {each("SER", "PAR")},CH1,CH3;VOLT CH3,5;OUTP CH1,ON;OUTP CH2,ON")
   expect bench.ask("VOLT:PROT CH3,4;OUTP? CH1;OUTP? CH2;OUTP? CH3") == "0;1;0"
   expect bench.ask("OUTP:PROT:TRIP? CH1;OUTP:PROT:TRIP? CH3") == "NONE;OVP"
-  expect bench.ask("SYST:ERR?;SYST:ERR?") == `301,"Overvoltage trip;CH3";0,"No error"`
+  expect bench.ask("SYST:ERR?;SYST:ERR?") == `301,"Overvoltage trip;CH3 at 0.000000 s";0,"No error"`
   expect bench.refusal("OUTP CH1,ON") == 202
   expect bench.ask("VOLT:PROT CH3,5;OUTP:PROT:CLE CH1;OUTP CH1,ON;OUTP? CH3") == "1"
 }
@@ -152,4 +157,36 @@ test "joining a tripped channel doesn't get it switched on" {
   var bench = bench_after("VOLT CH1,5;OUTP CH1,ON")
   _ = bench.ask("VOLT:PROT CH1,4;*CLS;JOIN SER,CH1,CH2")
   expect bench.refusal("OUTP CH2,ON") == 202
+}
+
+test "a ramp carries an output across its current limit, until a setting replaces it" {
+  var bench = bench_after("LOAD:RES CH1,10;OUTP CH1,ON;VOLT:RAMP CH1,20,10")
+  expect bench.ask("SIM:ADV 2.5;MEAS? CH1;VOLT:RAMP? CH1") == "5.0000,0.5000,CV;7.500000"
+  expect bench.ask("SIM:ADV 5;MEAS? CH1;VOLT? CH1") == "10.0000,1.0000,CC;15.0000"
+  expect bench.ask("VOLT CH1,12;CURR:RAMP CH1,0,4;SIM:ADV 3;MEAS? CH1") == "2.5000,0.2500,CC"
+  expect bench.ask("VOLT? CH1;CURR:RAMP? CH1;SIM:TIME?") == "12.0000;1.000000;10.500000"
+}
+
+test "joined channels ramp their common setting together, and a join stops it" {
+  var bench = bench_after("VOLT CH2,9;VOLT:RAMP CH1,10,10;SIM:ADV 2;JOIN PAR,CH1,CH2;SIM:ADV 2")
+  expect bench.ask("VOLT? CH1;VOLT? CH2") == "2.0000;2.0000"
+  expect bench.ask("VOLT:RAMP CH2,4,2;SIM:ADV 1;VOLT? CH1;VOLT? CH2") == "3.0000;3.0000"
+}
+
+test "a peak that nobody measured still trips" {
+  // The current rises to 1.5 A after 5 s, and is back at 0 after 10 s.
+  var bench = bench_after("LOAD:RES CH1,10;CURR CH1,3;VOLT:RAMP CH1,30,10;CURR:RAMP CH1,0,10")
+  expect bench.ask("CURR:PROT CH1,1.499;OUTP CH1,ON;SIM:ADV 1000;SYST:ERR?")
+    == `302,"Overcurrent trip;CH1 at 4.996671 s"`
+  expect bench.ask("OUTP? CH1;VOLT? CH1") == "0;30.0000"
+}
+
+test "trips are queued in the order that they happened, ahead of a later error" {
+  var bench = bench_after("VOLT:PROT CH1,8;VOLT:RAMP CH1,9,9;OUTP CH1,ON")
+  _ = bench.ask("VOLT:PROT CH3,2;VOLT:RAMP CH3,9,9;OUTP CH3,ON")
+  later = bench.last_seen + 1m
+  if each(true, false) { bench.report_long_line(later) } else { _ = bench.run_line("OOPS", later) }
+  expect bench.ask("SYST:ERR?").starts_with(`301,"Overvoltage trip;CH3 at 2.0000`)
+  expect bench.ask("SYST:ERR?").starts_with(`301,"Overvoltage trip;CH1 at 8.0000`)
+  expect bench.ask("SYST:ERR?").starts_with("-")
 }

@@ -66,3 +66,16 @@ test "a join and a switch that race never leave half of a group on" with scenari
     expect reply == joined_first or reply == switched_first
   })
 }
+
+test "a ramp follows the real clock, except while the simulation is paused" with scenarios {
+  with_server(() => {
+    _ = send("a", "VOLT:RAMP CH1,30,30000\n")
+    wait(10000s)
+    paused_at = send("b", "SIM:PAUS ON;VOLT? CH1\n")
+    expect paused_at.starts_with("10.00")
+    wait(1h)
+    expect send("b", "SIM:PAUS?;SIM:PAUS OFF;VOLT? CH1\n") == "1;{paused_at}"
+    wait(5000s)
+    expect send("a", "VOLT? CH1\n").starts_with("15.00")
+  })
+}

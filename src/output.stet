@@ -15,8 +15,8 @@ pub table common_quantity(coupling: Coupling) -> Quantity {
 }
 
 fn Output.setting(self, quantity: Quantity) -> F64 {
-  if quantity == common_quantity(@coupling) { return @channels[0].control(quantity).setting }
-  @channels.sum(each => F64(each.control(quantity).setting))
+  if quantity == common_quantity(@coupling) { return @channels[0].level(quantity) }
+  @channels.sum(each => F64(each.level(quantity)))
 }
 
 fn Output.drive(self) -> Drive {
@@ -40,7 +40,7 @@ pub fn Output.reading(self, channel: Channel, whole: Point) -> Point {
 
 fn Output.share(self, channel: Channel, quantity: Quantity) -> F64 {
   total = @setting(quantity)
-  if total == 0.0 { 1.0 / F64(@channels.size) } else { channel.control(quantity).setting / total }
+  if total == 0.0 { 1.0 / F64(@channels.size) } else { channel.level(quantity) / total }
 }
 
 // Returns the protection that each channel would trip at this point. Only a live output can trip.
@@ -49,4 +49,14 @@ pub fn Output.faults(self, whole: Point) -> List<Quantity?> {
     own = @reading(channel, whole)
     if @is_on { channel.fault(own.volts, own.amps) } else { none }
   })
+}
+
+// Returns the output one step later.
+pub fn Output.after(self, step: Duration) -> Output {
+  var next = copy self
+  for edit channel in next.channels {
+    for quantity in Quantity.all { channel.control(quantity).setting.advance(step) }
+  }
+
+  next
 }

@@ -1,16 +1,19 @@
 // The supply's three channels, and all that can be done to them.
-import ./channel { Channel, ChannelId, Level, Quantity, channel_count }
+import ./channel { Channel, ChannelId, Quantity, channel_count }
 import ./errors { Code }
 import ./load { Load }
 import ./output { Output, common_quantity }
 import ./regulator { Point }
+import ./setting { Level }
 import ./switchboard { Group, Switchboard, group_of }
+import ./transient
 
 const max_loads = 16  // for each channel
 
 pub type Supply {
   pub readonly channels: [Channel; channel_count] = [Channel {}, Channel {}, Channel {}],
   pub readonly board: Switchboard = Switchboard(),
+  pub readonly time: Duration = 0s,  // simulated time since power-up
 }
 
 pub fn Supply.new() -> Supply { Supply {} }
@@ -26,8 +29,17 @@ pub fn Supply.reset(edit self) {
   for edit each in @channels { each = Channel { loads: each.loads } }
 }
 
-pub fn Supply.set(edit self, id: ChannelId, quantity: Quantity, level: Level) {
-  for each in @sharing(id, quantity) { @channels[each].control(quantity).setting = level }
+// Moves a setting to the target in this much time, which is 0 for a plain change.
+pub fn Supply.ramp(
+  edit self,
+  id: ChannelId,
+  quantity: Quantity,
+  target: Level,
+  duration: Duration,
+) {
+  for each in @sharing(id, quantity) {
+    @channels[each].control(quantity).setting.ramp_to(target, duration)
+  }
 }
 
 // Returns the channels that have one setting for this quantity between them.
@@ -51,9 +63,9 @@ pub fn Supply.clear_trips(edit self, id: ChannelId) { @board.clear_trips(id) }
 pub fn Supply.join(edit self, group: Group) {
   @board.rewire(group)
   quantity = common_quantity(group.coupling)
-  lowest = group.members().min_by(id => F64(@channels[id].control(quantity).setting))
+  lowest = group.members().min_by(id => F64(@channels[id].level(quantity)))
     else panic("a group has members")
-  @set(lowest, quantity, @channels[lowest].control(quantity).setting)
+  @ramp(lowest, quantity, @channels[lowest].level(quantity), 0s)
 }
 
 pub fn Supply.separate(edit self) { @board.rewire(none) }
@@ -86,21 +98,34 @@ pub fn Supply.measure(self, id: ChannelId) -> Point {
 // Measures across all of the output that the channel is part of.
 pub fn Supply.measure_output(self, id: ChannelId) -> Point { @output(id).point() }
 
-pub data Trip { id: ChannelId, cause: Quantity }
+pub data Trip { time: Duration, id: ChannelId, cause: Quantity }
 
-// Trips every channel that's over a protection level, and returns those trips.
-pub fn Supply.protect(edit self) -> List<Trip> {
+// Lets time pass, and returns the trips in the order that they happened. Even if the span is 0, it
+// trips any channel that's over a protection level now.
+pub fn Supply.advance(edit self, span: Duration) -> List<Trip> {
   var trips = List<Trip>()
   for id in 0..channel_count {
-    members = @board.partners(id)
-    if members[0] != id { continue }  // Each output is visited once, at its first channel.
-    whole = @output(id)
-    for at, fault in whole.faults(whole.point()) {
-      cause = fault else continue
-      @board.trip(members[at], cause)
-      trips.push(Trip { id: members[at], cause })
-    }
+    // Outputs don't affect each other, so each is run by itself, when its first channel comes up.
+    if @board.partners(id)[0] == id { trips.append(@advance_output(id, span)) }
   }
 
+  @time += span
+  trips.sorted_by(trip => trip.time)
+}
+
+fn Supply.advance_output(edit self, id: ChannelId, span: Duration) -> List<Trip> {
+  members = @board.partners(id)
+  var whole = @output(id), trips = List<Trip>()
+  elapsed = transient.run_until_fault(edit whole, span)
+  for at, fault in whole.faults(whole.point()) {
+    cause = fault else continue
+    @board.trip(members[at], cause)
+    trips.push(Trip { time: @time + elapsed, id: members[at], cause })
+  }
+
+  // If it tripped, it spends the rest of the span switched off.
+  whole.is_on = @board.is_on[id]
+  _ = transient.run_until_fault(edit whole, span - elapsed)
+  for at, member in members { @channels[member] = whole.channels[at] }
   trips
 }

@@ -1,0 +1,100 @@
+// Runs an output through time, in steps that are long where it's steady and short where it isn't.
+import ./channel { Quantity }
+import ./output { Output }
+import ./regulator { Point }
+
+const tick = 1us
+
+// How far the middle of a step may be from the straight line between its ends, in volts or amps.
+// That bounds any peak that could hide inside a step.
+const tolerance = 2e-5
+
+// Runs the output until the span is over or it's due to trip, and returns how long that took.
+pub fn run_until_fault(edit output: Output, span: Duration) -> Duration {
+  require span >= 0s
+
+  var elapsed = 0s, step = span, start = Sample(output)
+  while elapsed < span and not start.has_fault() {
+    length = min(step, min(span - elapsed, longest_step(start.output)))
+    if length < 2 * tick {
+      start = start.after(tick)
+      elapsed += tick
+      step = 2 * tick
+      continue
+    }
+
+    half = length / 2
+    middle = start.after(half)
+    end = middle.after(half)
+    error = bend(start, middle, end)
+    if error > tolerance {
+      step = half
+    } else if middle.has_fault() {
+      wait = time_to_fault(start, half)
+      start = start.after(wait)
+      elapsed += wait
+    } else if end.has_fault() {
+      wait = time_to_fault(middle, half)
+      start = middle.after(wait)
+      elapsed += half + wait
+    } else {
+      start = end
+      elapsed += 2 * half
+
+      // The error grows with the square of the length.
+      if error < tolerance / 4.0 { step = max(step, 2 * length) }
+    }
+  }
+
+  output = start.output
+  elapsed
+}
+
+// Finds the moment of a trip to the tick, given a step that ends in a fault. Every trial begins at
+// the same sample, since short steps in a row might each round to no change, and never arrive.
+fn time_to_fault(start: Sample, step: Duration) -> Duration {
+  var clean = 0s, faulty = step
+  while faulty - clean > tick {
+    trial = clean + (faulty - clean) / 2
+    if start.after(trial).has_fault() { faulty = trial } else { clean = trial }
+  }
+
+  faulty
+}
+
+// A step stops at the end of a ramp, and covers little of it, since three samples of a whole ramp
+// might happen to lie in a line.
+fn longest_step(output: Output) -> Duration {
+  var longest = forever
+  for channel in output.channels {
+    for quantity in Quantity.all {
+      setting = channel.control(quantity).setting
+      if setting.time_left > 0s {
+        longest = min(longest, min(setting.time_left, setting.duration / 64))
+      }
+    }
+  }
+
+  longest
+}
+
+// An output at one moment, with its operating point.
+type Sample { output: Output, point: Point }
+
+fn Sample.new(take output: Output) -> Sample {
+  point = output.point()
+  Sample { output, point }
+}
+
+fn Sample.after(self, step: Duration) -> Sample { Sample(@output.after(step)) }
+
+fn Sample.has_fault(self) -> Bool { @output.faults(@point).any(fault => fault is not none) }
+
+fn bend(start: Sample, middle: Sample, end: Sample) -> F64 {
+  max(
+    off_line(start.point.volts, middle.point.volts, end.point.volts),
+    off_line(start.point.amps, middle.point.amps, end.point.amps),
+  )
+}
+
+fn off_line(start: F64, middle: F64, end: F64) -> F64 { (middle - (start + end) / 2.0).abs() }

@@ -2,7 +2,7 @@
 import ./arguments { Arguments }
 import ./channel { ChannelId, Quantity, channel_count }
 import ./errors { Code }
-import ./load { Load, Ohms }
+import ./load { Battery, Load, Ohms, highest_volts }
 import ./setting { Level }
 import ./switchboard { Coupling, Group }
 
@@ -72,6 +72,8 @@ table Header       | pattern: Str {
   get_group        | "JOIN?"
   add_resistor     | "LOAD:RESistor"
   add_diode        | "LOAD:DIODe"
+  add_capacitor    | "LOAD:CAPacitor"
+  add_battery      | "LOAD:BATTery"
   remove_load      | "LOAD:REMove"
   clear_loads      | "LOAD:CLEar"
   list_loads       | "LOAD?"
@@ -126,7 +128,10 @@ fn read_command(header: Header, edit args: Arguments) -> Command {
     :separate => :separate
     :get_group => :get_group
     :add_resistor => :add_load(args.channel(), :resistor(read_ohms(edit args)))
-    :add_diode => :add_load(args.channel(), :diode(args.number(0.1, 100.0), read_ohms(edit args)))
+    :add_diode =>
+      :add_load(args.channel(), :diode(args.number(0.1, highest_volts), read_ohms(edit args)))
+    :add_capacitor => :add_load(args.channel(), read_capacitor(edit args))
+    :add_battery => :add_load(args.channel(), read_battery(edit args))
     :remove_load => :remove_load(args.channel(), args.index())
     :clear_loads => :clear_loads(args.channel())
     :list_loads => :list_loads(args.channel())
@@ -167,6 +172,20 @@ fn read_group(edit args: Arguments) -> Group {
   }
 
   group
+}
+
+fn read_capacitor(edit args: Arguments) -> Load {
+  farads = args.number(1e-12, 1e4)
+  ohms = read_ohms(edit args)
+  :capacitor(farads, ohms, if args.is_finished() { 0.0 } else { args.number(0.0, highest_volts) })
+}
+
+fn read_battery(edit args: Arguments) -> Load {
+  empty_volts = args.number(0.0, highest_volts)
+  full_volts = args.number(empty_volts, highest_volts)
+  amp_hours = args.number(0.001, 1e4)
+  ohms = read_ohms(edit args)
+  :battery(Battery { empty_volts, full_volts, amp_hours, ohms }, args.number(0.0, 100.0))
 }
 
 fn read_ohms(edit args: Arguments) -> Ohms { args.number(0.001, 1e9) }

@@ -114,6 +114,11 @@ fn load_text(load: Load) -> Text {
   match load {
     :resistor(ohms) => "\"RES {ohms}\""
     :diode(knee, ohms) => "\"DIOD {knee},{ohms}\""
+    :capacitor(farads, ohms, volts) => "\"CAP {farads},{ohms},{number_text(volts)}\""
+    :battery(cell, percent) => {
+      range = "{cell.empty_volts},{cell.full_volts}"
+      "\"BATT {range},{cell.amp_hours},{cell.ohms},{number_text(percent)}\""
+    }
   }
 }
 

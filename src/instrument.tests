@@ -77,6 +77,9 @@ test "a bad argument is refused" {
     ("VOLT:RAMP CH1,31,1", -222),
     ("VOLT:RAMP CH1,5,-1", -222),
     ("SIM:ADV 1e300", -222),
+    ("LOAD:CAP CH1,0,1", -222),
+    ("LOAD:BATT CH1,4.2,3,1,0.1,50", -222),
+    ("LOAD:BATT CH1,3,4.2,1,0.1,101", -222),
     ("LOAD:RES CH1,0", -222),
     ("LOAD:REM CH1,0", -222),
     ("VOLT CH1,nan", -104),
@@ -189,4 +192,55 @@ test "trips are queued in the order that they happened, ahead of a later error" 
   expect bench.ask("SYST:ERR?").starts_with(`301,"Overvoltage trip;CH3 at 2.0000`)
   expect bench.ask("SYST:ERR?").starts_with(`301,"Overvoltage trip;CH1 at 8.0000`)
   expect bench.ask("SYST:ERR?").starts_with("-")
+}
+
+test "a capacitor charges at the limit, and then discharges through a resistor" {
+  var bench = bench_after("LOAD:CAP CH1,1,0.1;VOLT CH1,10;OUTP CH1,ON")
+  expect bench.ask("MEAS? CH1;SIM:ADV 5;MEAS? CH1") == "0.1000,1.0000,CC;5.1000,1.0000,CC"
+  expect bench.ask("SIM:ADV 5;MEAS? CH1") == "10.0000,0.3679,CV"  // One time constant into CV.
+  expect bench.ask("SIM:ADV 1e6;MEAS? CH1;LOAD? CH1") == `10.0000,0.0000,CV;"CAP 1,0.1,10.0000"`
+  expect bench.ask("OUTP CH1,OFF;SIM:ADV 1e6;MEAS? CH1") == "10.0000,0.0000,OFF"
+  expect bench.ask("LOAD:RES CH1,9.9;SIM:ADV 10;MEAS? CH1") == "3.6420,0.0000,OFF"
+}
+
+test "a capacitor's inrush trips, and a ramp avoids that" {
+  var bench = bench_after("LOAD:CAP CH1,0.01,0.001;CURR:PROT CH1,0.101;VOLT CH1,10")
+  expect bench.ask("OUTP CH1,ON;OUTP:PROT:TRIP? CH1;OUTP:PROT:CLE CH1") == "OCP"
+  expect bench.ask("VOLT CH1,0;OUTP CH1,ON;VOLT:RAMP CH1,10,1;SIM:ADV 0.5;MEAS? CH1")
+    == "5.0000,0.1000,CV"
+  expect bench.ask("SIM:ADV 1;MEAS? CH1") == "10.0000,0.0000,CV"
+}
+
+test "a battery charges at constant current, and then at constant voltage" {
+  var bench = bench_after("LOAD:BATT CH1,3,4.2,2,0.12,0;VOLT CH1,4.2")
+  expect bench.ask("MEAS? CH1;OUTP CH1,ON;MEAS? CH1") == "3.0000,0.0000,OFF;3.1200,1.0000,CC"
+  expect bench.ask("SIM:ADV 3600;MEAS? CH1;LOAD? CH1")
+    == `3.7200,1.0000,CC;"BATT 3,4.2,2,0.12,50.0000"`
+
+  // It crosses over at 90%, after 6480 s, and then the time constant is 720 s.
+  expect bench.ask("SIM:ADV 3600;MEAS? CH1") == "4.2000,0.3679,CV"
+  expect bench.ask("SIM:ADV 1e5;MEAS? CH1;LOAD? CH1")
+    == `4.2000,0.0000,CV;"BATT 3,4.2,2,0.12,100.0000"`
+}
+
+test "a full battery takes no more, and a flat one gives no more" {
+  var bench = bench_after("LOAD:BATT CH1,12,12,1,0.1,50;VOLT CH1,15;VOLT:PROT CH1,14;OUTP CH1,ON")
+
+  // It's full after 1800 s, and then its voltage rises by 88 V in 36 s.
+  expect bench.ask("SIM:ADV 1e4;SYST:ERR?").starts_with(`301,"Overvoltage trip;CH1 at 1800.77`)
+  expect bench.ask("LOAD:RES CH1,11.9;SIM:ADV 3590;MEAS:VOLT? CH1") == "11.9000"
+
+  // It's empty 10.8 s later, and then collapses with a time constant of 36 s.
+  expect bench.ask("SIM:ADV 100;MEAS:VOLT? CH1;SIM:ADV 1000;MEAS:VOLT? CH1") == "0.9966;0.0000"
+}
+
+test "an output sinks current from a higher battery, up to its limit" {
+  var bench = bench_after("LOAD:BATT CH1,12,12,100,2,50;VOLT CH1,11;OUTP CH1,ON")
+  expect bench.ask("MEAS? CH1;VOLT CH1,5;MEAS? CH1") == "11.0000,-0.5000,CV;10.0000,-1.0000,CC"
+  expect bench.ask("CURR:PROT CH1,0.9;OUTP:PROT:TRIP? CH1;MEAS? CH1") == "OCP;12.0000,0.0000,OFF"
+}
+
+test "a trip is found even if a microsecond's change is too small for a float" {
+  var bench = bench_after("LOAD:CAP CH1,1e4,1,10;CURR CH1,1e-6;VOLT CH1,20;VOLT:PROT CH1,10.00005")
+  expect bench.ask("OUTP CH1,ON;SIM:ADV 4e5;OUTP? CH1;SIM:ADV 2e5;OUTP? CH1") == "1;0"
 }

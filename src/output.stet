@@ -24,7 +24,7 @@ fn Output.drive(self) -> Drive {
   Drive { volts: @setting(:voltage), limit: @setting(:current) }
 }
 
-fn Output.loads(self) -> List<Load> { @channels.flat_map(each => copy each.loads) }
+pub fn Output.loads(self) -> List<Load> { @channels.flat_map(each => copy each.loads) }
 
 pub fn Output.point(self) -> Point { operating_point(@drive(), @loads()) }
 
@@ -51,11 +51,30 @@ pub fn Output.faults(self, whole: Point) -> List<Quantity?> {
   })
 }
 
-// Returns the output one step later.
+// Returns the output one step later. Euler's method errs in proportion to its step, so the error
+// of two half steps is cancelled by their difference from a whole one (Richardson extrapolation).
 pub fn Output.after(self, step: Duration) -> Output {
+  coarse = @after_euler_step(step)
+  var fine = @after_euler_step(step / 2).after_euler_step(step - step / 2)
+  for at, edit channel in fine.channels {
+    for index, edit load in channel.loads {
+      load = load.with_stored(2.0 * load.stored() - coarse.channels[at].loads[index].stored())
+    }
+  }
+
+  fine
+}
+
+fn Output.after_euler_step(self, step: Duration) -> Output {
   var next = copy self
   for edit channel in next.channels {
     for quantity in Quantity.all { channel.control(quantity).setting.advance(step) }
+  }
+
+  seconds = step.float_seconds()
+  volts = operating_point(next.drive(), next.loads(), seconds).volts
+  for edit channel in next.channels {
+    for edit load in channel.loads { load = load.after(volts, seconds) }
   }
 
   next

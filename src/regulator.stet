@@ -1,5 +1,5 @@
 // Finds where an output settles against its loads, and which limit governs it.
-import ./load { Load, total_amps }
+import ./load { Load, highest_volts, total_amps }
 
 pub table Mode     | label: Str {
   constant_voltage | "CV"
@@ -15,16 +15,15 @@ pub const switched_off: Drive = Drive { volts: 0.0, limit: 0.0 }
 // The current is negative if the loads push it back into the output.
 pub data Point { mode: Mode, volts: F64, amps: F64 }
 
-// No load can push the terminals above this.
-const highest_volts = 100.0
-
-pub fn operating_point(drive: Drive, loads: [Load]) -> Point {
-  require 0.0 <= drive.volts <= 100.0, 0.0 <= drive.limit <= 100.0
+// Returns the point at the end of a step of this many seconds, or else at this instant.
+pub fn operating_point(drive: Drive, loads: [Load], seconds: F64 = 0.0) -> Point {
+  require 0.0 <= drive.volts <= highest_volts, drive.limit >= 0.0
 
   // An output holds its set voltage unless that would exceed its current limit.
-  claim (result.mode is :constant_voltage) == (total_amps(loads, drive.volts).abs() <= drive.limit)
+  claim (result.mode is :constant_voltage)
+    == (total_amps(loads, drive.volts, seconds).abs() <= drive.limit)
   claim if result.mode is :constant_voltage {
-    result.volts == drive.volts and result.amps == total_amps(loads, drive.volts)
+    result.volts == drive.volts and result.amps == total_amps(loads, drive.volts, seconds)
   } else {
     result.amps.abs() == drive.limit
   }
@@ -33,32 +32,32 @@ pub fn operating_point(drive: Drive, loads: [Load]) -> Point {
   claim result.amps.abs() <= drive.limit
   claim if result.amps > 0.0 { result.volts <= drive.volts }
 
-  wanted = total_amps(loads, drive.volts)
+  wanted = total_amps(loads, drive.volts, seconds)
   if wanted.abs() <= drive.limit {
     return Point { mode: :constant_voltage, volts: drive.volts, amps: wanted }
   }
 
   if wanted > 0.0 {
-    volts = volts_for(loads, drive.limit, 0.0, drive.volts)
+    volts = volts_for(loads, seconds, drive.limit, 0.0, drive.volts)
     Point { mode: :constant_current, volts, amps: drive.limit }
   } else {
-    volts = volts_for(loads, -drive.limit, drive.volts, highest_volts)
+    volts = volts_for(loads, seconds, -drive.limit, drive.volts, highest_volts)
     Point { mode: :constant_current, volts, amps: -drive.limit }
   }
 }
 
 // Returns the lowest voltage in the range at which the loads draw this current, by bisection.
-fn volts_for(loads: [Load], amps: F64, from: F64, to: F64) -> F64 {
-  require 0.0 <= from <= to <= 100.0
+fn volts_for(loads: [Load], seconds: F64, amps: F64, from: F64, to: F64) -> F64 {
+  require 0.0 <= from <= to <= highest_volts
   claim from <= result <= to
 
-  if total_amps(loads, from) >= amps { return from }
+  if total_amps(loads, from, seconds) >= amps { return from }
   var low = from, high = to
   loop {
     invariant from <= low <= high <= to
 
     middle = (low + high) / 2.0
-    if high - low <= 1e-12 or not (low < middle < high) { return high }
-    if total_amps(loads, middle) < amps { low = middle } else { high = middle }
+    if high - low <= 1e-15 or not (low < middle < high) { return high }
+    if total_amps(loads, middle, seconds) < amps { low = middle } else { high = middle }
   }
 }

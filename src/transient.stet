@@ -5,8 +5,8 @@ import ./regulator { Point }
 
 const tick = 1us
 
-// How far the middle of a step may be from the straight line between its ends, in volts or amps.
-// That bounds any peak that could hide inside a step.
+// How far the middle of a step may be from the straight line between its ends, in volts, amps or
+// percent. That bounds any peak that could hide inside a step.
 const tolerance = 2e-5
 
 // Runs the output until the span is over or it's due to trip, and returns how long that took.
@@ -90,11 +90,18 @@ fn Sample.after(self, step: Duration) -> Sample { Sample(@output.after(step)) }
 
 fn Sample.has_fault(self) -> Bool { @output.faults(@point).any(fault => fault is not none) }
 
+// The loads count too, since their currents may cancel at the terminals.
 fn bend(start: Sample, middle: Sample, end: Sample) -> F64 {
-  max(
+  var worst = max(
     off_line(start.point.volts, middle.point.volts, end.point.volts),
     off_line(start.point.amps, middle.point.amps, end.point.amps),
   )
+  (first, last) = (start.output.loads(), end.output.loads())
+  for at, load in middle.output.loads() {
+    worst = max(worst, off_line(first[at].stored(), load.stored(), last[at].stored()))
+  }
+
+  worst
 }
 
 fn off_line(start: F64, middle: F64, end: F64) -> F64 { (middle - (start + end) / 2.0).abs() }

@@ -62,6 +62,7 @@ const thermal_volts = 0.026
 
 // A smooth `max(excess, 0)`, which makes a diode exponential below its knee and resistive above it.
 fn past_knee(excess: F64) -> F64 {
+  if excess.abs() > 1.0 { return max(excess, 0.0) }  // The rest is under 1e-18 here, and is slow.
   max(excess, 0.0) + thermal_volts * (-excess.abs() / thermal_volts).exp().log1p()
 }
 

@@ -46,18 +46,39 @@ pub fn operating_point(drive: Drive, loads: [Load], seconds: F64 = 0.0) -> Point
   }
 }
 
-// Returns the lowest voltage in the range at which the loads draw this current, by bisection.
+// A voltage that has been tried, and how much more than the wanted current the loads drew at it.
+data Trial { volts: F64, excess: F64 }
+
+const precision = 1e-13  // in volts, and several times a float's spacing at the highest voltage
+
+// Returns the voltage in the range at which the loads draw this current. Most loads are straight
+// lines in pieces, so a secant usually lands on it. When secants stop closing in, it bisects.
 fn volts_for(loads: [Load], seconds: F64, amps: F64, from: F64, to: F64) -> F64 {
   require 0.0 <= from <= to <= highest_volts
   claim from <= result <= to
 
-  if total_amps(loads, from, seconds) >= amps { return from }
-  var low = from, high = to
-  loop {
-    invariant from <= low <= high <= to
+  var low = Trial { volts: from, excess: total_amps(loads, from, seconds) - amps }
+  if low.excess >= 0.0 { return from }
+  var high = Trial { volts: to, excess: total_amps(loads, to, seconds) - amps }
+  var previous = low, latest = high, earlier_move = F64.infinity()
+  while high.volts - low.volts > 2.0 * precision and high.excess > 0.0 {
+    invariant from <= low.volts <= to and from <= high.volts <= to
 
-    middle = (low + high) / 2.0
-    if high - low <= 1e-15 or not (low < middle < high) { return high }
-    if total_amps(loads, middle, seconds) < amps { low = middle } else { high = middle }
+    last_move = latest.volts - previous.volts
+    move = -latest.excess * last_move / (latest.excess - previous.excess)
+    secant = latest.volts + move
+    volts = if low.volts <= secant <= high.volts and move.abs() < earlier_move.abs() / 2.0 {
+      // Staying off the ends lets a trial land on the far side of the answer, and close the range.
+      secant.clamp(low.volts + precision, high.volts - precision)
+    } else {
+      (low.volts + high.volts) / 2.0
+    }
+
+    earlier_move = last_move
+    previous = latest
+    latest = Trial { volts, excess: total_amps(loads, volts, seconds) - amps }
+    if latest.excess < 0.0 { low = latest } else { high = latest }
   }
+
+  if -low.excess < high.excess { low.volts } else { high.volts }
 }

@@ -7,7 +7,7 @@ const tick = 1us
 
 // How far the middle of a step may be from the straight line between its ends, in volts, amps or
 // percent. That bounds any peak that could hide inside a step.
-const tolerance = 2e-5
+const tolerance = 1e-5
 
 // Runs the output until the span is over or it's due to trip, and returns how long that took.
 pub fn run_until_fault(edit output: Output, span: Duration) -> Duration {

@@ -1,0 +1,81 @@
+import ./channel { Channel, Control }
+import ./load { Load }
+import ./setting { Setting }
+
+type Volts = Int where 0 <= it <= 30
+type Amps = Int where 0 <= it <= 3
+type Small = Int where 1 <= it <= 9
+data Ramps { from_volts: Volts, to_volts: Volts, from_amps: Amps, to_amps: Amps, seconds: Small }
+
+fn ramped(from: Int, to: Int, seconds: Int) -> Control {
+  var setting = Setting.steady(F64(from))
+  setting.ramp_to(F64(to), seconds * 1s)
+  Control { setting, protection: 33.0 }
+}
+
+fn live_output(ramps: Ramps, take loads: List<Load>) -> Output {
+  voltage = ramped(ramps.from_volts, ramps.to_volts, ramps.seconds)
+  current = ramped(ramps.from_amps, ramps.to_amps, ramps.seconds)
+  Output { coupling: :series, is_on: true, channels: [Channel { voltage, current, loads }] }
+}
+
+// A plain model of a resistor beside a 1 F capacitor that has 1 ohm in series. It takes many equal
+// steps, and solves each by algebra. Returns the volts and amps after 5 s.
+fn plain_model(ramps: Ramps, ohms: F64, start_volts: F64) -> (F64, F64) {
+  steps = 50_000
+  var held = start_volts, volts = 0.0, amps = 0.0
+  for step in 0..=steps {
+    progress = min(5.0 * F64(step) / F64(steps) / F64(ramps.seconds), 1.0)
+    set_volts = F64(ramps.from_volts) + F64(ramps.to_volts - ramps.from_volts) * progress
+    limit = F64(ramps.from_amps) + F64(ramps.to_amps - ramps.from_amps) * progress
+    amps = (set_volts / ohms + (set_volts - held)).clamp(-limit, limit)
+    volts = (amps + held) / (1.0 / ohms + 1.0)
+    held += (volts - held) * 5.0 / F64(steps)
+  }
+
+  (volts, amps)
+}
+
+test "ramps into a capacitor agree with a plain model" (ramps: Ramps, ohms: Small, start: Volts) {
+  var output = live_output(ramps, [:resistor(F64(ohms)), :capacitor(1.0, 1.0, F64(start))])
+  expect run_until_fault(edit output, 5s) == 5s
+  (volts, amps) = plain_model(ramps, F64(ohms), F64(start))
+  expect output.point().volts.is_near(volts, 1e-3)
+  expect output.point().amps.is_near(amps, 1e-3)
+}
+
+test "a decay is right to the last digit shown, at any time scale" {
+  time_constant = each(10ms, 1s, 24h)
+  ohms = time_constant.float_seconds() * 1000.0
+  ramps = Ramps { from_volts: 0, to_volts: 0, from_amps: 0, to_amps: 0, seconds: 1 }
+  var output = live_output(ramps, [:resistor(ohms * 0.9), :capacitor(0.001, ohms * 0.1, 30.0)])
+  _ = run_until_fault(edit output, time_constant)
+  expect output.point().volts.is_near(27.0 * (-1.0).exp(), 5e-5)
+}
+
+test "a peak is found between loads whose currents cancel at first" {
+  ramps = Ramps { from_volts: 5, to_volts: 5, from_amps: 3, to_amps: 3, seconds: 1 }
+  var output = live_output(ramps, [:capacitor(0.001, 2.0, 10.0), :capacitor(0.002, 2.0, 0.0)])
+  output.channels[0].current.protection = each(0.6, 0.65)
+
+  // The current is 2.5 (e^(-t/4ms) - e^(-t/2ms)), which peaks at 0.625 A.
+  elapsed = run_until_fault(edit output, 1h)
+  if output.channels[0].current.protection < 0.625 {
+    expect (elapsed - 2043us).abs() <= 2us
+  } else {
+    expect elapsed == 1h
+  }
+}
+
+type Loads = List<Load> where it.size <= 3
+
+test "how often an output is measured doesn't change what it does" (ramps: Ramps, loads: Loads) {
+  set_time_limit(120s)
+  var ignored = live_output(ramps, loads), watched = live_output(ramps, loads)
+  var watched_time = 0s
+  ignored_time = run_until_fault(edit ignored, 10s)
+  for _ in 0..20 { watched_time += run_until_fault(edit watched, 500ms) }
+  expect (ignored_time - watched_time).abs() <= 1ms
+  expect ignored.point().volts.is_near(watched.point().volts, 1e-3)
+  expect ignored.point().amps.is_near(watched.point().amps, 1e-3)
+}

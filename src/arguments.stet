@@ -1,6 +1,7 @@
 // Reads a command's arguments in order. Every number is checked against its range here.
 import ./channel { ChannelId, channel_count, channel_name }
 import ./errors { Code }
+import ./setting { Span }
 
 pub type Arguments { words: List<Str>, read_count: Size = 0 }
 
@@ -45,7 +46,7 @@ pub fn Arguments.number(edit self, low: F64, high: F64) -> F64 {
 const max_seconds = 1e6  // over eleven days
 
 // Reads a number of seconds, to the nearest microsecond.
-pub fn Arguments.duration(edit self) -> Duration {
+pub fn Arguments.duration(edit self) -> Span {
   micros = (@number(0.0, max_seconds) * 1e6).round().to_int() else panic("it's in range")
   micros * 1us
 }

@@ -3,7 +3,7 @@ import ./arguments { Arguments }
 import ./channel { ChannelId, Quantity, channel_count }
 import ./errors { Code }
 import ./load { Battery, Load, Ohms, highest_volts }
-import ./setting { Level }
+import ./setting { Level, Span }
 import ./switchboard { Coupling, Group }
 
 pub type Command =
@@ -13,7 +13,7 @@ pub type Command =
   | clear_errors
   | next_error
   | count_errors
-  | ramp(ChannelId, Quantity, Level, Duration)
+  | ramp(ChannelId, Quantity, Level, Span)
   | get_ramp(ChannelId, Quantity)
   | get(ChannelId, Quantity)
   | set_protection(ChannelId, Quantity, Level)
@@ -35,7 +35,7 @@ pub type Command =
   | list_loads(ChannelId)
   | pause(Bool)
   | get_pause
-  | advance(Duration)
+  | advance(Span)
   | get_time
 
 // A keyword may be written in full, or as just its capitals.

@@ -4,6 +4,7 @@ import ./command { Command }
 import ./errors { Entry, ErrorQueue }
 import ./load { Load }
 import ./regulator { Point }
+import ./setting { Span }
 import ./supply { Supply }
 import ./switchboard { Group }
 
@@ -48,7 +49,7 @@ fn Instrument.catch_up(edit self, now: MonotonicTime) {
   @last_seen = now
 }
 
-fn Instrument.advance(edit self, span: Duration) {
+fn Instrument.advance(edit self, span: Span) {
   for trip in @supply.advance(span) {
     detail = "{channel_name(trip.id)} at {seconds_text(trip.time)} s"
     @errors.push(Entry { code: trip.cause.trip_code, detail })
@@ -56,6 +57,9 @@ fn Instrument.advance(edit self, span: Duration) {
 }
 
 fn Instrument.run(edit self, request: Command) -> Text? {
+  // A command that's refused changes nothing.
+  claim if fails { identical(self, old self) }
+
   match request {
     :identify => return "Stet,Bench Power Supply,0,1.0"
     :sync => return "1"

@@ -3,6 +3,8 @@
 // In volts or amps.
 pub type Level = F64 where 0.0 <= it <= 33.0
 
+pub type Span = Duration where it >= 0s
+
 pub type Setting {
   pub readonly from: Level,
   pub readonly target: Level,
@@ -15,9 +17,7 @@ pub fn Setting.steady(level: Level) -> Setting {
 }
 
 // Starts a straight line from the present level, in place of any ramp that's under way.
-pub fn Setting.ramp_to(edit self, target: Level, duration: Duration) {
-  require duration >= 0s
-
+pub fn Setting.ramp_to(edit self, target: Level, duration: Span) {
   self = Setting { from: @level(), target, duration, time_left: duration }
 }
 
@@ -32,8 +32,4 @@ pub fn Setting.level(self) -> Level {
   exact.clamp(min(@from, @target), max(@from, @target))  // Rounding may carry it past an end.
 }
 
-pub fn Setting.advance(edit self, span: Duration) {
-  require span >= 0s
-
-  @time_left -= min(span, @time_left)
-}
+pub fn Setting.advance(edit self, span: Span) { @time_left -= min(span, @time_left) }

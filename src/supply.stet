@@ -4,7 +4,7 @@ import ./errors { Code }
 import ./load { Load }
 import ./output { Output, common_quantity }
 import ./regulator { Point }
-import ./setting { Level }
+import ./setting { Level, Span }
 import ./switchboard { Group, Switchboard, group_of }
 import ./transient
 
@@ -30,13 +30,7 @@ pub fn Supply.reset(edit self) {
 }
 
 // Moves a setting to the target in this much time, which is 0 for a plain change.
-pub fn Supply.ramp(
-  edit self,
-  id: ChannelId,
-  quantity: Quantity,
-  target: Level,
-  duration: Duration,
-) {
+pub fn Supply.ramp(edit self, id: ChannelId, quantity: Quantity, target: Level, duration: Span) {
   for each in @sharing(id, quantity) {
     @channels[each].control(quantity).setting.ramp_to(target, duration)
   }
@@ -102,7 +96,7 @@ pub data Trip { time: Duration, id: ChannelId, cause: Quantity }
 
 // Lets time pass, and returns the trips in the order that they happened. Even if the span is 0, it
 // trips any channel that's over a protection level now.
-pub fn Supply.advance(edit self, span: Duration) -> List<Trip> {
+pub fn Supply.advance(edit self, span: Span) -> List<Trip> {
   var trips = List<Trip>()
   for id in 0..channel_count {
     // Outputs don't affect each other, so each is run by itself, when its first channel comes up.
@@ -113,7 +107,7 @@ pub fn Supply.advance(edit self, span: Duration) -> List<Trip> {
   trips.sorted_by(trip => trip.time)
 }
 
-fn Supply.advance_output(edit self, id: ChannelId, span: Duration) -> List<Trip> {
+fn Supply.advance_output(edit self, id: ChannelId, span: Span) -> List<Trip> {
   members = @board.partners(id)
   var whole = @output(id), trips = List<Trip>()
   elapsed = transient.run_until_fault(edit whole, span)

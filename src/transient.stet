@@ -2,6 +2,7 @@
 import ./channel { Quantity }
 import ./output { Output }
 import ./regulator { Point }
+import ./setting { Span }
 
 const tick = 1us
 
@@ -10,9 +11,7 @@ const tick = 1us
 const tolerance = 1e-5
 
 // Runs the output until the span is over or it's due to trip, and returns how long that took.
-pub fn run_until_fault(edit output: Output, span: Duration) -> Duration {
-  require span >= 0s
-
+pub fn run_until_fault(edit output: Output, span: Span) -> Duration {
   var elapsed = 0s, step = span, start = Sample(output)
   while elapsed < span and not start.has_fault() {
     length = min(step, min(span - elapsed, longest_step(start.output)))

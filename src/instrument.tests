@@ -242,6 +242,21 @@ test "an output sinks current from a higher battery, up to its limit" {
   expect bench.ask("CURR:PROT CH1,0.9;OUTP:PROT:TRIP? CH1;MEAS? CH1") == "OCP;12.0000,0.0000,OFF"
 }
 
+test "a battery's excess over a series stack's setting falls on its channels evenly" {
+  var bench = bench_after("JOIN SER,CH1,CH2;LOAD:BATT CH1,48,48,10,2,50;VOLT CH1,2")
+  expect bench.ask("MEAS? CH1;MEAS? CH2") == "24.0000,0.0000,OFF;24.0000,0.0000,OFF"
+  expect bench.ask("OUTP CH1,ON;MEAS? CH1;MEAS? CH2") == "24.0000,-1.0000,CC;22.0000,-1.0000,CC"
+}
+
+test "a peak in one channel's share of a series stack trips" {
+  // The stack falls from 30 V to 0 as CH1's share of it rises, so CH1 peaks at 7.5 V.
+  var bench = bench_after("JOIN SER,CH1,CH2;LOAD:RES CH1,10;CURR CH1,3;VOLT CH2,30;OUTP CH1,ON")
+  seconds = each(7, 10, 13)
+  _ = bench.ask("VOLT:RAMP CH1,30,{seconds};VOLT:PROT CH1,7.49995")
+  _ = bench.ask("VOLT:RAMP CH2,0,{seconds};CURR:RAMP CH1,0,{seconds};SIM:ADV 0.07;SIM:ADV 100")
+  expect bench.ask("OUTP:PROT:TRIP? CH1") == "OVP"
+}
+
 test "a trip is found even if a microsecond's change is too small for a float" {
   var bench = bench_after("LOAD:CAP CH1,1e4,1,10;CURR CH1,1e-6;VOLT CH1,20;VOLT:PROT CH1,10.00005")
   expect bench.ask("OUTP CH1,ON;SIM:ADV 4e5;OUTP? CH1;SIM:ADV 2e5;OUTP? CH1") == "1;0"

@@ -24,7 +24,7 @@ fn Output.drive(self) -> Drive {
   Drive { volts: @setting(:voltage), limit: @setting(:current) }
 }
 
-pub fn Output.loads(self) -> List<Load> { @channels.flat_map(each => copy each.loads) }
+fn Output.loads(self) -> List<Load> { @channels.flat_map(each => copy each.loads) }
 
 pub fn Output.point(self) -> Point { operating_point(@drive(), @loads()) }
 
@@ -33,14 +33,19 @@ pub fn Output.point(self) -> Point { operating_point(@drive(), @loads()) }
 // together.
 pub fn Output.reading(self, channel: Channel, whole: Point) -> Point {
   match @coupling {
-    :series => Point { ..whole, volts: whole.volts * @share(channel, :voltage) }
+    :series => {
+      // Whatever the loads add above the set voltage falls on the channels evenly.
+      driven = min(whole.volts, @drive().volts)
+      added = (whole.volts - driven) / F64(@channels.size)
+      Point { ..whole, volts: driven * @share(channel, :voltage) + added }
+    }
     :parallel => Point { ..whole, amps: whole.amps * @share(channel, :current) }
   }
 }
 
 fn Output.share(self, channel: Channel, quantity: Quantity) -> F64 {
   total = @setting(quantity)
-  if total == 0.0 { 1.0 / F64(@channels.size) } else { channel.level(quantity) / total }
+  if total == 0.0 { 0.0 } else { channel.level(quantity) / total }
 }
 
 // Returns the protection that each channel would trip at this point. Only a live output can trip.

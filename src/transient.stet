@@ -89,18 +89,26 @@ fn Sample.after(self, step: Duration) -> Sample { Sample(@output.after(step)) }
 
 fn Sample.has_fault(self) -> Bool { @output.faults(@point).any(fault => fault is not none) }
 
-// The loads count too, since their currents may cancel at the terminals.
+// Returns the numbers that a step has to follow. Protection goes by each channel's own reading. The
+// loads count too, since their currents may cancel at the terminals.
+fn Sample.traces(self) -> List<F64> {
+  var traces = List<F64>()
+  for channel in @output.channels {
+    reading = @output.reading(channel, @point)
+    traces.extend([reading.volts, reading.amps])
+    for load in channel.loads { traces.push(load.stored()) }
+  }
+
+  traces
+}
+
+// Returns how far the middle of a step is from the straight line between its ends.
 fn bend(start: Sample, middle: Sample, end: Sample) -> F64 {
-  var worst = max(
-    off_line(start.point.volts, middle.point.volts, end.point.volts),
-    off_line(start.point.amps, middle.point.amps, end.point.amps),
-  )
-  (first, last) = (start.output.loads(), end.output.loads())
-  for at, load in middle.output.loads() {
-    worst = max(worst, off_line(first[at].stored(), load.stored(), last[at].stored()))
+  (first, last) = (start.traces(), end.traces())
+  var worst = 0.0
+  for at, trace in middle.traces() {
+    worst = max(worst, (trace - (first[at] + last[at]) / 2.0).abs())
   }
 
   worst
 }
-
-fn off_line(start: F64, middle: F64, end: F64) -> F64 { (middle - (start + end) / 2.0).abs() }

@@ -1,0 +1,79 @@
+// Checks the built server for what a simulation can't show: real sockets, the real clock, and the
+// speed of the largest circuit.
+import exec
+import net
+import settings
+import tasks
+import server/listener
+
+fn main() {
+  program = Env.get("PROGRAM") else panic("PROGRAM isn't set")
+  port = settings.port("PORT") else panic("PORT isn't set")
+  command = exec.any_program(program, ["--listen", "127.0.0.1:{port}"])
+  :started(server) = exec.start(command, exec.Start { output: :pipe, error: :inherit })
+    else panic("the server didn't start")
+  if Exec.stream(server, :output)?.next() is none { panic("the server didn't start") }
+
+  socket = net.connect("127.0.0.1", port)
+  var script = listener.wrap_outgoing(socket.id(), 30s)
+  check_real_clock(edit script)
+  check_many_clients(edit script, port)
+  check_largest_circuit(edit script)
+
+  if exec.stop(server, :term, 10s) is not :exited(0) { panic("the server didn't stop cleanly") }
+}
+
+fn ask(edit script: listener.Connection, line: Str) -> Text {
+  script.send("{line}\n")
+  script.read_line(1 << 20).utf8_lossy()
+}
+
+fn check_reply(edit script: listener.Connection, line: Str, wanted: Str) {
+  reply = ask(edit script, line)
+  if reply != wanted { panic("{line} got {reply}, and not {wanted}") }
+}
+
+fn check_real_clock(edit script: listener.Connection) {
+  check_reply(edit script, "VOLT:PROT CH1,5;VOLT:RAMP CH1,10,0.2;OUTP CH1,ON;OUTP? CH1", "1")
+  _ = tasks.sleep(300ms)
+  check_reply(edit script, "OUTP:PROT:TRIP? CH1;VOLT? CH1;*RST;*CLS", "OVP;10.0000")
+}
+
+// Each of a full queue's errors goes to exactly one client.
+fn check_many_clients(edit script: listener.Connection, port: net.Port) {
+  count = 256
+  for number in 0..count { script.send("E{number}\n") }
+  check_reply(edit script, "SYST:ERR:COUN?", "{count}")
+
+  var clients = List<net.Conn>(), replies = Set<Text>()
+  for _ in 0..count { clients.push(net.connect("127.0.0.1", port)) }
+  for client in clients { client.add("SYST:ERR?\n".bytes) }
+  for client in clients {
+    var reader = listener.wrap_outgoing(client.id(), 30s)
+    replies.add(reader.read_line(100).utf8_lossy())
+  }
+
+  for number in 0..count {
+    if not replies.has("-113,\"Undefined header;E{number}\"") { panic("error {number} was lost") }
+  }
+}
+
+// Three channels in series, with every load that fits, and time constants that span many decades.
+fn check_largest_circuit(edit script: listener.Connection) {
+  script.send("SIM:PAUS ON;JOIN SER,CH1,CH2,CH3;CURR CH1,3\n")
+  for number in 0..12 {
+    name = "CH{number / 4 + 1}"
+    script.send("LOAD:CAP {name},1e{number - 9},0.01,{8 * number};LOAD:RES {name},1080\n")
+    script.send("LOAD:BATT {name},{number + 1},{8 * number + 2},0.01,{number + 1},50\n")
+    script.send("LOAD:DIOD {name},{number / 2 + 95},1\n")
+  }
+
+  script.send("VOLT:RAMP CH1,30,10;VOLT:RAMP CH2,30,10;VOLT:RAMP CH3,30,10;OUTP CH1,ON\n")
+  check_reply(edit script, "SIM:ADV 1e6;MEAS:TOT? CH1", "90.0000,1.0000,CV")
+  check_reply(edit script, "OUTP CH1,OFF;SIM:ADV 1e6;MEAS:TOT? CH1", "0.0000,0.0000,OFF")
+
+  // The longest line, asking for the longest replies.
+  replies = ask(edit script, "LOAD? CH1;".repeat(102).pad_end(1024))
+  if replies.count("BATT") != 4 * 102 { panic("some loads weren't listed") }
+  check_reply(edit script, "SYST:ERR?", `0,"No error"`)
+}

@@ -242,10 +242,17 @@ test "an output sinks current from a higher battery, up to its limit" {
   expect bench.ask("CURR:PROT CH1,0.9;OUTP:PROT:TRIP? CH1;MEAS? CH1") == "OCP;12.0000,0.0000,OFF"
 }
 
-test "a battery's excess over a series stack's setting falls on its channels evenly" {
+test "a battery's excess over a series stack's setting falls on its lowest channels" {
   var bench = bench_after("JOIN SER,CH1,CH2;LOAD:BATT CH1,48,48,10,2,50;VOLT CH1,2")
   expect bench.ask("MEAS? CH1;MEAS? CH2") == "24.0000,0.0000,OFF;24.0000,0.0000,OFF"
-  expect bench.ask("OUTP CH1,ON;MEAS? CH1;MEAS? CH2") == "24.0000,-1.0000,CC;22.0000,-1.0000,CC"
+  expect bench.ask("OUTP CH1,ON;MEAS? CH1;MEAS? CH2") == "23.0000,-1.0000,CC;23.0000,-1.0000,CC"
+  expect bench.ask("VOLT CH1,30;MEAS? CH1;MEAS? CH2") == "30.0000,-1.0000,CC;16.0000,-1.0000,CC"
+}
+
+test "turning down one channel of a charged series stack doesn't trip the others" {
+  var bench = bench_after("JOIN SER,CH1,CH2,CH3;LOAD:CAP CH1,1,1,90;VOLT CH1,30;VOLT CH2,30")
+  expect bench.ask("VOLT CH3,30;OUTP CH1,ON;VOLT CH1,0;MEAS:VOLT? CH1;MEAS:VOLT? CH2")
+    == "29.0000;30.0000"
 }
 
 test "a peak in one channel's share of a series stack trips" {

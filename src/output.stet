@@ -33,14 +33,24 @@ pub fn Output.point(self) -> Point { operating_point(@drive(), @loads()) }
 // together.
 pub fn Output.reading(self, channel: Channel, whole: Point) -> Point {
   match @coupling {
-    :series => {
-      // Whatever the loads add above the set voltage falls on the channels evenly.
-      driven = min(whole.volts, @drive().volts)
-      added = (whole.volts - driven) / F64(@channels.size)
-      Point { ..whole, volts: driven * @share(channel, :voltage) + added }
-    }
+    :series => Point { ..whole, volts: @series_volts(channel, whole.volts) }
     :parallel => Point { ..whole, amps: whole.amps * @share(channel, :current) }
   }
+}
+
+fn Output.series_volts(self, channel: Channel, whole_volts: F64) -> F64 {
+  if not @is_on { return whole_volts / F64(@channels.size) }
+  if whole_volts <= @setting(:voltage) { return whole_volts * @share(channel, :voltage) }
+
+  // The loads hold the stack above its setting. That lifts the lowest channels to a common floor,
+  // so that turning one channel down doesn't push its voltage onto a higher one.
+  var floor = whole_volts, rest = whole_volts
+  for at, level in @channels.map(each => F64(each.level(:voltage))).sorted_by(level => -level) {
+    floor = min(floor, rest / F64(@channels.size - at))
+    rest -= level
+  }
+
+  max(channel.level(:voltage), floor)
 }
 
 fn Output.share(self, channel: Channel, quantity: Quantity) -> F64 {

@@ -22,3 +22,28 @@
 5. An output that goes over a protection level trips, whether or not anyone is measuring it.
 6. Errors are read back once each, oldest first.
 7. A command that's refused changes nothing but the error queue.
+
+## Other rules
+- A line may have 1,024 bytes. A longer one queues error -363 and closes the connection.
+- A connection is closed after 48 hours of silence. Closing one leaves the outputs as they are.
+- Each command after a semicolon is spelled from its start, where SCPI would carry on from the last.
+- The queue holds 256 errors. Then one -350 stands for all those that were lost.
+- A channel takes 16 loads. Ohms are from 0.001 to 1e9, farads from 1e-12 to 1e4, amp hours from
+  0.001 to 1e4, a load's volts up to 100, and a diode's knee at least 0.1 V.
+- A ramp or an advance takes up to 1e6 s. Time is counted in microseconds, so a transient that's
+  over in a few milliseconds or less is only approximate.
+- A ramp runs whether or not its output is on, even after a trip. A new setting or ramp replaces it.
+- An output that's off passes no current, but its loads still act on each other, and it measures
+  their voltage. A current that flows into an output is negative.
+- Past empty or full, a battery's voltage runs away within one percent, to 0 V or to 100 V.
+- Only a live channel trips, at once, when its own reading is over the level by more than 1e-6. So
+  an inrush trips, and a current that's held exactly at the level doesn't. If both levels are passed
+  at once, it's an overvoltage.
+- There's one joined group at most, and a new join replaces it. The setting that its channels share
+  starts at the lowest of theirs, which stops any ramp of it. They keep it when they're separated.
+- Joined channels divide the other quantity in proportion to their settings. In series, any voltage
+  that the loads add above the set one lifts the lowest channels first. A stack that's off
+  divides its voltage evenly.
+- A trip stays with its channel: a new partner can't be switched on, and a separated one can.
+- Other clients wait while a line runs, which can take most of a second for each advance of the largest
+  circuit. A line that computes for 10 s is undone, and its connection is reset.

@@ -104,6 +104,15 @@ test "a reset restores the settings, and leaves the loads" {
   expect bench.ask("VOLT? CH3;CURR? CH3;OUTP? CH3;LOAD? CH3") == `0.0000;1.0000;0;"RES 10"`
 }
 
+test "a reset leaves the unread errors, the time and the pause" {
+  var bench = bench_after("SIM:PAUS ON;SIM:ADV 5")
+  _ = bench.ask("FIRST")
+  _ = bench.ask("SECOND")
+  expect bench.ask("*RST;SIM:TIME?;SIM:PAUS?;SYST:ERR:COUN?") == "5.000000;1;2"
+  expect bench.ask("SYST:ERR?;SYST:ERR?")
+    == `-113,"Undefined header;FIRST";-113,"Undefined header;SECOND"`
+}
+
 test "in series the voltages add, under one current limit" {
   var bench = bench_after("VOLT CH1,30;CURR CH1,2;VOLT CH3,10;LOAD:RES CH1,80;JOIN SERIES,CH3,CH1")
   expect bench.ask("JOIN?;CURR? CH1;CURR? CH3") == "SER,CH1,CH3;1.0000;1.0000"
@@ -119,6 +128,12 @@ test "in parallel the current limits add, at one voltage" {
   expect bench.ask("MEAS? CH1;MEAS? CH2") == "6.0000,2.4000,CV;6.0000,0.8000,CV"
   expect bench.ask("VOLT CH2,20;MEAS:TOT? CH2;MEAS? CH1") == "7.5000,5.0000,CC;7.5000,3.0000,CC"
   expect bench.ask("OUTP CH3,OFF;SEP;JOIN?;OUTP CH3,ON;MEAS? CH3") == "NONE;3.0000,1.0000,CC"
+}
+
+test "taking loads off a joined channel leaves its partners' loads" {
+  var bench = bench_after("JOIN {each("SER", "PAR")},CH1,CH2,CH3;LOAD:RES CH1,1;LOAD:RES CH2,2")
+  expect bench.ask("LOAD:RES CH3,3;{each("LOAD:CLE CH2", "LOAD:REM CH2,1")};LOAD? CH2") == "NONE"
+  expect bench.ask("LOAD? CH1;LOAD? CH3") == `"RES 1";"RES 3"`
 }
 
 test "channels can't be joined or separated while live" {
@@ -240,6 +255,27 @@ test "an output sinks current from a higher battery, up to its limit" {
   expect bench.ask("MEAS? CH1;VOLT CH1,5;MEAS? CH1") == "11.0000,-0.5000,CV;10.0000,-1.0000,CC"
   expect bench.ask("CURR CH1,0;MEAS? CH1;CURR CH1,1") == "12.0000,0.0000,CC"
   expect bench.ask("CURR:PROT CH1,0.9;OUTP:PROT:TRIP? CH1;MEAS? CH1") == "OCP;12.0000,0.0000,OFF"
+}
+
+test "parallel channels each show their share of a battery's current as negative" {
+  var bench = bench_after("JOIN PAR,CH1,CH2;CURR CH1,3;LOAD:BATT CH2,12,12,100,1,50;VOLT CH1,10")
+  expect bench.ask("OUTP CH1,ON;MEAS? CH1;MEAS? CH2") == "10.0000,-1.5000,CV;10.0000,-0.5000,CV"
+  expect bench.ask("VOLT CH1,5;MEAS? CH1;MEAS? CH2") == "8.0000,-3.0000,CC;8.0000,-1.0000,CC"
+  expect bench.ask("MEAS:TOT? CH2;MEAS:CURR? CH2") == "8.0000,-4.0000,CC;-1.0000"
+}
+
+test "a current that rounds to nothing is shown without a sign" {
+  var bench = bench_after("LOAD:CAP CH1,1,1e6,5;OUTP CH1,ON")
+  expect bench.ask("MEAS? CH1") == "0.0000,0.0000,CV"
+}
+
+test "a load charges alike on any channel of a group" {
+  name = each("CH1", "CH2", "CH3")
+  var bench = bench_after("JOIN {each("SER", "PAR")},CH1,CH2,CH3;CURR CH2,0;CURR CH3,0;CURR CH1,1")
+  _ = bench.ask("VOLT CH1,10;LOAD:CAP {name},1,0.1;OUTP CH1,ON")
+  expect bench.ask("SIM:ADV 5;LOAD? {name}") == `"CAP 1,0.1,5.0000"`
+  _ = bench.ask("LOAD:CLE {name};LOAD:BATT {name},3,4.2,2,0.12,0")
+  expect bench.ask("SIM:ADV 3600;LOAD? {name}") == `"BATT 3,4.2,2,0.12,50.0000"`
 }
 
 test "a battery's excess over a series stack's setting falls on its lowest channels" {

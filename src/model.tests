@@ -1,15 +1,29 @@
-// A plain model of the supply with resistors on it, written from README.md. Whole volts, half amps
-// and 4-ohm resistors make ties common.
+// A plain model of the supply, written from README.md and NOTES.md. It has no diodes, so it finds
+// each operating point by algebra. Whole volts, half amps and few resistances make ties common.
 import ./instrument { Instrument }
 
 type Id = Int where 0 <= it <= 2
 type Volts = Int where 0 <= it <= 6
 type HalfAmps = Int where 0 <= it <= 3
 type Place = Int where 1 <= it <= 3
+type Seconds = Int where 1 <= it <= 3
+type Quarters = Int where 0 <= it <= 4  // of a second
+
+// Each load is a voltage behind a resistance. A resistor's stays at 0. The battery runs from 0 V
+// to 25 V, and no output here can take it past either end.
+table Kind  | label: Str | ohms: F64 | volts_per_coulomb: F64 {
+  resistor  | "RES"      | 4.0       | 0.0
+  capacitor | "CAP"      | 2.0       | 1.0
+  battery   | "BATT"     | 2.0       | 0.5555555555555556
+}
+
+data ModelLoad { kind: Kind, volts: F64 }
 
 type Action =
   | set_volts(Id, Volts)
   | set_limit(Id, HalfAmps)
+  | ramp_volts(Id, Volts, Seconds)
+  | ramp_limit(Id, HalfAmps, Seconds)
   | protect_volts(Id, Volts)
   | protect_amps(Id, HalfAmps)
   | switch_on(Id)
@@ -18,27 +32,55 @@ type Action =
   | join(is_series: Bool, left_out: Id?)
   | separate
   | add_resistor(Id)
+  | add_capacitor(Id, Volts)
+  | add_battery(Id, Volts)
   | remove_load(Id, Place)
   | clear_loads(Id)
+  | pause(Bool)
   | reset
   | misspell
   | read_error
   | clear_errors
 
+data Knob { level: F64, target: F64 = 0.0, seconds_left: F64 = 0.0 }
+
+fn Knob.turn(edit self, target: F64, seconds: Int) {
+  self = Knob {
+    level: if seconds == 0 { target } else { @level },
+    target,
+    seconds_left: F64(seconds),
+  }
+}
+
+fn Knob.pass(edit self, seconds: F64) {
+  if @seconds_left == 0.0 { return }
+  @level += (@target - @level) * seconds / @seconds_left
+  @seconds_left -= seconds
+}
+
 data ModelChannel {
-  volts: F64 = 0.0,
-  limit: F64 = 1.0,
+  volts: Knob = Knob { level: 0.0 },
+  limit: Knob = Knob { level: 1.0 },
   max_volts: F64 = 33.0,
   max_amps: F64 = 3.3,
-  resistors: Int = 0,
+  loads: List<ModelLoad> = [],
   is_on: Bool = false,
   is_joined: Bool = false,
   trip: Text = "NONE",
 }
 
-type ModelError = refusal(number: Int, command: Text) | trip(number: Int, id: Int) | overflow
+type ModelError =
+  | refusal(number: Int, command: Text)
+  | trip(number: Int, id: Int, time: F64)
+  | overflow
 
-data Model { channels: List<ModelChannel>, is_series: Bool = true, errors: List<ModelError> = [] }
+data Model {
+  channels: List<ModelChannel>,
+  is_series: Bool = true,
+  errors: List<ModelError> = [],
+  time: F64 = 0.0,
+  is_paused: Bool = false,
+}
 
 fn Model.report(edit self, take error: ModelError) {
   if @errors.size < 256 {
@@ -52,18 +94,57 @@ fn Model.partners(self, id: Int) -> List<Int> {
   [0, 1, 2].filter(other => other == id or (@channels[id].is_joined and @channels[other].is_joined))
 }
 
-fn Model.reading(self, id: Int) -> (F64, F64, Text) {
-  own = @channels[id]
-  if not own.is_on { return (0.0, 0.0, "OFF") }
-  group = @partners(id).map(other => @channels[other])
-  volts = if @is_series { group.sum(each => each.volts) } else { own.volts }
-  limit = if @is_series { own.limit } else { group.sum(each => each.limit) }
-  amps = volts * F64(group.sum(each => each.resistors)) / 4.0
-  if amps > limit { return (own.volts * limit / amps, own.limit, "CC") }
-  (own.volts, if amps == 0.0 { 0.0 } else { own.limit * amps / limit }, "CV")
+// A whole output: what it's set to, the current that its loads want there, and where it settles.
+data Whole { set_volts: F64, limit: F64, wanted: F64, volts: F64, amps: F64 }
+
+fn Model.whole(self, id: Int) -> Whole {
+  var set_volts = 0.0, limit = 0.0, siemens = 0.0, short_circuit_amps = 0.0
+  for other in @partners(id) {
+    channel = @channels[other]
+    if channel.is_on and (other == id or @is_series) { set_volts += channel.volts.level }
+    if channel.is_on and (other == id or not @is_series) { limit += channel.limit.level }
+    for load in channel.loads {
+      siemens += 1.0 / load.kind.ohms
+      short_circuit_amps += load.volts / load.kind.ohms
+    }
+  }
+
+  wanted = set_volts * siemens - short_circuit_amps
+  amps = wanted.clamp(-limit, limit)
+  volts = if amps == wanted { set_volts } else { (amps + short_circuit_amps) / siemens }
+  Whole { set_volts, limit, wanted, volts, amps }
+}
+
+// Returns the channel's own volts and amps.
+fn Model.reading(self, id: Int) -> (F64, F64) {
+  (own, whole) = (@channels[id], @whole(id))
+  if not @is_series {
+    return (
+      whole.volts,
+      if whole.amps == 0.0 { 0.0 } else { own.limit.level * whole.amps / whole.limit },
+    )
+  }
+
+  if not own.is_on { return (whole.volts / F64(@partners(id).size), 0.0) }
+  if whole.volts < whole.set_volts {
+    return (own.volts.level * whole.volts / whole.set_volts, whole.amps)
+  }
+
+  // Any excess fills up the lowest channels, as water would.
+  levels = @partners(id).map(other => @channels[other].volts.level).sorted()
+  var surface = levels[0] + (whole.volts - whole.set_volts)
+  for at in 1..levels.size {
+    if surface > levels[at] { surface = (surface * F64(at) + levels[at]) / F64(at + 1) }
+  }
+
+  (max(own.volts.level, surface), whole.amps)
 }
 
 fn name(id: Int) -> Text { "CH{id + 1}" }
+
+fn flag(is_set: Bool) -> Text {
+  if is_set { "1" } else { "0" }
+}
 
 fn all_but(left_out: Id?) -> List<Int> { [0, 1, 2].filter(id => left_out != id) }
 
@@ -75,6 +156,8 @@ fn Action.command(self) -> Text {
   match self {
     :set_volts(id, volts) => "VOLT {name(id)},{volts}"
     :set_limit(id, halves) => "CURR {name(id)},{F64(halves) / 2.0}"
+    :ramp_volts(id, volts, seconds) => "VOLT:RAMP {name(id)},{volts},{seconds}"
+    :ramp_limit(id, halves, seconds) => "CURR:RAMP {name(id)},{F64(halves) / 2.0},{seconds}"
     :protect_volts(id, volts) => "VOLT:PROT {name(id)},{volts}"
     :protect_amps(id, halves) => "CURR:PROT {name(id)},{F64(halves) / 2.0}"
     :switch_on(id) => "OUTP {name(id)},ON"
@@ -83,8 +166,11 @@ fn Action.command(self) -> Text {
     :join(is_series, left_out) => "JOIN {group_text(is_series, all_but(left_out))}"
     :separate => "SEP"
     :add_resistor(id) => "LOAD:RES {name(id)},4"
+    :add_capacitor(id, volts) => "LOAD:CAP {name(id)},1,2,{volts}"
+    :add_battery(id, volts) => "LOAD:BATT {name(id)},0,25,0.0125,2,{4 * volts}"
     :remove_load(id, place) => "LOAD:REM {name(id)},{place}"
     :clear_loads(id) => "LOAD:CLE {name(id)}"
+    :pause(is_paused) => "SIM:PAUS {flag(is_paused)}"
     :reset => "*RST"
     :misspell => "OOPS"
     :read_error => "SYST:ERR?"
@@ -96,12 +182,10 @@ type Refused { number: Int }
 
 fn Model.apply(edit self, action: Action) {
   match action {
-    :set_volts(id, volts) => for other in @partners(id) {
-      if other == id or not @is_series { @channels[other].volts = F64(volts) }
-    }
-    :set_limit(id, halves) => for other in @partners(id) {
-      if other == id or @is_series { @channels[other].limit = F64(halves) / 2.0 }
-    }
+    :set_volts(id, volts) => @turn_volts(id, volts, 0)
+    :set_limit(id, halves) => @turn_limit(id, halves, 0)
+    :ramp_volts(id, volts, seconds) => @turn_volts(id, volts, seconds)
+    :ramp_limit(id, halves, seconds) => @turn_limit(id, halves, seconds)
     :protect_volts(id, volts) => @channels[id].max_volts = F64(volts)
     :protect_amps(id, halves) => @channels[id].max_amps = F64(halves) / 2.0
     :switch_on(id) => {
@@ -115,20 +199,37 @@ fn Model.apply(edit self, action: Action) {
     :clear(id) => for other in @partners(id) { @channels[other].trip = "NONE" }
     :join(is_series, left_out) => @rewire(is_series, all_but(left_out))
     :separate => @rewire(true, [])
-    :add_resistor(id) => {
-      if @channels[id].resistors == 16 { fail Refused { number: 101 } }
-      @channels[id].resistors += 1
-    }
+    :add_resistor(id) => @add_load(id, :resistor, 0)
+    :add_capacitor(id, volts) => @add_load(id, :capacitor, volts)
+    :add_battery(id, volts) => @add_load(id, :battery, volts)
     :remove_load(id, place) => {
-      if place > @channels[id].resistors { fail Refused { number: 102 } }
-      @channels[id].resistors -= 1
+      if place > @channels[id].loads.size { fail Refused { number: 102 } }
+      @channels[id].loads.remove(place - 1)
     }
-    :clear_loads(id) => @channels[id].resistors = 0
-    :reset => @channels = @channels.map(each => ModelChannel { resistors: each.resistors })
+    :clear_loads(id) => @channels[id].loads.clear()
+    :pause(is_paused) => @is_paused = is_paused
+    :reset => @channels = @channels.map(each => ModelChannel { loads: each.loads })
     :misspell => fail Refused { number: -113 }
     :read_error => if not @errors.is_empty() { @errors.remove(0) }
     :clear_errors => @errors.clear()
   }
+}
+
+fn Model.turn_volts(edit self, id: Int, volts: Int, seconds: Int) {
+  for other in @partners(id) {
+    if other == id or not @is_series { @channels[other].volts.turn(F64(volts), seconds) }
+  }
+}
+
+fn Model.turn_limit(edit self, id: Int, halves: Int, seconds: Int) {
+  for other in @partners(id) {
+    if other == id or @is_series { @channels[other].limit.turn(F64(halves) / 2.0, seconds) }
+  }
+}
+
+fn Model.add_load(edit self, id: Int, kind: Kind, volts: Int) {
+  if @channels[id].loads.size == 16 { fail Refused { number: 101 } }
+  @channels[id].loads.push(ModelLoad { kind, volts: F64(volts) })
 }
 
 fn Model.rewire(edit self, is_series: Bool, ids: [Int]) {
@@ -141,23 +242,57 @@ fn Model.rewire(edit self, is_series: Bool, ids: [Int]) {
   for id in ids {
     for other in ids {
       if is_series {
-        @channels[id].limit = min(@channels[id].limit, @channels[other].limit)
+        @channels[id].limit.turn(min(@channels[id].limit.level, @channels[other].limit.level), 0)
       } else {
-        @channels[id].volts = min(@channels[id].volts, @channels[other].volts)
+        @channels[id].volts.turn(min(@channels[id].volts.level, @channels[other].volts.level), 0)
       }
     }
   }
 }
 
+fn Model.excess(self, id: Int) -> Text? {
+  if not @channels[id].is_on { return none }
+  (volts, amps) = @reading(id)
+  if volts > @channels[id].max_volts + 1e-6 { return "OVP" }
+  if amps.abs() > @channels[id].max_amps + 1e-6 { "OCP" } else { none }
+}
+
 fn Model.protect(edit self) {
-  before = copy self
-  for id, channel in before.channels {
-    (volts, amps, _) = before.reading(id)
-    if volts <= channel.max_volts + 1e-9 and amps <= channel.max_amps + 1e-9 { continue }
-    is_overvoltage = volts > channel.max_volts + 1e-9
-    @channels[id].trip = if is_overvoltage { "OVP" } else { "OCP" }
-    @report(:trip(if is_overvoltage { 301 } else { 302 }, id))
+  for id, excess in [0, 1, 2].map(each => @excess(each)) {
+    @channels[id].trip = excess else continue
+    @report(:trip(if @channels[id].trip == "OVP" { 301 } else { 302 }, id, @time))
     for other in @partners(id) { @channels[other].is_on = false }
+  }
+}
+
+// Returns the model this much later, if each load draws all along what it does in `sample`.
+fn Model.moved(self, seconds: F64, sample: Model) -> Model {
+  var next = Model { ..self, time: @time + seconds }
+  for id, edit channel in next.channels {
+    channel.volts.pass(seconds)
+    channel.limit.pass(seconds)
+    volts = sample.whole(id).volts
+    for at, edit load in channel.loads {
+      amps = (volts - sample.channels[id].loads[at].volts) / load.kind.ohms
+      load.volts += amps * seconds * load.kind.volts_per_coulomb
+    }
+  }
+
+  next
+}
+
+// Takes equal steps by the midpoint method. A step that ends in a trip is taken again in smaller
+// ones, down to about 4 us. They're all powers of two, so that they add up exactly.
+fn Model.pass(edit self, seconds: F64, step: F64 = 0.00390625) {
+  end = @time + seconds
+  while @time < end {
+    next = @moved(step, @moved(step / 2.0, self))
+    if step > 1e-5 and [0, 1, 2].any(id => next.excess(id) is not none) {
+      @pass(step, step / 32.0)
+    } else {
+      self = next
+      @protect()
+    }
   }
 }
 
@@ -187,37 +322,90 @@ fn Rig.run(edit self, actions: [Action]) {
 
     @model.apply(action) catch refused { @model.report(:refusal(refused.number, action.command())) }
     @model.protect()
-
-    joined = [0, 1, 2].filter(id => @model.channels[id].is_joined)
-    expect @ask("JOIN?")
-      == if joined.is_empty() { "NONE" } else { group_text(@model.is_series, joined) }
-    expect @ask("SYST:ERR:COUN?") == "{@model.errors.size}"
-    for id in 0..3 { @compare_channel(id) }
+    @compare()
   }
 }
 
-fn Rig.compare_channel(edit self, id: Int) {
+// Lets time pass by a command, or on the real clock.
+fn Rig.pass(edit self, quarters: Quarters, is_real: Bool) {
+  seconds = F64(quarters) / 4.0
+  if is_real { @now += quarters * 250ms } else { expect @ask("SIM:ADV {seconds}") == "" }
+  if not (is_real and @model.is_paused) { @model.pass(seconds) }
+  @compare()
+}
+
+fn Rig.compare(edit self) {
+  joined = [0, 1, 2].filter(id => @model.channels[id].is_joined)
+  expect @ask("JOIN?")
+    == if joined.is_empty() { "NONE" } else { group_text(@model.is_series, joined) }
+  expect @ask("SYST:ERR:COUN?") == "{@model.errors.size}"
+  expect @ask("SIM:TIME?;SIM:PAUS?") == "{@model.time.to_fixed(6)};{flag(@model.is_paused)}"
+  for id in 0..3 {
+    @compare_settings(id)
+    @compare_measurements(id)
+    @compare_loads(id)
+  }
+}
+
+fn Rig.compare_settings(edit self, id: Int) {
   channel = @model.channels[id]
-  (volts, amps, mode) = @model.reading(id)
-  measured = @ask("MEAS? {name(id)}")
-  shown = measured.split(',').list()
-  expect is_shown_as(shown[0], volts) and is_shown_as(shown[1], amps) and shown[2] == mode
-  expect @ask("MEAS:VOLT? {name(id)};MEAS:CURR? {name(id)};OUTP:MODE? {name(id)}")
-    == shown.join(";")
-  expect @ask("OUTP? {name(id)}") == if channel.is_on { "1" } else { "0" }
+  expect @ask("OUTP? {name(id)}") == flag(channel.is_on)
   expect @ask("OUTP:PROT:TRIP? {name(id)}") == channel.trip
-  expect is_shown_as(@ask("VOLT? {name(id)}"), channel.volts)
-  expect is_shown_as(@ask("CURR? {name(id)}"), channel.limit)
-  expect is_shown_as(@ask("VOLT:PROT? {name(id)}"), channel.max_volts)
-  expect is_shown_as(@ask("CURR:PROT? {name(id)}"), channel.max_amps)
-  expect @ask("LOAD? {name(id)}").count("RES") == channel.resistors
+  for (header, knob, protection) in [
+    ("VOLT", channel.volts, channel.max_volts),
+    ("CURR", channel.limit, channel.max_amps),
+  ] {
+    expect is_shown_as(@ask("{header}? {name(id)}"), knob.level)
+    expect @ask("{header}:RAMP? {name(id)}") == knob.seconds_left.to_fixed(6)
+    expect is_shown_as(@ask("{header}:PROT? {name(id)}"), protection)
+  }
+}
+
+// How far the two simulations may be apart, in volts or amps. It's 0 until time has passed.
+fn Rig.drift(self) -> F64 {
+  if @model.time == 0.0 { 0.0 } else { 1e-4 }
+}
+
+fn Rig.compare_measurements(edit self, id: Int) {
+  whole = @model.whole(id)
+  for (header, (volts, amps)) in [
+    ("MEAS:TOT?", (whole.volts, whole.amps)),
+    ("MEAS?", @model.reading(id)),
+  ] {
+    measured = @ask("{header} {name(id)}")
+    shown = measured.split(',').list()
+    expect is_shown_as(shown[0], volts, @drift()) and is_shown_as(shown[1], amps, @drift())
+    expect match shown[2] {
+      "CV" => @model.channels[id].is_on and whole.wanted.abs() <= whole.limit + @drift()
+      "CC" => @model.channels[id].is_on and whole.wanted.abs() > whole.limit - @drift()
+      else => shown[2] == "OFF" and not @model.channels[id].is_on
+    }
+  }
+
+  expect @ask("MEAS:VOLT? {name(id)};MEAS:CURR? {name(id)};OUTP:MODE? {name(id)}")
+    == @ask("MEAS? {name(id)}").replace(",", ";")
+}
+
+fn Rig.compare_loads(edit self, id: Int) {
+  listing = @ask("LOAD? {name(id)}")
+  shown = if listing == "NONE" { [] } else { listing.trim_chars("\"").split_text(`","`).list() }
+  expect shown.size == @model.channels[id].loads.size
+  for at, load in @model.channels[id].loads {
+    expect shown[at].starts_with(load.kind.label)
+    stored = shown[at].cut_last(',').1 else ""
+    match load.kind {
+      :resistor => {}
+      :capacitor => expect is_shown_as(stored, load.volts, @drift())
+      :battery => expect is_shown_as(stored, 4.0 * load.volts, 4.0 * @drift())
+    }
+  }
 }
 
 // Reads back every error that's left, and one more.
 fn Rig.drain_errors(edit self) { @run(List.filled(@model.errors.size + 1, Action.read_error)) }
 
-fn is_shown_as(text: Str, number: F64) -> Bool {
-  text.to_float() is some(shown) and shown.is_near(number, 0.0000501)
+fn is_shown_as(text: Str, number: F64, drift: F64 = 0.0) -> Bool {
+  text.to_float() is some(shown) and shown.is_near(number, 0.0000501 + drift)
 }
 
 fn is_error(reply: Str, error: ModelError?) -> Bool {
@@ -226,7 +414,10 @@ fn is_error(reply: Str, error: ModelError?) -> Bool {
     some(:overflow) => reply == `-350,"Queue overflow"`
     some(:refusal(number, command)) =>
       reply.starts_with("{number},") and reply.ends_with(";{command}\"")
-    some(:trip(number, id)) => reply.starts_with("{number},") and reply.contains(";{name(id)} at ")
+    some(:trip(number, id, time)) => {
+      shown = reply.cut_text(";{name(id)} at ").1 else ""
+      reply.starts_with("{number},") and is_shown_as(shown.trim_suffix(` s"`), time, 1e-3)
+    }
   }
 }
 
@@ -244,6 +435,26 @@ test "the instrument agrees with a plain model" (wiring: Wiring?, actions: List<
   var rig = Rig()
   rig.wire(wiring)
   rig.run(actions)
+  rig.drain_errors()
+}
+
+data Step { action: Action, quarters: Quarters, is_real: Bool }
+type Steps = List<Step> where it.size <= 12
+
+test "the instrument agrees with the model as time passes" (
+  wiring: Wiring?,
+  held: [Volts; 3],
+  steps: Steps,
+) {
+  set_time_limit(120s)
+  var rig = Rig()
+  rig.run([:add_capacitor(0, held[0]), :add_battery(1, held[1]), :add_capacitor(2, held[2])])
+  rig.wire(wiring)
+  for step in steps {
+    rig.run([step.action])
+    rig.pass(step.quarters, step.is_real)
+  }
+
   rig.drain_errors()
 }
 

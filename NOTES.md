@@ -31,14 +31,16 @@
 - A channel takes 16 loads. Ohms are from 0.001 to 1e9, farads from 1e-12 to 1e4, amp hours from
   0.001 to 1e4, a load's volts up to 100, and a diode's knee at least 0.1 V.
 - A ramp or an advance takes up to 1e6 s. Time is counted in microseconds, so a transient that's
-  over in a few milliseconds or less is only approximate.
+  over in a few milliseconds or less is only approximate. `SIM:TIME?` stops at about 36,000 years,
+  though the simulation goes on.
 - A ramp runs whether or not its output is on, even after a trip. A new setting or ramp replaces it.
 - An output that's off passes no current, but its loads still act on each other, and it measures
   their voltage. A current that flows into an output is negative.
 - Past empty or full, a battery's voltage runs away within one percent, to 0 V or to 100 V.
 - Only a live channel trips, at once, when its own reading is over the level by more than 1e-6. So
   an inrush trips, and a current that's held exactly at the level doesn't. If both levels are passed
-  at once, it's an overvoltage.
+  at once, it's an overvoltage. Trips in the same microsecond are queued in the order of their
+  channels.
 - There's one joined group at most, and a new join replaces it. The setting that its channels share
   starts at the lowest of theirs, which stops any ramp of it. They keep it when they're separated.
 - Joined channels divide the other quantity in proportion to their settings. In series, any voltage

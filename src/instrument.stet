@@ -50,8 +50,9 @@ fn Instrument.catch_up(edit self, now: MonotonicTime) {
 }
 
 fn Instrument.advance(edit self, span: Span) {
+  start = @supply.time
   for trip in @supply.advance(span) {
-    detail = "{channel_name(trip.id)} at {seconds_text(trip.time)} s"
+    detail = "{channel_name(trip.id)} at {seconds_text(start + trip.delay)} s"
     @errors.push(Entry { code: trip.cause.trip_code, detail })
   }
 }

@@ -210,6 +210,25 @@ test "trips are queued in the order that they happened, ahead of a later error" 
   expect bench.ask("SYST:ERR?").starts_with("-")
 }
 
+test "trips at one instant are queued in the order of their channels" {
+  var bench =
+    bench_after("JOIN PAR,CH1,CH3;VOLT:RAMP CH1,9,9;VOLT:RAMP CH2,9,9;OUTP CH1,1;OUTP CH2,1")
+  _ = bench.ask("VOLT:PROT CH1,2;VOLT:PROT CH2,2;VOLT:PROT CH3,2;SIM:ADV 9")
+  expect bench.errors.entries.map(entry => entry.detail.first_bytes(3)) == ["CH1", "CH2", "CH3"]
+}
+
+test "trips stay in order after the clock has reached its end" {
+  var bench = new_bench()
+
+  // A script gets there in about a million of the longest advances.
+  bench.advance(40_000 * 365 * 24h)
+  expect bench.ask("SIM:TIME?") == bench.ask("SIM:ADV 1;SIM:TIME?")
+
+  _ = bench.ask("VOLT:PROT CH1,8;VOLT:RAMP CH1,9,9;OUTP CH1,ON")
+  _ = bench.ask("VOLT:PROT CH3,2;VOLT:RAMP CH3,9,9;OUTP CH3,ON;SIM:ADV 9")
+  expect bench.errors.entries.map(entry => entry.detail.first_bytes(3)) == ["CH3", "CH1"]
+}
+
 test "a capacitor charges at the limit, and then discharges through a resistor" {
   var bench = bench_after("LOAD:CAP CH1,1,0.1;VOLT CH1,10;OUTP CH1,ON")
   expect bench.ask("MEAS? CH1;SIM:ADV 5;MEAS? CH1") == "0.1000,1.0000,CC;5.1000,1.0000,CC"

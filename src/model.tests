@@ -42,20 +42,16 @@ type Action =
   | read_error
   | clear_errors
 
-data Knob { level: F64, target: F64 = 0.0, seconds_left: F64 = 0.0 }
+data Knob { level: F64, target: F64 = 0.0, time_left: Duration = 0s }
 
 fn Knob.turn(edit self, target: F64, seconds: Int) {
-  self = Knob {
-    level: if seconds == 0 { target } else { @level },
-    target,
-    seconds_left: F64(seconds),
-  }
+  self = Knob { level: if seconds == 0 { target } else { @level }, target, time_left: seconds * 1s }
 }
 
-fn Knob.pass(edit self, seconds: F64) {
-  if @seconds_left == 0.0 { return }
-  @level += (@target - @level) * seconds / @seconds_left
-  @seconds_left -= seconds
+fn Knob.pass(edit self, span: Duration) {
+  if @time_left == 0s { return }
+  @level += (@target - @level) * F64(span.micros()) / F64(@time_left.micros())
+  @time_left -= span
 }
 
 data ModelChannel {
@@ -71,14 +67,14 @@ data ModelChannel {
 
 type ModelError =
   | refusal(number: Int, command: Text)
-  | trip(number: Int, id: Int, time: F64)
+  | trip(number: Int, id: Int, time: Duration)
   | overflow
 
 data Model {
   channels: List<ModelChannel>,
   is_series: Bool = true,
   errors: List<ModelError> = [],
-  time: F64 = 0.0,
+  time: Duration = 0s,
   is_paused: Bool = false,
 }
 
@@ -266,15 +262,15 @@ fn Model.protect(edit self) {
 }
 
 // Returns the model this much later, if each load draws all along what it does in `sample`.
-fn Model.moved(self, seconds: F64, sample: Model) -> Model {
-  var next = Model { ..self, time: @time + seconds }
+fn Model.moved(self, span: Duration, sample: Model) -> Model {
+  var next = Model { ..self, time: @time + span }
   for id, edit channel in next.channels {
-    channel.volts.pass(seconds)
-    channel.limit.pass(seconds)
+    channel.volts.pass(span)
+    channel.limit.pass(span)
     volts = sample.whole(id).volts
     for at, edit load in channel.loads {
       amps = (volts - sample.channels[id].loads[at].volts) / load.kind.ohms
-      load.volts += amps * seconds * load.kind.volts_per_coulomb
+      load.volts += amps * span.float_seconds() * load.kind.volts_per_coulomb
     }
   }
 
@@ -282,13 +278,13 @@ fn Model.moved(self, seconds: F64, sample: Model) -> Model {
 }
 
 // Takes equal steps by the midpoint method. A step that ends in a trip is taken again in smaller
-// ones, down to about 4 us. They're all powers of two, so that they add up exactly.
-fn Model.pass(edit self, seconds: F64, step: F64 = 0.00390625) {
-  end = @time + seconds
+// ones, down to the microsecond.
+fn Model.pass(edit self, span: Duration, step: Duration = 2500us) {
+  end = @time + span
   while @time < end {
-    next = @moved(step, @moved(step / 2.0, self))
-    if step > 1e-5 and [0, 1, 2].any(id => next.excess(id) is not none) {
-      @pass(step, step / 32.0)
+    next = @moved(step, @moved(step / 2, self))
+    if step > 1us and [0, 1, 2].any(id => next.excess(id) is not none) {
+      @pass(step, step / 50)
     } else {
       self = next
       @protect()
@@ -327,10 +323,10 @@ fn Rig.run(edit self, actions: [Action]) {
 }
 
 // Lets time pass by a command, or on the real clock.
-fn Rig.pass(edit self, quarters: Quarters, is_real: Bool) {
-  seconds = F64(quarters) / 4.0
-  if is_real { @now += quarters * 250ms } else { expect @ask("SIM:ADV {seconds}") == "" }
-  if not (is_real and @model.is_paused) { @model.pass(seconds) }
+fn Rig.pass(edit self, quarters: Int, is_real: Bool) {
+  span = quarters * 250ms
+  if is_real { @now += span } else { expect @ask("SIM:ADV {span.float_seconds()}") == "" }
+  if not (is_real and @model.is_paused) { @model.pass(span) }
   @compare()
 }
 
@@ -339,7 +335,8 @@ fn Rig.compare(edit self) {
   expect @ask("JOIN?")
     == if joined.is_empty() { "NONE" } else { group_text(@model.is_series, joined) }
   expect @ask("SYST:ERR:COUN?") == "{@model.errors.size}"
-  expect @ask("SIM:TIME?;SIM:PAUS?") == "{@model.time.to_fixed(6)};{flag(@model.is_paused)}"
+  expect @ask("SIM:TIME?;SIM:PAUS?")
+    == "{@model.time.float_seconds().to_fixed(6)};{flag(@model.is_paused)}"
   for id in 0..3 {
     @compare_settings(id)
     @compare_measurements(id)
@@ -356,14 +353,14 @@ fn Rig.compare_settings(edit self, id: Int) {
     ("CURR", channel.limit, channel.max_amps),
   ] {
     expect is_shown_as(@ask("{header}? {name(id)}"), knob.level)
-    expect @ask("{header}:RAMP? {name(id)}") == knob.seconds_left.to_fixed(6)
+    expect @ask("{header}:RAMP? {name(id)}") == knob.time_left.float_seconds().to_fixed(6)
     expect is_shown_as(@ask("{header}:PROT? {name(id)}"), protection)
   }
 }
 
 // How far the two simulations may be apart, in volts or amps. It's 0 until time has passed.
 fn Rig.drift(self) -> F64 {
-  if @model.time == 0.0 { 0.0 } else { 1e-4 }
+  if @model.time == 0s { 0.0 } else { 1e-4 }
 }
 
 fn Rig.compare_measurements(edit self, id: Int) {
@@ -416,7 +413,8 @@ fn is_error(reply: Str, error: ModelError?) -> Bool {
       reply.starts_with("{number},") and reply.ends_with(";{command}\"")
     some(:trip(number, id, time)) => {
       shown = reply.cut_text(";{name(id)} at ").1 else ""
-      reply.starts_with("{number},") and is_shown_as(shown.trim_suffix(` s"`), time, 1e-3)
+      reply.starts_with("{number},")
+        and is_shown_as(shown.trim_suffix(` s"`), time.float_seconds(), 1e-3)
     }
   }
 }
@@ -455,6 +453,30 @@ test "the instrument agrees with the model as time passes" (
     rig.pass(step.quarters, step.is_real)
   }
 
+  rig.drain_errors()
+}
+
+data Climb { seconds: Seconds, max_volts: Volts, max_amps: HalfAmps }
+
+test "channels that ramp past their protection trip when the model does, and in its order" (
+  wiring: Wiring?,
+  climbs: [Climb; 3],
+  is_real: Bool,
+) {
+  set_time_limit(120s)
+  var rig = Rig()
+  for id in 0..3 { rig.run([:set_volts(id, 0)]) }
+  rig.wire(wiring)
+  for id, climb in climbs {
+    rig.run([
+      :protect_volts(id, climb.max_volts),
+      :protect_amps(id, climb.max_amps),
+      :switch_on(id),
+    ])
+    rig.run([:ramp_volts(id, 6, climb.seconds)])
+  }
+
+  rig.pass(12, is_real)
   rig.drain_errors()
 }
 

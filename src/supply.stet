@@ -92,7 +92,8 @@ pub fn Supply.measure(self, id: ChannelId) -> Point {
 // Measures across all of the output that the channel is part of.
 pub fn Supply.measure_output(self, id: ChannelId) -> Point { @output(id).point() }
 
-pub data Trip { time: Duration, id: ChannelId, cause: Quantity }
+// The delay is from the start of the span. The clock can't order trips, since it stops at its end.
+pub data Trip { delay: Duration, id: ChannelId, cause: Quantity }
 
 // Lets time pass, and returns the trips in the order that they happened. Even if the span is 0, it
 // trips any channel that's over a protection level now.
@@ -104,7 +105,7 @@ pub fn Supply.advance(edit self, span: Span) -> List<Trip> {
   }
 
   @time += span
-  trips.sorted_by(trip => trip.time)
+  trips.sorted_by(trip => (trip.delay, trip.id))
 }
 
 fn Supply.advance_output(edit self, id: ChannelId, span: Span) -> List<Trip> {
@@ -114,7 +115,7 @@ fn Supply.advance_output(edit self, id: ChannelId, span: Span) -> List<Trip> {
   for at, fault in whole.faults(whole.point()) {
     cause = fault else continue
     @board.trip(members[at], cause)
-    trips.push(Trip { time: @time + elapsed, id: members[at], cause })
+    trips.push(Trip { delay: elapsed, id: members[at], cause })
   }
 
   // If it tripped, it spends the rest of the span switched off.

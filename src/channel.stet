@@ -39,6 +39,15 @@ pub fn Channel.control(self, quantity: Quantity) -> edit Control {
 
 pub fn Channel.level(self, quantity: Quantity) -> Level { @control(quantity).setting.level() }
 
+// Only this much time has happened to it. Its ramps have moved on, and its loads may have charged.
+pub spec fn Channel.follows(self, was: Channel, span: Duration) -> Bool {
+  @voltage.setting.follows(was.voltage.setting, span)
+    and @current.setting.follows(was.current.setting, span)
+    and identical(@voltage.protection, was.voltage.protection)
+    and identical(@current.protection, was.current.protection)
+    and @loads.size == was.loads.size
+}
+
 // Rounding mustn't trip an output that sits exactly at its protection level.
 const trip_margin = 1e-6
 

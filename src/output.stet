@@ -2,6 +2,7 @@
 import ./channel { Channel, Quantity }
 import ./load { Load }
 import ./regulator { Drive, Point, operating_point }
+import ./setting { Span }
 import ./switchboard { Coupling }
 
 // A lone channel behaves the same with either coupling.
@@ -66,9 +67,18 @@ pub fn Output.faults(self, whole: Point) -> List<Quantity?> {
   })
 }
 
+pub spec fn Output.follows(self, was: Output, span: Duration) -> Bool {
+  @coupling == was.coupling
+    and @is_on == was.is_on
+    and @channels.size == was.channels.size
+    and every at in 0..@channels.size { @channels[at].follows(was.channels[at], span) }
+}
+
 // Returns the output one step later. Euler's method errs in proportion to its step, so the error
 // of two half steps is cancelled by their difference from a whole one (Richardson extrapolation).
-pub fn Output.after(self, step: Duration) -> Output {
+pub fn Output.after(self, step: Span) -> Output {
+  claim result.follows(self, step)
+
   coarse = @after_euler_step(step)
   var fine = @after_euler_step(step / 2).after_euler_step(step - step / 2)
   for at, edit channel in fine.channels {
@@ -80,7 +90,9 @@ pub fn Output.after(self, step: Duration) -> Output {
   fine
 }
 
-fn Output.after_euler_step(self, step: Duration) -> Output {
+fn Output.after_euler_step(self, step: Span) -> Output {
+  claim result.follows(self, step)
+
   var next = copy self
   for edit channel in next.channels {
     for quantity in Quantity.all { channel.control(quantity).setting.advance(step) }

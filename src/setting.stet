@@ -32,4 +32,16 @@ pub fn Setting.level(self) -> Level {
   exact.clamp(min(@from, @target), max(@from, @target))  // Rounding may carry it past an end.
 }
 
-pub fn Setting.advance(edit self, span: Span) { @time_left -= min(span, @time_left) }
+pub fn Setting.advance(edit self, span: Span) {
+  claim @follows(old self, span)
+
+  @time_left -= min(span, @time_left)
+}
+
+// It's on the same ramp as it was, and this much further along.
+pub spec fn Setting.follows(self, was: Setting, span: Duration) -> Bool {
+  identical(@from, was.from)
+    and identical(@target, was.target)
+    and @duration == was.duration
+    and @time_left.micros() == max(was.time_left.micros() - span.micros(), 0)
+}

@@ -12,8 +12,18 @@ const tolerance = 1e-5
 
 // Runs the output until the span is over or it's due to trip, and returns how long that took.
 pub fn run_until_fault(edit output: Output, span: Span) -> Duration {
+  claim 0s <= result <= span and output.follows(old output, result)
+
+  // It only stops early for a fault.
+  claim if result < span {
+    output.faults(output.point()).any(fault => fault is not none)
+  }
+
   var elapsed = 0s, step = span, start = Sample(output)
   while elapsed < span and not start.has_fault() {
+    invariant 0s <= elapsed <= span and start.output.follows(output, elapsed)
+    invariant identical(start.point, start.output.point())
+
     length = min(step, min(span - elapsed, longest_step(start.output)))
     if length < 2 * tick {
       start = start.after(tick)
@@ -52,6 +62,8 @@ pub fn run_until_fault(edit output: Output, span: Span) -> Duration {
 // Finds the moment of a trip to the tick, given a step that ends in a fault. Every trial begins at
 // the same sample, since short steps in a row might each round to no change, and never arrive.
 fn time_to_fault(start: Sample, step: Duration) -> Duration {
+  claim if step >= tick { tick <= result <= step }
+
   var clean = 0s, faulty = step
   while faulty - clean > tick {
     trial = clean + (faulty - clean) / 2

@@ -67,6 +67,12 @@ pub fn Output.faults(self, whole: Point) -> List<Quantity?> {
   })
 }
 
+pub fn Output.has_fault(self, whole: Point) -> Bool {
+  claim if result { @is_on }
+
+  @faults(whole).any(fault => fault is not none)
+}
+
 pub spec fn Output.follows(self, was: Output, span: Duration) -> Bool {
   @coupling == was.coupling
     and @is_on == was.is_on

@@ -4,8 +4,8 @@ import ./errors { Code }
 import ./load { Load }
 import ./output { Output, common_quantity }
 import ./regulator { Point }
-import ./setting { Level, Span }
-import ./switchboard { Group, Switchboard, group_of }
+import ./setting { Level, Setting, Span }
+import ./switchboard { Group, Switchboard, are_partners, group_of }
 import ./transient
 
 const max_loads = 16  // for each channel
@@ -15,6 +15,19 @@ pub type Supply {
   pub readonly board: Switchboard = Switchboard(),
   pub readonly time: Duration = 0s,  // simulated time since power-up
 }
+  // Joined channels have one setting for what they have in common, even in the middle of a ramp.
+  claim if @board.group is some(group) {
+    every a in 0..channel_count {
+      every b in 0..channel_count {
+        if group.has[a] and group.has[b] {
+          identical(
+            @channels[a].control(common_quantity(group.coupling)).setting,
+            @channels[b].control(common_quantity(group.coupling)).setting,
+          )
+        }
+      }
+    }
+  }
 
 pub fn Supply.new() -> Supply { Supply {} }
 
@@ -31,16 +44,21 @@ pub fn Supply.reset(edit self) {
 
 // Moves a setting to the target in this much time, which is 0 for a plain change.
 pub fn Supply.ramp(edit self, id: ChannelId, quantity: Quantity, target: Level, duration: Span) {
-  for each in @sharing(id, quantity) {
-    @channels[each].control(quantity).setting.ramp_to(target, duration)
+  var setting = @channels[id].control(quantity).setting
+  setting.ramp_to(target, duration)
+  for each in 0..channel_count {
+    if shares_setting(@board.group, quantity, id, each) {
+      @channels[each].control(quantity).setting = setting
+    }
   }
 }
 
-// Returns the channels that have one setting for this quantity between them.
-fn Supply.sharing(self, id: ChannelId, quantity: Quantity) -> List<ChannelId> {
-  is_common =
-    group_of(@board.group, id) is some(group) and common_quantity(group.coupling) == quantity
-  if is_common { @board.partners(id) } else { [id] }
+// Returns whether the two channels have one setting for this quantity between them.
+fn shares_setting(group: Group?, quantity: Quantity, a: ChannelId, b: ChannelId) -> Bool {
+  a == b
+    or (are_partners(group, a, b)
+      and group is some(joined)
+      and common_quantity(joined.coupling) == quantity)
 }
 
 pub fn Supply.switch(edit self, id: ChannelId, is_on: Bool) {
@@ -59,7 +77,10 @@ pub fn Supply.join(edit self, group: Group) {
   quantity = common_quantity(group.coupling)
   lowest = group.members().min_by(id => F64(@channels[id].level(quantity)))
     else panic("a group has members")
-  @ramp(lowest, quantity, @channels[lowest].level(quantity), 0s)
+  setting = Setting.steady(@channels[lowest].level(quantity))
+  for id in 0..channel_count {
+    if group.has[id] { @channels[id].control(quantity).setting = setting }
+  }
 }
 
 pub fn Supply.separate(edit self) { @board.rewire(none) }
@@ -98,6 +119,10 @@ pub data Trip { delay: Duration, id: ChannelId, cause: Quantity }
 // Lets time pass, and returns the trips in the order that they happened. Even if the span is 0, it
 // trips any channel that's over a protection level now.
 pub fn Supply.advance(edit self, span: Span) -> List<Trip> {
+  // Every ramp moves on by the whole span, even past a trip.
+  claim every id in 0..channel_count { @channels[id].follows((old self).channels[id], span) }
+  claim @time == (old self).time + span and @board.group == (old self).board.group
+
   var trips = List<Trip>()
   for id in 0..channel_count {
     // Outputs don't affect each other, so each is run by itself, when its first channel comes up.
@@ -109,18 +134,49 @@ pub fn Supply.advance(edit self, span: Span) -> List<Trip> {
 }
 
 fn Supply.advance_output(edit self, id: ChannelId, span: Span) -> List<Trip> {
+  claim only_output_ran(old self, self, id, span)
+  claim @time == (old self).time and @board.group == (old self).board.group
+
   members = @board.partners(id)
-  var whole = @output(id), trips = List<Trip>()
-  elapsed = transient.run_until_fault(edit whole, span)
-  for at, fault in whole.faults(whole.point()) {
+  var trips = List<Trip>()
+  delay = @run_output(id, span)
+  whole = @output(id)
+  faults = whole.faults(whole.point())
+  for at, fault in faults {
+    invariant trips.is_empty() == every done in 0..at { faults[done] is none }
+    invariant if not trips.is_empty() { not @board.is_on[id] }
+
     cause = fault else continue
     @board.trip(members[at], cause)
-    trips.push(Trip { delay: elapsed, id: members[at], cause })
+    trips.push(Trip { delay, id: members[at], cause })
   }
 
   // If it tripped, it spends the rest of the span switched off.
-  whole.is_on = @board.is_on[id]
-  _ = transient.run_until_fault(edit whole, span - elapsed)
-  for at, member in members { @channels[member] = whole.channels[at] }
+  if not trips.is_empty() { _ = @run_output(id, span - delay) }
   trips
+}
+
+// Runs the channel's output until the span is over or it's due to trip, and returns how long that
+// took.
+fn Supply.run_output(edit self, id: ChannelId, span: Span) -> Duration {
+  claim 0s <= result <= span and identical(@board, (old self).board) and @time == (old self).time
+  claim only_output_ran(old self, self, id, result)
+  claim if result < span {
+    @board.is_on[id] and @output(id).has_fault(@output(id).point())
+  }
+
+  var whole = @output(id)
+  elapsed = transient.run_until_fault(edit whole, span)
+  for at, member in @board.partners(id) { @channels[member] = whole.channels[at] }
+  elapsed
+}
+
+spec fn only_output_ran(was: Supply, now: Supply, id: ChannelId, span: Duration) -> Bool {
+  every other in 0..channel_count {
+    if are_partners(was.board.group, id, other) {
+      now.channels[other].follows(was.channels[other], span)
+    } else {
+      identical(now.channels[other], was.channels[other])
+    }
+  }
 }

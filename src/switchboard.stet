@@ -61,7 +61,7 @@ pub fn group_of(group: Group?, id: ChannelId) -> Group? {
 }
 
 // A channel counts as its own partner.
-fn are_partners(group: Group?, a: ChannelId, b: ChannelId) -> Bool {
+pub fn are_partners(group: Group?, a: ChannelId, b: ChannelId) -> Bool {
   claim result == (a == b or (group_of(group, a) is not none and group_of(group, b) is not none))
 
   a == b or (group is some(joined) and joined.has[a] and joined.has[b])
@@ -69,6 +69,10 @@ fn are_partners(group: Group?, a: ChannelId, b: ChannelId) -> Bool {
 
 // Returns the channels that make up this channel's output, in order, including itself.
 pub fn Switchboard.partners(self, id: ChannelId) -> List<ChannelId> {
+  claim 1 <= result.size <= channel_count
+  claim every other in 0..channel_count { result.has(other) == are_partners(@group, id, other) }
+  claim every at in 1..result.size { result[at - 1] < result[at] }
+
   group_of(@group, id)?.members() else [id]
 }
 

@@ -15,9 +15,7 @@ pub fn run_until_fault(edit output: Output, span: Span) -> Duration {
   claim 0s <= result <= span and output.follows(old output, result)
 
   // It only stops early for a fault.
-  claim if result < span {
-    output.faults(output.point()).any(fault => fault is not none)
-  }
+  claim if result < span { output.has_fault(output.point()) }
 
   var elapsed = 0s, step = span, start = Sample(output)
   while elapsed < span and not start.has_fault() {
@@ -99,7 +97,7 @@ fn Sample.new(take output: Output) -> Sample {
 
 fn Sample.after(self, step: Duration) -> Sample { Sample(@output.after(step)) }
 
-fn Sample.has_fault(self) -> Bool { @output.faults(@point).any(fault => fault is not none) }
+fn Sample.has_fault(self) -> Bool { @output.has_fault(@point) }
 
 // Returns the numbers that a step has to follow. Protection goes by each channel's own reading. The
 // loads count too, since their currents may cancel at the terminals.

@@ -61,6 +61,16 @@ fn Instrument.run(edit self, request: Command) -> Text? {
   // A command that's refused changes nothing.
   claim if fails { identical(self, old self) }
 
+  // A measurement shows the asked channel's own reading, or its whole output's.
+  claim match request {
+    :measure_all(id) => succeeds and result == @point_text(id, @supply.measure(id))
+    :measure_output(id) => succeeds and result == @point_text(id, @supply.measure_output(id))
+    :measure(id, :voltage) => succeeds and result == number_text(@supply.measure(id).volts)
+    :measure(id, :current) => succeeds and result == number_text(@supply.measure(id).amps)
+    :get_mode(id) => succeeds and result == @mode_text(id, @supply.measure(id))
+    else => true
+  }
+
   match request {
     :identify => return "Stet,Bench Power Supply,0,1.0"
     :sync => return "1"
@@ -104,10 +114,19 @@ fn Instrument.run(edit self, request: Command) -> Text? {
 }
 
 fn Instrument.point_text(self, id: ChannelId, point: Point) -> Text {
+  claim result
+    == number_text(point.volts) + "," + number_text(point.amps) + "," + @mode_text(id, point)
+
   "{number_text(point.volts)},{number_text(point.amps)},{@mode_text(id, point)}"
 }
 
 fn Instrument.mode_text(self, id: ChannelId, point: Point) -> Text {
+  claim result == match (@supply.board.is_on[id], point.mode) {
+    (false, _) => "OFF"
+    (true, :constant_voltage) => "CV"
+    (true, :constant_current) => "CC"
+  }
+
   if @supply.board.is_on[id] { point.mode.label } else { "OFF" }
 }
 

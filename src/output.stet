@@ -1,13 +1,13 @@
 // An output is a lone channel, or joined channels that work as one against all of their loads.
-import ./channel { Channel, Quantity }
+import ./channel { Channel, Quantity, channel_count }
 import ./load { Load }
 import ./regulator { Drive, Point, operating_point }
-import ./setting { Span }
+import ./setting { Level, Span }
 import ./switchboard { Coupling }
 
 // A lone channel behaves the same with either coupling.
 pub data Output { coupling: Coupling, is_on: Bool, channels: List<Channel> }
-  where not channels.is_empty()
+  where 1 <= channels.size <= channel_count
 
 // Joined channels have one of these in common, so they have one setting for it. The other adds up.
 pub table common_quantity(coupling: Coupling) -> Quantity {
@@ -15,9 +15,32 @@ pub table common_quantity(coupling: Coupling) -> Quantity {
   :parallel => :voltage
 }
 
-fn Output.setting(self, quantity: Quantity) -> F64 {
+pub fn Output.setting(self, quantity: Quantity) -> F64 {
+  claim if quantity == common_quantity(@coupling) {
+    identical(result, @channels[0].level(quantity))
+  } else {
+    identical(result, sum_of(@channels.map(each => each.level(quantity))))
+  }
+
   if quantity == common_quantity(@coupling) { return @channels[0].level(quantity) }
   @channels.sum(each => F64(each.level(quantity)))
+}
+
+// Spelled out, since the order of the additions decides how they round.
+pub spec fn sum_of(levels: [Level]) -> F64 {
+  claim if levels.size <= channel_count {
+    every level in levels { level <= result }
+  }
+
+  claim 0.0 <= result <= 99.0
+  claim if levels.size == 1 { result == levels[0] }
+
+  match levels.size {
+    0 => 0.0
+    1 => 0.0 + levels[0]
+    2 => 0.0 + levels[0] + levels[1]
+    else => 0.0 + levels[0] + levels[1] + levels[2]
+  }
 }
 
 fn Output.drive(self) -> Drive {
@@ -25,7 +48,7 @@ fn Output.drive(self) -> Drive {
   Drive { volts: @setting(:voltage), limit: @setting(:current) }
 }
 
-fn Output.loads(self) -> List<Load> { @channels.flat_map(each => copy each.loads) }
+pub fn Output.loads(self) -> List<Load> { @channels.flat_map(each => copy each.loads) }
 
 pub fn Output.point(self) -> Point { operating_point(@drive(), @loads()) }
 
@@ -33,15 +56,16 @@ pub fn Output.point(self) -> Point { operating_point(@drive(), @loads()) }
 // that adds up is divided in proportion to the settings, so the channels reach their limits
 // together.
 pub fn Output.reading(self, channel: Channel, whole: Point) -> Point {
+  if @channels.size == 1 { return whole }
   match @coupling {
     :series => Point { ..whole, volts: @series_volts(channel, whole.volts) }
-    :parallel => Point { ..whole, amps: whole.amps * @share(channel, :current) }
+    :parallel => Point { ..whole, amps: @share(channel, :current, whole.amps) }
   }
 }
 
 fn Output.series_volts(self, channel: Channel, whole_volts: F64) -> F64 {
   if not @is_on { return whole_volts / F64(@channels.size) }
-  if whole_volts <= @setting(:voltage) { return whole_volts * @share(channel, :voltage) }
+  if whole_volts <= @setting(:voltage) { return @share(channel, :voltage, whole_volts) }
 
   // The loads hold the stack above its setting. That lifts the lowest channels to a common floor,
   // so that turning one channel down doesn't push its voltage onto a higher one.
@@ -54,9 +78,28 @@ fn Output.series_volts(self, channel: Channel, whole_volts: F64) -> F64 {
   max(channel.level(:voltage), floor)
 }
 
-fn Output.share(self, channel: Channel, quantity: Quantity) -> F64 {
-  total = @setting(quantity)
-  if total == 0.0 { 0.0 } else { channel.level(quantity) / total }
+fn Output.share(self, channel: Channel, quantity: Quantity, amount: F64) -> F64 {
+  portion(channel.level(quantity), @setting(quantity), amount)
+}
+
+// Dividing first makes it exact at the ends, so rounding never takes a channel past its setting.
+fn portion(own: Level, total: F64, amount: F64) -> F64 {
+  claim if own <= total <= 100.0 and amount.abs() <= total {
+    is_portion(result, own, total, amount)
+  }
+
+  if own == total { amount } else { own * (amount / total) }
+}
+
+// The part is to its own setting as the amount is to the total of the settings.
+pub spec fn is_portion(part: F64, own: F64, total: F64, amount: F64) -> Bool {
+  part.abs() <= own
+    and (part * total - own * amount).abs() <= 1e-9
+    and (if amount == total { part == own })
+    and (if amount == -total { part == -own })
+    and (if own == total { part == amount })
+    and (if amount >= 0.0 { part >= 0.0 })
+    and (if amount <= 0.0 { part <= 0.0 })
 }
 
 // Returns the protection that each channel would trip at this point. Only a live output can trip.

@@ -25,12 +25,15 @@ pub fn operating_point(drive: Drive, loads: [Load], seconds: F64 = 0.0) -> Point
   claim if result.mode is :constant_voltage {
     result.volts == drive.volts and result.amps == total_amps(loads, drive.volts, seconds)
   } else {
-    result.amps.abs() == drive.limit
+    result.amps
+      == if total_amps(loads, drive.volts, seconds) > 0.0 { drive.limit } else { -drive.limit }
   }
 
   // It never passes more than its limit, and never drives a load above the set voltage.
   claim result.amps.abs() <= drive.limit
   claim if result.amps > 0.0 { result.volts <= drive.volts }
+  claim if result.amps < 0.0 { result.volts >= drive.volts }
+  claim 0.0 <= result.volts <= highest_volts
 
   wanted = total_amps(loads, drive.volts, seconds)
   if wanted.abs() <= drive.limit {

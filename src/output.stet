@@ -102,18 +102,12 @@ pub spec fn is_portion(part: F64, own: F64, total: F64, amount: F64) -> Bool {
     and (if amount <= 0.0 { part <= 0.0 })
 }
 
-// Returns the protection that each channel would trip at this point. Only a live output can trip.
-pub fn Output.faults(self, whole: Point) -> List<Quantity?> {
-  @channels.map(channel => {
-    own = @reading(channel, whole)
-    if @is_on { channel.fault(own.volts, own.amps) } else { none }
-  })
-}
-
+// Returns whether any channel would trip at this point. Only a live output can trip.
 pub fn Output.has_fault(self, whole: Point) -> Bool {
-  claim if result { @is_on }
-
-  @faults(whole).any(fault => fault is not none)
+  @is_on and @channels.any(channel => {
+    own = @reading(channel, whole)
+    channel.fault(own.volts, own.amps) is not none
+  })
 }
 
 pub spec fn Output.follows(self, was: Output, span: Duration) -> Bool {

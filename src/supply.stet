@@ -204,6 +204,33 @@ spec fn Supply.is_part_of(self, id: ChannelId, own: Point, whole: Point) -> Bool
     }
 }
 
+// Returns the protection that the channel's own measurement is over, if it's live.
+pub fn Supply.fault(self, id: ChannelId) -> Quantity? {
+  spec is_over_volts = @measure(id).volts > @channels[id].voltage.protection + 1e-6
+  spec is_over_amps = @measure(id).amps.abs() > @channels[id].current.protection + 1e-6
+  claim (result is not none) == (@board.is_on[id] and (is_over_volts or is_over_amps))
+  claim if result is some(cause) { (cause is :voltage) == is_over_volts }
+
+  if not @board.is_on[id] { return none }
+  own = @measure(id)
+  @channels[id].fault(own.volts, own.amps)
+}
+
+// No live channel is over a protection level.
+pub spec fn Supply.is_protected(self) -> Bool {
+  every id in 0..channel_count { @fault(id) is none }
+}
+
+// A channel's fault only depends on its own output.
+proof fn same_fault(a: Supply, b: Supply, id: ChannelId) {
+  require a.board.group == b.board.group, a.board.is_on[id] == b.board.is_on[id]
+  require every other in 0..channel_count {
+    if are_partners(a.board.group, id, other) { identical(a.channels[other], b.channels[other]) }
+  }
+
+  claim a.fault(id) == b.fault(id)
+}
+
 // The delay is from the start of the span. The clock can't order trips, since it stops at its end.
 pub data Trip { delay: Duration, id: ChannelId, cause: Quantity }
 
@@ -214,36 +241,115 @@ pub fn Supply.advance(edit self, span: Span) -> List<Trip> {
   claim every id in 0..channel_count { @channels[id].follows((old self).channels[id], span) }
   claim @time == (old self).time + span and @board.group == (old self).board.group
 
+  claim @is_protected()
+  claim lists_new_trips(result, (old self).board, @board)
+  claim every trip in result { 0s <= trip.delay <= span }
+  claim every at in 1..result.size { result[at - 1].delay <= result[at].delay }
+
   var trips = List<Trip>()
   for id in 0..channel_count {
+    invariant lists_new_trips(trips, (old self).board, @board)
+      and @board.group == (old self).board.group
+    invariant every trip in trips { 0s <= trip.delay <= span }
+    invariant every other in 0..channel_count {
+      if @board.partners(other)[0] < id {
+        @fault(other) is none and @channels[other].follows((old self).channels[other], span)
+      } else {
+        identical(@channels[other], (old self).channels[other])
+      }
+    }
+
+    invariant @time == (old self).time
+
     // Outputs don't affect each other, so each is run by itself, when its first channel comes up.
+    spec before = self
     if @board.partners(id)[0] == id { trips.append(@advance_output(id, span)) }
+    prove every other in 0..channel_count {
+      if @board.partners(other)[0] < id { @fault(other) == before.fault(other) }
+    } by {
+      same_fault(before, self, other)
+    }
   }
 
+  spec before = self
   @time += span
+  prove every id in 0..channel_count { @fault(id) == before.fault(id) } by {
+    same_fault(before, self, id)
+  }
+
   trips.sorted_by(trip => (trip.delay, trip.id))
+}
+
+// The list has each channel that has tripped between the two boards, once, and no others. Those
+// channels were live, and they and their partners are all that have been switched.
+pub spec fn lists_new_trips(trips: [Trip], was: Switchboard, now: Switchboard) -> Bool {
+  (every trip in trips { was.is_on[trip.id] and now.trips[trip.id] == trip.cause })
+    and every id in 0..channel_count {
+      trips.count(trip => trip.id == id) == (if now.trips[id] == was.trips[id] { 0 } else { 1 })
+        and now.is_on[id]
+          == (was.is_on[id] and every other in 0..channel_count {
+            if are_partners(was.group, id, other) { now.trips[other] is none }
+          })
+    }
 }
 
 fn Supply.advance_output(edit self, id: ChannelId, span: Span) -> List<Trip> {
   claim only_output_ran(old self, self, id, span)
   claim @time == (old self).time and @board.group == (old self).board.group
-
-  members = @board.partners(id)
-  var trips = List<Trip>()
-  delay = @run_output(id, span)
-  whole = @output(id)
-  faults = whole.faults(whole.point())
-  for at, fault in faults {
-    invariant trips.is_empty() == every done in 0..at { faults[done] is none }
-    invariant if not trips.is_empty() { not @board.is_on[id] }
-
-    cause = fault else continue
-    @board.trip(members[at], cause)
-    trips.push(Trip { delay, id: members[at], cause })
+  claim lists_new_trips(result, (old self).board, @board)
+  claim every trip in result {
+    0s <= trip.delay <= span and are_partners(@board.group, id, trip.id)
   }
+
+  claim every other in 0..channel_count {
+    if are_partners(@board.group, id, other) {
+      @fault(other) is none
+    } else {
+      @board.is_on[other] == (old self).board.is_on[other]
+    }
+  }
+
+  delay = @run_output(id, span)
+  trips = @trip_faults(id, delay)
 
   // If it tripped, it spends the rest of the span switched off.
   if not trips.is_empty() { _ = @run_output(id, span - delay) }
+  trips
+}
+
+// Trips each channel of the output that's over a protection level now.
+fn Supply.trip_faults(edit self, id: ChannelId, delay: Duration) -> List<Trip> {
+  claim identical(@channels, (old self).channels) and @time == (old self).time
+  claim @board.group == (old self).board.group
+  claim lists_new_trips(result, (old self).board, @board)
+  claim every trip in result {
+    trip.delay == delay and are_partners(@board.group, id, trip.id)
+  }
+
+  // A channel trips if its own measurement is over a level, and for no other reason.
+  claim every other in 0..channel_count {
+    @board.trips[other]
+      == if are_partners(@board.group, id, other) {
+        (old self).fault(other) else (old self).board.trips[other]
+      } else {
+        (old self).board.trips[other]
+      }
+  }
+
+  claim if result.is_empty() {
+    identical(self, old self) and @has_no_fault(id)
+  } else {
+    not @board.is_on[id]
+  }
+
+  var trips = List<Trip>()
+  for other in 0..channel_count {
+    if are_partners(@board.group, id, other) and @fault(other) is some(cause) {
+      trips.push(Trip { delay, id: other, cause })
+    }
+  }
+
+  for trip in trips { @board.trip(trip.id, trip.cause) }
   trips
 }
 
@@ -252,14 +358,45 @@ fn Supply.advance_output(edit self, id: ChannelId, span: Span) -> List<Trip> {
 fn Supply.run_output(edit self, id: ChannelId, span: Span) -> Duration {
   claim 0s <= result <= span and identical(@board, (old self).board) and @time == (old self).time
   claim only_output_ran(old self, self, id, result)
-  claim if result < span {
-    @board.is_on[id] and @output(id).has_fault(@output(id).point())
-  }
+  claim if @has_no_fault(id) or not @board.is_on[id] { result == span }
 
   var whole = @output(id)
   elapsed = transient.run_until_fault(edit whole, span)
-  for at, member in @board.partners(id) { @channels[member] = whole.channels[at] }
+  members = @board.partners(id)
+  for at, member in members {
+    invariant identical(@board, (old self).board) and @time == (old self).time
+    invariant every done in 0..at { identical(@channels[members[done]], whole.channels[done]) }
+    invariant every other in 0..channel_count {
+      if not members[..at].has(other) { identical(@channels[other], (old self).channels[other]) }
+    }
+
+    @channels[member] = whole.channels[at]
+  }
+
+  prove only_output_ran(old self, self, id, elapsed)
+  prove identical(members.map(each => @channels[each]), whole.channels)
+  proof same_output(self, id, whole)
   elapsed
+}
+
+spec fn Supply.has_no_fault(self, id: ChannelId) -> Bool {
+  every other in 0..channel_count {
+    if are_partners(@board.group, id, other) { @fault(other) returns _ and @fault(other) is none }
+  }
+}
+
+proof fn same_output(supply: Supply, id: ChannelId, whole: Output) {
+  require whole.is_on == supply.board.is_on[id],
+    (whole.coupling is :parallel) == supply.is_parallel(id)
+  require identical(supply.board.partners(id).map(each => supply.channels[each]), whole.channels)
+
+  claim if supply.has_no_fault(id) { not whole.has_fault(whole.point()) }
+
+  spec members = supply.board.partners(id)
+  prove every at in 0..members.size { identical(supply.output(members[at]), whole) }
+  prove every at in 0..members.size {
+    identical(supply.measure(members[at]), whole.reading(whole.channels[at], whole.point()))
+  }
 }
 
 spec fn only_output_ran(was: Supply, now: Supply, id: ChannelId, span: Duration) -> Bool {

@@ -102,6 +102,9 @@ pub fn Switchboard.switch_off(edit self, id: ChannelId) {
 
 pub fn Switchboard.trip(edit self, id: ChannelId, cause: Quantity) {
   claim is_switched(old self, self, id, false) and @trips[id] == cause
+  claim every other in 0..channel_count {
+    if other != id { @trips[other] == (old self).trips[other] }
+  }
 
   @switch_off(id)
   @trips[id] = cause

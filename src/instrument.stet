@@ -14,6 +14,8 @@ pub type Instrument {
   is_paused: Bool = false,
   last_seen: MonotonicTime,  // the real time that the supply has been run up to
 }
+  // After each command and each passage of time, no live channel is over a protection level.
+  claim @supply.is_protected()
 
 pub fn Instrument.new(now: MonotonicTime) -> Instrument { Instrument { last_seen: now } }
 
@@ -31,7 +33,6 @@ pub fn Instrument.run_line(edit self, line: Str, now: MonotonicTime) -> Text? {
     }
 
     if reply is some(answer) { replies.push(answer) }
-    @advance(0s)  // A command can trip an output, even if the next one would undo it.
   }
 
   if replies.is_empty() { none } else { replies.join(";") }
@@ -45,15 +46,17 @@ pub fn Instrument.report_long_line(edit self, now: MonotonicTime) {
 // Nothing runs between lines. The time that has passed is simulated when the next one arrives, and
 // before anything else, so that an earlier trip is ahead of that line's error in the queue.
 fn Instrument.catch_up(edit self, now: MonotonicTime) {
-  if not @is_paused { @advance(now - @last_seen) }
+  if not @is_paused { advance(edit @supply, edit @errors, now - @last_seen) }
   @last_seen = now
 }
 
-fn Instrument.advance(edit self, span: Span) {
-  start = @supply.time
-  for trip in @supply.advance(span) {
+fn advance(edit supply: Supply, edit errors: ErrorQueue, span: Span) {
+  claim supply.is_protected()
+
+  start = supply.time
+  for trip in supply.advance(span) {
     detail = "{channel_name(trip.id)} at {seconds_text(start + trip.delay)} s"
-    @errors.push(Entry { code: trip.cause.trip_code, detail })
+    errors.push(Entry { code: trip.cause.trip_code, detail })
   }
 }
 
@@ -106,10 +109,12 @@ fn Instrument.run(edit self, request: Command) -> Text? {
     }
     :pause(is_paused) => @is_paused = is_paused
     :get_pause => return flag_text(@is_paused)
-    :advance(span) => @advance(span)
+    :advance(_) => {}
     :get_time => return seconds_text(@supply.time)
   }
 
+  // Any command can trip an output, even if the next one would undo it.
+  advance(edit @supply, edit @errors, if request is :advance(span) { span } else { 0s })
   none
 }
 

@@ -221,7 +221,7 @@ test "trips stay in order after the clock has reached its end" {
   var bench = new_bench()
 
   // A script gets there in about a million of the longest advances.
-  bench.advance(40_000 * 365 * 24h)
+  _ = bench.supply.advance(40_000 * 365 * 24h)
   expect bench.ask("SIM:TIME?") == bench.ask("SIM:ADV 1;SIM:TIME?")
 
   _ = bench.ask("VOLT:PROT CH1,8;VOLT:RAMP CH1,9,9;OUTP CH1,ON")

@@ -39,6 +39,7 @@ fn ends_in_overflow(entries: [Entry]) -> Bool {
 
 // A full queue keeps the errors that it has, and one more entry stands for all that didn't fit.
 pub fn ErrorQueue.push(edit self, take entry: Entry) {
+  claim @entries == queued(old @entries, [old entry])
   claim if old @entries.size < capacity { @entries == old @entries + [old entry] }
   claim if old @entries.size >= capacity {
     @entries[@entries.size - 1].code is :queue_overflow
@@ -49,6 +50,23 @@ pub fn ErrorQueue.push(edit self, take entry: Entry) {
     @entries.push(entry)
   } else if not ends_in_overflow(@entries) {
     @entries.push(Entry { code: :queue_overflow })
+  }
+}
+
+// Returns what a queue holds after these errors have arrived in turn.
+pub spec fn queued(held: [Entry], arrivals: [Entry]) -> [Entry] {
+  // No unread error is ever lost or moved. While there's room, each arrival is added once, in
+  // order.
+  claim held.is_prefix_of(result)
+  claim if held.size + arrivals.size <= 256 { result == held + arrivals }
+
+  newest = arrivals.last() else return held
+  before = queued(held, arrivals[..arrivals.size - 1])
+  if before.size < 256 { return before + [newest] }
+  if before[before.size - 1].code is :queue_overflow {
+    before
+  } else {
+    before + [Entry { code: :queue_overflow }]
   }
 }
 

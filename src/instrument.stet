@@ -1,11 +1,11 @@
 // The instrument as a script sees it: it runs lines of commands, and words the replies.
-import ./channel { ChannelId, channel_name }
+import ./channel { ChannelId, channel_count, channel_name }
 import ./command { Command }
-import ./errors { Entry, ErrorQueue }
+import ./errors { Code, Entry, ErrorQueue, queued }
 import ./load { Load }
 import ./regulator { Point }
 import ./setting { Span }
-import ./supply { Supply }
+import ./supply { Supply, Trip, lists_new_trips }
 import ./switchboard { Group }
 
 pub type Instrument {
@@ -22,20 +22,44 @@ pub fn Instrument.new(now: MonotonicTime) -> Instrument { Instrument { last_seen
 // Runs the commands between the semicolons, and returns the replies to those that are queries.
 // It stops at the first error, so that "set the limit; switch on" never does only the second.
 pub fn Instrument.run_line(edit self, line: Str, now: MonotonicTime) -> Text? {
+  // Earlier trips are queued first, and nothing runs after a refusal. It leaves the queue to
+  // those two functions.
+  claim before Instrument.run_text {
+    Instrument.catch_up called and Instrument.run_text never failed
+  }
+
+  claim never uses ErrorQueue.push except [Instrument.run_text, Instrument.catch_up]
+  claim never uses ErrorQueue.pop except [Instrument.run]
+  claim never uses ErrorQueue.clear except [Instrument.run]
+
   @catch_up(now)
   var replies = List<Text>()
   for part in line.split(';') {
     text = part.trim()
     if text.is_empty() { continue }
-    reply = @run(command.parse(text)) catch code {
-      @errors.push(Entry { code, detail: printable(text) })
-      break
-    }
-
+    reply = @run_text(text) catch _ { break }
     if reply is some(answer) { replies.push(answer) }
   }
 
   if replies.is_empty() { none } else { replies.join(";") }
+}
+
+// Runs one command. If it's refused, that's queued before it fails.
+fn Instrument.run_text(edit self, text: Str) -> Text? {
+  // A refusal enters the queue once, and changes nothing else.
+  claim if fails code {
+    @errors.entries == queued((old self).errors.entries, [Entry { code, detail: printable(text) }])
+      and identical(self, Instrument { ..old self, errors: @errors })
+  }
+
+  claim if succeeds {
+    last command.parse returned request and keeps_errors(old self, self, request, result)
+  }
+
+  @run(command.parse(text)) catch code {
+    @errors.push(Entry { code, detail: printable(text) })
+    fail code
+  }
 }
 
 pub fn Instrument.report_long_line(edit self, now: MonotonicTime) {
@@ -46,6 +70,12 @@ pub fn Instrument.report_long_line(edit self, now: MonotonicTime) {
 // Nothing runs between lines. The time that has passed is simulated when the next one arrives, and
 // before anything else, so that an earlier trip is ahead of that line's error in the queue.
 fn Instrument.catch_up(edit self, now: MonotonicTime) {
+  claim if (old self).is_paused {
+    identical(self, Instrument { ..old self, last_seen: now })
+  } else {
+    has_queued_trips(old self, self)
+  }
+
   if not @is_paused { advance(edit @supply, edit @errors, now - @last_seen) }
   @last_seen = now
 }
@@ -53,16 +83,60 @@ fn Instrument.catch_up(edit self, now: MonotonicTime) {
 fn advance(edit supply: Supply, edit errors: ErrorQueue, span: Span) {
   claim supply.is_protected()
 
+  // Each channel that trips enters the queue once, in the order of time, and nothing else does.
+  claim last Supply.advance returned trips
+    and lists_new_trips(trips, (old supply).board, supply.board)
+    and errors.entries
+      == queued((old errors).entries, trips.map(trip => trip_entry(trip, (old supply).time)))
+
   start = supply.time
-  for trip in supply.advance(span) {
-    detail = "{channel_name(trip.id)} at {seconds_text(start + trip.delay)} s"
-    errors.push(Entry { code: trip.cause.trip_code, detail })
+  trips = supply.advance(span)
+  for at, trip in trips {
+    invariant errors.entries
+      == queued((old errors).entries, trips[..at].map(each => trip_entry(each, start)))
+
+    errors.push(trip_entry(trip, start))
   }
+}
+
+// Only two commands take errors out of the queue, only trips go in, and other queries change
+// nothing.
+spec fn keeps_errors(was: Instrument, now: Instrument, request: Command, reply: Text?) -> Bool {
+  match request {
+    :next_error => if was.errors.entries.first() is some(oldest) {
+      reply == oldest.text() and now.errors.entries == was.errors.entries[1..]
+    } else {
+      reply == `0,"No error"` and now.errors.entries.is_empty()
+    }
+    :clear_errors => now.errors.entries.is_empty()
+    else => if reply is none { has_queued_trips(was, now) } else { identical(now, was) }
+  }
+}
+
+// The queue has gained one entry for each channel that has tripped, in the order that the supply
+// gave them, and no others.
+spec fn has_queued_trips(was: Instrument, now: Instrument) -> Bool {
+  last Supply.advance returned trips
+    and now.errors.entries
+      == queued(was.errors.entries, trips.map(trip => trip_entry(trip, was.supply.time)))
+    and every id in 0..channel_count {
+      is_new = was.supply.board.trips[id] is none and now.supply.board.trips[id] is not none
+      trips.count(trip => trip.id == id) == if is_new { 1 } else { 0 }
+    }
+}
+
+fn trip_entry(trip: Trip, start: Duration) -> Entry {
+  claim result.code == if trip.cause is :voltage { Code.overvoltage } else { Code.overcurrent }
+
+  detail = "{channel_name(trip.id)} at {seconds_text(start + trip.delay)} s"
+  Entry { code: trip.cause.trip_code, detail }
 }
 
 fn Instrument.run(edit self, request: Command) -> Text? {
   // A command that's refused changes nothing.
   claim if fails { identical(self, old self) }
+
+  claim if succeeds { keeps_errors(old self, self, request, result) }
 
   // A measurement shows the asked channel's own reading, or its whole output's.
   claim match request {
@@ -78,7 +152,10 @@ fn Instrument.run(edit self, request: Command) -> Text? {
     :identify => return "Stet,Bench Power Supply,0,1.0"
     :sync => return "1"
     :reset => @supply.reset()
-    :clear_errors => @errors.clear()
+    :clear_errors => {
+      @errors.clear()
+      return none
+    }
     :next_error => return @errors.pop()?.text() else `0,"No error"`
     :count_errors => return "{@errors.entries.size}"
     :ramp(id, quantity, target, duration) => @supply.ramp(id, quantity, target, duration)

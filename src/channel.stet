@@ -48,6 +48,13 @@ pub spec fn Channel.follows(self, was: Channel, span: Duration) -> Bool {
     and @loads.size == was.loads.size
 }
 
+pub spec fn Channel.has_only_changed_setting(self, was: Channel, quantity: Quantity) -> Bool {
+  other: Quantity = if quantity is :voltage { :current } else { :voltage }
+  identical(@loads, was.loads)
+    and identical(@control(other), was.control(other))
+    and identical(@control(quantity).protection, was.control(quantity).protection)
+}
+
 // Rounding mustn't trip an output that sits exactly at its protection level.
 const trip_margin = 1e-6
 

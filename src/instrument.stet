@@ -1,9 +1,10 @@
 // The instrument as a script sees it: it runs lines of commands, and words the replies.
-import ./channel { ChannelId, channel_count, channel_name }
+import ./channel { ChannelId, Quantity, channel_count, channel_name }
 import ./command { Command }
 import ./errors { Code, Entry, ErrorQueue, queued }
 import ./load { Load }
 import ./regulator { Point }
+import ./rules
 import ./setting { Span }
 import ./supply { Supply, Trip, lists_new_trips }
 import ./switchboard { Group }
@@ -137,6 +138,48 @@ fn Instrument.run(edit self, request: Command) -> Text? {
   claim if fails { identical(self, old self) }
 
   claim if succeeds { keeps_errors(old self, self, request, result) }
+
+  claim fails == rules.is_refused((old self).supply, request)
+  claim if succeeds {
+    rules.keeps_group((old self).supply.board, @supply.board, request)
+  }
+
+  claim if succeeds {
+    every id in 0..channel_count {
+      rules.keeps_switch((old self).supply.board, @supply.board, request, id)
+    }
+  }
+
+  claim if succeeds {
+    every id in 0..channel_count {
+      rules.keeps_trip((old self).supply.board, @supply.board, request, id)
+    }
+  }
+
+  claim if succeeds {
+    every id in 0..channel_count {
+      rules.keeps_loads((old self).supply.channels[id], @supply.channels[id], request, id)
+    }
+  }
+
+  claim if succeeds {
+    every id in 0..channel_count {
+      every quantity: Quantity {
+        rules.keeps_control((old self).supply, @supply, request, id, quantity)
+      }
+    }
+  }
+
+  // A reset leaves the errors and the time, and only an advance moves the time.
+  claim if request is :reset { @errors.entries == (old self).errors.entries }
+  claim @supply.time
+    == if request is :advance(span) {
+      (old self).supply.time + span
+    } else {
+      (old self).supply.time
+    }
+
+  claim @is_paused == if request is :pause(is_paused) { is_paused } else { (old self).is_paused }
 
   // A measurement shows the asked channel's own reading, or its whole output's.
   claim match request {

@@ -35,6 +35,13 @@ pub fn Supply.new() -> Supply { Supply {} }
 
 // The loads stay, since they're on the bench and not in the supply.
 pub fn Supply.reset(edit self) {
+  claim succeeds and @time == (old self).time and @board.group is none
+  claim every id in 0..channel_count {
+    not @board.is_on[id]
+      and @board.trips[id] is none
+      and identical(@channels[id], Channel { loads: (old self).channels[id].loads })
+  }
+
   for id in 0..channel_count {
     @board.switch_off(id)
     @board.clear_trips(id)
@@ -46,6 +53,21 @@ pub fn Supply.reset(edit self) {
 
 // Moves a setting to the target in this much time, which is 0 for a plain change.
 pub fn Supply.ramp(edit self, id: ChannelId, quantity: Quantity, target: Level, duration: Span) {
+  claim identical(@board, (old self).board) and @time == (old self).time
+  claim every each in 0..channel_count {
+    was = (old self).channels[each]
+    if shares_setting(@board.group, quantity, id, each) {
+      now = @channels[each].control(quantity).setting
+      @channels[each].has_only_changed_setting(was, quantity)
+        and now.from == was.level(quantity)
+        and now.target == target
+        and now.duration == duration
+        and now.time_left == duration
+    } else {
+      identical(@channels[each], was)
+    }
+  }
+
   var setting = @channels[id].control(quantity).setting
   setting.ramp_to(target, duration)
   for each in 0..channel_count {
@@ -68,6 +90,8 @@ pub fn Supply.switch(edit self, id: ChannelId, is_on: Bool) {
 }
 
 pub fn Supply.set_protection(edit self, id: ChannelId, quantity: Quantity, level: Level) {
+  claim identical(@channels[id].control(quantity).protection, level)
+
   @channels[id].control(quantity).protection = level
 }
 
@@ -75,11 +99,31 @@ pub fn Supply.clear_trips(edit self, id: ChannelId) { @board.clear_trips(id) }
 
 // The setting that the channels will have in common starts at the lowest of theirs, for safety.
 pub fn Supply.join(edit self, group: Group) {
+  spec common = common_quantity(group.coupling)
+  claim if succeeds {
+    every id in 0..channel_count {
+      was = (old self).channels[id]
+      if group.has[id] {
+        now = @channels[id].control(common).setting
+        @channels[id].has_only_changed_setting(was, common)
+          and now.time_left == 0s
+          and now.target <= was.level(common)
+      } else {
+        identical(@channels[id], was)
+      }
+    }
+  }
+
   @board.rewire(group)
   quantity = common_quantity(group.coupling)
   lowest = group.members().min_by(id => F64(@channels[id].level(quantity)))
     else panic("a group has members")
   setting = Setting.steady(@channels[lowest].level(quantity))
+  prove every id in 0..channel_count {
+    if group.has[id] { group.members().has(id) }
+  }
+
+  prove every id in group.members() { setting.target <= @channels[id].level(quantity) }
   for id in 0..channel_count {
     if group.has[id] { @channels[id].control(quantity).setting = setting }
   }
@@ -239,6 +283,7 @@ pub data Trip { delay: Duration, id: ChannelId, cause: Quantity }
 pub fn Supply.advance(edit self, span: Span) -> List<Trip> {
   // Every ramp moves on by the whole span, even past a trip.
   claim every id in 0..channel_count { @channels[id].follows((old self).channels[id], span) }
+  claim if span == 0s { identical(@channels, (old self).channels) }
   claim @time == (old self).time + span and @board.group == (old self).board.group
 
   claim @is_protected()
@@ -260,6 +305,7 @@ pub fn Supply.advance(edit self, span: Span) -> List<Trip> {
     }
 
     invariant @time == (old self).time
+    invariant if span == 0s { identical(@channels, (old self).channels) }
 
     // Outputs don't affect each other, so each is run by itself, when its first channel comes up.
     spec before = self
@@ -295,6 +341,7 @@ pub spec fn lists_new_trips(trips: [Trip], was: Switchboard, now: Switchboard) -
 
 fn Supply.advance_output(edit self, id: ChannelId, span: Span) -> List<Trip> {
   claim only_output_ran(old self, self, id, span)
+  claim if span == 0s { identical(@channels, (old self).channels) }
   claim @time == (old self).time and @board.group == (old self).board.group
   claim lists_new_trips(result, (old self).board, @board)
   claim every trip in result {
@@ -358,6 +405,7 @@ fn Supply.trip_faults(edit self, id: ChannelId, delay: Duration) -> List<Trip> {
 fn Supply.run_output(edit self, id: ChannelId, span: Span) -> Duration {
   claim 0s <= result <= span and identical(@board, (old self).board) and @time == (old self).time
   claim only_output_ran(old self, self, id, result)
+  claim if span == 0s { identical(@channels, (old self).channels) }
   claim if @has_no_fault(id) or not @board.is_on[id] { result == span }
 
   var whole = @output(id)

@@ -13,6 +13,7 @@ const tolerance = 1e-5
 // Runs the output until the span is over or it's due to trip, and returns how long that took.
 pub fn run_until_fault(edit output: Output, span: Span) -> Duration {
   claim 0s <= result <= span and output.follows(old output, result)
+  claim if span == 0s { identical(output, old output) }
 
   // It only stops early for a fault.
   claim if result < span { output.has_fault(output.point()) }
@@ -21,6 +22,7 @@ pub fn run_until_fault(edit output: Output, span: Span) -> Duration {
   while elapsed < span and not start.has_fault() {
     invariant 0s <= elapsed <= span and start.output.follows(output, elapsed)
     invariant identical(start.point, start.output.point())
+    invariant if span == 0s { identical(start.output, output) }
 
     length = min(step, min(span - elapsed, longest_step(start.output)))
     if length < 2 * tick {

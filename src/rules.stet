@@ -1,0 +1,121 @@
+// What each command may do to the supply. Instrument.run is proved to keep these rules.
+import ./channel { Channel, ChannelId, Quantity, channel_count }
+import ./command { Command }
+import ./supply { Supply }
+import ./switchboard { Group, Switchboard, are_partners, group_of }
+
+// These are the only reasons to refuse a command that's well formed.
+pub spec fn is_refused(was: Supply, request: Command) -> Bool {
+  match request {
+    :switch(id, is_on) => is_on and any other in 0..channel_count {
+      are_partners(was.board.group, id, other) and was.board.trips[other] is not none
+    }
+    :join(group) => has_live_member(was.board, group) or has_live_member(was.board, was.board.group)
+    :separate => has_live_member(was.board, was.board.group)
+    :add_load(id, _) => was.channels[id].loads.size == 16
+    :remove_load(id, index) => not (0 <= index < was.channels[id].loads.size)
+    else => false
+  }
+}
+
+spec fn has_live_member(board: Switchboard, group: Group?) -> Bool {
+  any id in 0..channel_count { board.is_on[id] and group_of(group, id) is not none }
+}
+
+// Only a reset separates a channel that was live, and it switches everything off.
+pub spec fn keeps_group(was: Switchboard, now: Switchboard, request: Command) -> Bool {
+  (every id in 0..channel_count {
+    if now.is_on[id] or (was.is_on[id] and request is not :reset) {
+      group_of(now.group, id) == group_of(was.group, id)
+    }
+  })
+    and match request {
+      :join(group) => now.group == group
+      :separate | :reset => now.group is none
+      else => now.group == was.group
+    }
+}
+
+// A channel is on just if it was last switched on, and neither it nor a partner has tripped since.
+pub spec fn keeps_switch(
+  was: Switchboard,
+  now: Switchboard,
+  request: Command,
+  id: ChannelId,
+) -> Bool {
+  is_wanted = match request {
+    :switch(named, is_on) if are_partners(was.group, named, id) => is_on
+    :reset => false
+    else => was.is_on[id]
+  }
+
+  now.is_on[id]
+    == (is_wanted and every other in 0..channel_count {
+      if are_partners(now.group, id, other) { now.trips[other] is none }
+    })
+}
+
+// A trip lasts until it's cleared.
+pub spec fn keeps_trip(
+  was: Switchboard,
+  now: Switchboard,
+  request: Command,
+  id: ChannelId,
+) -> Bool {
+  is_cleared =
+    request is :reset or (request is :clear_trips(named) and are_partners(was.group, named, id))
+  if was.trips[id] is not none {
+    now.trips[id] == if is_cleared { none } else { was.trips[id] }
+  }
+}
+
+// Only a command that names a channel adds or removes its loads, and only time charges them.
+pub spec fn keeps_loads(was: Channel, now: Channel, request: Command, id: ChannelId) -> Bool {
+  match request {
+    :add_load(named, load) if named == id => identical(now.loads, was.loads + [load])
+    :remove_load(named, index) if named == id =>
+      0 <= index < was.loads.size and identical(now.loads, was.loads.without(index))
+    :clear_loads(named) if named == id => now.loads.is_empty()
+    :advance(_) => now.loads.size == was.loads.size
+    else => identical(now.loads, was.loads)
+  }
+}
+
+// A setting or a protection level only changes as it was told to.
+pub spec fn keeps_control(
+  was: Supply,
+  now: Supply,
+  request: Command,
+  id: ChannelId,
+  quantity: Quantity,
+) -> Bool {
+  (before, after) = (was.channels[id].control(quantity), now.channels[id].control(quantity))
+  if request is :reset {
+    (level, protection) = if quantity is :voltage { (0.0, 33.0) } else { (1.0, 3.3) }
+    return after.setting.target == level
+      and after.setting.time_left == 0s
+      and after.protection == protection
+  }
+
+  protection = match request {
+    :set_protection(named, which, level) if named == id and which == quantity => level
+    else => before.protection
+  }
+
+  is_shared = group_of(now.board.group, id) is some(group)
+    and (group.coupling is :series) == (quantity is :current)
+  after.protection == protection and match request {
+    :ramp(named, which, target, duration)
+      if which == quantity
+        and (named == id or (is_shared and are_partners(now.board.group, named, id))) =>
+          after.setting.from == before.setting.level()
+            and after.setting.target == target
+            and after.setting.duration == duration
+            and after.setting.time_left == duration
+    // A join never raises a setting.
+    :join(_) if is_shared =>
+      after.setting.time_left == 0s and after.setting.target <= before.setting.level()
+    :advance(span) => after.setting.follows(before.setting, span)
+    else => identical(after.setting, before.setting)
+  }
+}

@@ -1,0 +1,134 @@
+// What each channel and each output measures, and whether that's over a protection level.
+part of supply
+
+fn Supply.output(self, id: ChannelId) -> Output {
+  claim result.is_on == @board.is_on[id] and (result.coupling is :parallel) == @is_parallel(id)
+  claim identical(result.setting(:voltage), @total_setting(id, :voltage))
+  claim identical(result.setting(:current), @total_setting(id, :current))
+  claim identical(result.loads(), @total_loads(id))
+    and @total_loads(id).size <= channel_count * max_loads
+  claim identical(result.channels, @board.partners(id).map(each => @channels[each]))
+
+  channels = @board.partners(id).map(each => @channels[each])
+  prove every quantity: Quantity {
+    identical(
+      channels.map(each => each.level(quantity)),
+      @board.partners(id).map(each => @channels[each].level(quantity)),
+    )
+  }
+
+  Output {
+    coupling: group_of(@board.group, id)?.coupling else :series,
+    is_on: @board.is_on[id],
+    channels,
+  }
+}
+
+pub fn Supply.measure(self, id: ChannelId) -> Point {
+  spec set_volts = @channels[id].level(:voltage)
+  spec limit = @channels[id].level(:current)
+
+  // A live channel shows exactly its own set voltage in CV, and exactly its own limit in CC.
+  claim if @board.is_on[id] {
+    match result.mode {
+      :constant_voltage => result.volts == set_volts
+      :constant_current => result.amps.abs() == limit
+    }
+  }
+
+  // It never passes more than its own limit, or drives current out above its own set voltage.
+  claim result.amps.abs() <= limit
+  claim if result.amps > 0.0 { result.volts <= set_volts }
+  claim if not @board.is_on[id] { result.amps == 0.0 }
+
+  // It shows its output's mode, and its part of the output's volts and amps.
+  claim @is_part_of(id, result, @measure_output(id))
+
+  whole = @output(id)
+  whole.reading(@channels[id], whole.point())
+}
+
+// Measures across all of the output that the channel is part of.
+pub fn Supply.measure_output(self, id: ChannelId) -> Point {
+  spec set_volts = @total_setting(id, :voltage)
+  spec limit = @total_setting(id, :current)
+  spec wanted = total_amps(@total_loads(id), set_volts)
+
+  // An output holds its set voltage unless that would exceed its current limit.
+  claim if @board.is_on[id] {
+    if wanted.abs() <= limit {
+      result.mode is :constant_voltage and result.volts == set_volts and result.amps == wanted
+    } else {
+      result.mode is :constant_current and result.amps == if wanted > 0.0 { limit } else { -limit }
+    }
+  }
+
+  @output(id).point()
+}
+
+// In series the channels' voltages add, and in parallel their current limits do.
+spec fn Supply.total_setting(self, id: ChannelId, quantity: Quantity) -> F64 {
+  claim @channels[id].level(quantity) <= result
+  claim if @board.partners(id).size == 1 { result == @channels[id].level(quantity) }
+
+  adds_up = if @is_parallel(id) { quantity is :current } else { quantity is :voltage }
+  if adds_up {
+    sum_of(@board.partners(id).map(each => @channels[each].level(quantity)))
+  } else {
+    @channels[id].level(quantity)
+  }
+}
+
+spec fn Supply.total_loads(self, id: ChannelId) -> [Load] {
+  claim result.size <= channel_count * max_loads
+
+  @board.partners(id).flat_map(each => copy @channels[each].loads)
+}
+
+spec fn Supply.is_parallel(self, id: ChannelId) -> Bool {
+  @board.group is some(group) and group.has[id] and group.coupling is :parallel
+}
+
+spec fn Supply.is_part_of(self, id: ChannelId, own: Point, whole: Point) -> Bool {
+  if @board.partners(id).size == 1 { return identical(own, whole) }
+  if own.mode != whole.mode { return false }
+  channel = @channels[id]
+  if @is_parallel(id) {
+    limit = @total_setting(id, :current)
+    return own.volts == whole.volts
+      and is_portion(own.amps, channel.level(:current), limit, whole.amps)
+  }
+
+  set_volts = @total_setting(id, :voltage)
+  own.amps == whole.amps
+    and if @board.is_on[id] and whole.volts <= set_volts {
+      is_portion(own.volts, channel.level(:voltage), set_volts, whole.volts)
+    }
+}
+
+// Returns the protection that the channel's own measurement is over, if it's live.
+pub fn Supply.fault(self, id: ChannelId) -> Quantity? {
+  spec is_over_volts = @measure(id).volts > @channels[id].voltage.protection + 1e-6
+  spec is_over_amps = @measure(id).amps.abs() > @channels[id].current.protection + 1e-6
+  claim (result is not none) == (@board.is_on[id] and (is_over_volts or is_over_amps))
+  claim if result is some(cause) { (cause is :voltage) == is_over_volts }
+
+  if not @board.is_on[id] { return none }
+  own = @measure(id)
+  @channels[id].fault(own.volts, own.amps)
+}
+
+// No live channel is over a protection level.
+pub spec fn Supply.is_protected(self) -> Bool {
+  every id in 0..channel_count { @fault(id) is none }
+}
+
+// A channel's fault only depends on its own output.
+proof fn same_fault(a: Supply, b: Supply, id: ChannelId) {
+  require a.board.group == b.board.group, a.board.is_on[id] == b.board.is_on[id]
+  require every other in 0..channel_count {
+    if are_partners(a.board.group, id, other) { identical(a.channels[other], b.channels[other]) }
+  }
+
+  claim a.fault(id) == b.fault(id)
+}

@@ -1,4 +1,6 @@
 // Reads a command's arguments in order. Every number is checked against its range here.
+must only panic explicitly
+
 import ./channel { ChannelId, channel_count, channel_name }
 import ./errors { Code }
 import ./setting { Span }

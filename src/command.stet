@@ -1,4 +1,6 @@
 // Reads the text of one command.
+must only panic explicitly
+
 import ./arguments { Arguments }
 import ./channel { ChannelId, Quantity, channel_count }
 import ./errors { Code }

@@ -99,6 +99,30 @@ test "a bad argument is refused" {
   expect bench.refusal(line) == number
 }
 
+test "each range is accepted to its very ends, and refused just past them" {
+  (line, lowest, highest) = each(
+    ("VOLT CH1,#", 0.0, 30.0),
+    ("CURR CH1,#", 0.0, 3.0),
+    ("VOLT:RAMP CH1,#,1", 0.0, 30.0),
+    ("CURR:RAMP CH1,#,1", 0.0, 3.0),
+    ("VOLT:RAMP CH1,1,#", 0.0, 1e6),
+    ("VOLT:PROT CH1,#", 0.0, 33.0),
+    ("CURR:PROT CH1,#", 0.0, 3.3),
+    ("SIM:ADV #", 0.0, 1e6),
+    ("LOAD:RES CH1,#", 0.001, 1e9),
+    ("LOAD:DIOD CH1,#,1", 0.1, 100.0),
+    ("LOAD:CAP CH1,#,1", 1e-12, 1e4),
+    ("LOAD:CAP CH1,1,1,#", 0.0, 100.0),
+    ("LOAD:BATT CH1,#,100,1,1,50", 0.0, 100.0),
+    ("LOAD:BATT CH1,3,#,1,1,50", 3.0, 100.0),
+    ("LOAD:BATT CH1,3,4,#,1,50", 0.001, 1e4),
+    ("LOAD:BATT CH1,3,4,1,1,#", 0.0, 100.0),
+  )
+  var bench = bench_after("VOLT CH1,5;OUTP CH1,ON")
+  expect bench.refusal(line.replace("#", "{each(lowest * 0.999 - 1e-15, highest * 1.001)}")) == -222
+  expect bench.ask(line.replace("#", "{each(lowest, highest)}") + ";SIM:ADV 1;*OPC?") == "1"
+}
+
 test "a reset restores the settings, and leaves the loads" {
   var bench = bench_after("LOAD:RES CH3,10;VOLT CH3,30;CURR CH3,3;OUTP CH3,ON;*RST")
   expect bench.ask("VOLT? CH3;CURR? CH3;OUTP? CH3;LOAD? CH3") == `0.0000;1.0000;0;"RES 10"`

@@ -328,6 +328,11 @@ test "a battery's excess over a series stack's setting falls on its lowest chann
   expect bench.ask("VOLT CH1,30;MEAS? CH1;MEAS? CH2") == "30.0000,-1.0000,CC;16.0000,-1.0000,CC"
 }
 
+test "a series stack that's off divides its voltage evenly, whatever it's set to" {
+  var bench = bench_after("JOIN SER,CH1,CH2;LOAD:BATT CH1,12,12,10,2,50;VOLT CH1,20")
+  expect bench.ask("MEAS? CH1;MEAS? CH2") == "6.0000,0.0000,OFF;6.0000,0.0000,OFF"
+}
+
 test "turning down one channel of a charged series stack doesn't trip the others" {
   var bench = bench_after("JOIN SER,CH1,CH2,CH3;LOAD:CAP CH1,1,1,90;VOLT CH1,30;VOLT CH2,30")
   expect bench.ask("VOLT CH3,30;OUTP CH1,ON;VOLT CH1,0;MEAS:VOLT? CH1;MEAS:VOLT? CH2")

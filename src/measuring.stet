@@ -99,11 +99,15 @@ spec fn Supply.is_part_of(self, id: ChannelId, own: Point, whole: Point) -> Bool
       and is_portion(own.amps, channel.level(:current), limit, whole.amps)
   }
 
+  if own.amps != whole.amps { return false }
+  if not @board.is_on[id] {
+    return identical(own.volts, whole.volts / F64(@board.partners(id).size))
+  }
+
   set_volts = @total_setting(id, :voltage)
-  own.amps == whole.amps
-    and if @board.is_on[id] and whole.volts <= set_volts {
-      is_portion(own.volts, channel.level(:voltage), set_volts, whole.volts)
-    }
+  if whole.volts <= set_volts {
+    is_portion(own.volts, channel.level(:voltage), set_volts, whole.volts)
+  }
 }
 
 // Returns the protection that the channel's own measurement is over, if it's live.

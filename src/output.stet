@@ -56,6 +56,10 @@ pub fn Output.point(self) -> Point { operating_point(@drive(), @loads()) }
 // that adds up is divided in proportion to the settings, so the channels reach their limits
 // together.
 pub fn Output.reading(self, channel: Channel, whole: Point) -> Point {
+  claim if @coupling is :series and not @is_on and @channels.size > 1 {
+    identical(result.volts, whole.volts / F64(@channels.size))
+  }
+
   if @channels.size == 1 { return whole }
   match @coupling {
     :series => Point { ..whole, volts: @series_volts(channel, whole.volts) }

@@ -23,6 +23,11 @@ test "an open output holds its voltage, even with a limit of 0" {
     == Point { mode: :constant_voltage, volts: 5.0, amps: 0.0 }
 }
 
+test "a weak source at a high voltage is pulled down by just the limit" {
+  point = operating_point(Drive { volts: 5.0, limit: 1.0 }, [Load.capacitor(1.0, 20.0, 90.0)])
+  expect point.amps == -1.0 and point.volts.is_near(70.0, 1e-9)
+}
+
 test "the loads draw the current that the output reports" (
   volts: SetVolts,
   limit: SetAmps,

@@ -1,6 +1,6 @@
 // These tests run the real main on a simulated network and clock.
 import tasks
-import server/scenarios { checkpoint, send_sigterm, wait, write_bytes }
+import server/scenarios { checkpoint, close, send_sigterm, wait, write_bytes }
 
 fn with_server(scenario: fn()) {
   scenarios.run(main, settings: ["--listen", "127.0.0.1:8090"], scenario)
@@ -53,6 +53,40 @@ test "a script may sleep overnight, and a shutdown doesn't wait for it" with sce
     send_sigterm()
     expect since.exit_codes() == [0]
     expect checkpoint().at - since.at < 1000
+  })
+}
+
+test "a connection that's closed, or silent for two days, leaves the outputs on" with scenarios {
+  with_server(() => {
+    _ = send("a", "VOLT CH1,5;OUTP CH1,ON\n")
+    _ = send("b", "VOLT CH2,6;OUTP CH2,ON\n")
+    close("a")
+    wait(47h)
+    expect not write_bytes("b", "", 1s).is_closed()
+    wait(2h)
+    expect write_bytes("b", "", 1s).is_closed()
+    expect send("c", "MEAS? CH1;MEAS? CH2\n") == "5.0000,0.0000,CV;6.0000,0.0000,CV\n"
+  })
+}
+
+test "no client's command runs in the middle of another's line" with scenarios {
+  with_server(() => {
+    replies = simulate(
+      only: [],
+      () => tasks.map_index(3, i => send("client-{i}", "VOLT CH1,{i};SIM:ADV 1;VOLT? CH1\n")),
+    )
+    expect replies == ["0.0000\n", "1.0000\n", "2.0000\n"]
+  })
+}
+
+test "a trip that nobody saw goes to just one of the clients that ask at once" with scenarios {
+  with_server(() => {
+    _ = send("a", "JOIN PAR,CH1,CH2;VOLT:PROT CH2,5;VOLT:RAMP CH1,10,60;OUTP CH1,ON\n")
+    wait(1h)
+    replies =
+      simulate(only: [], () => tasks.map_index(3, i => send("client-{i}", "OUTP? CH1;SYST:ERR?\n")))
+    expect replies.count(reply => reply.starts_with(`0;301,"Overvoltage trip;CH2 at 30.`)) == 1
+    expect replies.count(reply => reply == "0;0,\"No error\"\n") == 2
   })
 }
 

@@ -20,6 +20,9 @@ fn main() {
   check_many_clients(edit script, port)
   check_largest_circuit(edit script)
 
+  // A second supply can't have the same port.
+  if exec.run(command, timeout: 10s).code() != 1 { panic("a second server didn't exit with 1") }
+
   if exec.stop(server, :term, 10s) is not :exited(0) { panic("the server didn't stop cleanly") }
 }
 

@@ -12,6 +12,7 @@ pub fn Supply.advance(edit self, span: Span) -> List<Trip> {
   claim if span == 0s { identical(@channels, (old self).channels) }
   claim @time == (old self).time + span and @board.group == (old self).board.group
 
+  claim never uses Switchboard.trip except [Supply.trip_faults]
   claim @is_protected()
   claim lists_new_trips(result, (old self).board, @board)
   claim every trip in result { 0s <= trip.delay <= span }

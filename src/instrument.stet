@@ -71,10 +71,15 @@ pub fn Instrument.report_long_line(edit self, now: MonotonicTime) {
 // Nothing runs between lines. The time that has passed is simulated when the next one arrives, and
 // before anything else, so that an earlier trip is ahead of that line's error in the queue.
 fn Instrument.catch_up(edit self, now: MonotonicTime) {
-  claim if (old self).is_paused {
-    identical(self, Instrument { ..old self, last_seen: now })
-  } else {
-    has_queued_trips(old self, self)
+  spec was = (old self).supply
+  spec span = now - (old self).last_seen
+  claim if (old self).is_paused { identical(@supply, was) and @errors == (old self).errors }
+  claim if not (old self).is_paused { has_queued_trips(old self, self) }
+
+  // Real time keeps the same rules as a command to advance.
+  claim rules.keeps_switchboard(was.board, @supply.board, :advance(0s))
+  claim if not (old self).is_paused {
+    every id in 0..channel_count { @supply.channels[id].follows(was.channels[id], span) }
   }
 
   if not @is_paused { advance(edit @supply, edit @errors, now - @last_seen) }
@@ -134,51 +139,29 @@ fn trip_entry(trip: Trip, start: Duration) -> Entry {
 }
 
 fn Instrument.run(edit self, request: Command) -> Text? {
+  spec was = (old self).supply
+
   // A command that's refused changes nothing.
+  claim fails == rules.is_refused(was, request)
   claim if fails { identical(self, old self) }
 
   claim if succeeds { keeps_errors(old self, self, request, result) }
-
-  claim fails == rules.is_refused((old self).supply, request)
-  claim if succeeds {
-    rules.keeps_group((old self).supply.board, @supply.board, request)
-  }
-
+  claim if succeeds { rules.keeps_switchboard(was.board, @supply.board, request) }
   claim if succeeds {
     every id in 0..channel_count {
-      rules.keeps_switch((old self).supply.board, @supply.board, request, id)
+      rules.keeps_loads(was.channels[id], @supply.channels[id], request, id)
     }
   }
 
   claim if succeeds {
     every id in 0..channel_count {
-      rules.keeps_trip((old self).supply.board, @supply.board, request, id)
-    }
-  }
-
-  claim if succeeds {
-    every id in 0..channel_count {
-      rules.keeps_loads((old self).supply.channels[id], @supply.channels[id], request, id)
-    }
-  }
-
-  claim if succeeds {
-    every id in 0..channel_count {
-      every quantity: Quantity {
-        rules.keeps_control((old self).supply, @supply, request, id, quantity)
-      }
+      every quantity: Quantity { rules.keeps_control(was, @supply, request, id, quantity) }
     }
   }
 
   // A reset leaves the errors and the time, and only an advance moves the time.
   claim if request is :reset { @errors.entries == (old self).errors.entries }
-  claim @supply.time
-    == if request is :advance(span) {
-      (old self).supply.time + span
-    } else {
-      (old self).supply.time
-    }
-
+  claim @supply.time == if request is :advance(span) { was.time + span } else { was.time }
   claim @is_paused == if request is :pause(is_paused) { is_paused } else { (old self).is_paused }
 
   // A measurement shows the asked channel's own reading, or its whole output's.

@@ -22,8 +22,14 @@ spec fn has_live_member(board: Switchboard, group: Group?) -> Bool {
   any id in 0..channel_count { board.is_on[id] and group_of(group, id) is not none }
 }
 
+pub spec fn keeps_switchboard(was: Switchboard, now: Switchboard, request: Command) -> Bool {
+  keeps_group(was, now, request) and every id in 0..channel_count {
+    keeps_switch(was, now, request, id) and keeps_trip(was, now, request, id)
+  }
+}
+
 // Only a reset separates a channel that was live, and it switches everything off.
-pub spec fn keeps_group(was: Switchboard, now: Switchboard, request: Command) -> Bool {
+spec fn keeps_group(was: Switchboard, now: Switchboard, request: Command) -> Bool {
   (every id in 0..channel_count {
     if now.is_on[id] or (was.is_on[id] and request is not :reset) {
       group_of(now.group, id) == group_of(was.group, id)
@@ -37,12 +43,7 @@ pub spec fn keeps_group(was: Switchboard, now: Switchboard, request: Command) ->
 }
 
 // A channel is on just if it was last switched on, and neither it nor a partner has tripped since.
-pub spec fn keeps_switch(
-  was: Switchboard,
-  now: Switchboard,
-  request: Command,
-  id: ChannelId,
-) -> Bool {
+spec fn keeps_switch(was: Switchboard, now: Switchboard, request: Command, id: ChannelId) -> Bool {
   is_wanted = match request {
     :switch(named, is_on) if are_partners(was.group, named, id) => is_on
     :reset => false
@@ -56,12 +57,7 @@ pub spec fn keeps_switch(
 }
 
 // A trip lasts until it's cleared.
-pub spec fn keeps_trip(
-  was: Switchboard,
-  now: Switchboard,
-  request: Command,
-  id: ChannelId,
-) -> Bool {
+spec fn keeps_trip(was: Switchboard, now: Switchboard, request: Command, id: ChannelId) -> Bool {
   is_cleared =
     request is :reset or (request is :clear_trips(named) and are_partners(was.group, named, id))
   if was.trips[id] is not none {

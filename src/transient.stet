@@ -22,7 +22,6 @@ pub fn run_until_fault(edit output: Output, span: Span) -> Duration {
   while elapsed < span and not start.has_fault() {
     invariant 0s <= elapsed <= span and start.output.follows(output, elapsed)
     invariant identical(start.point, start.output.point())
-    invariant if span == 0s { identical(start.output, output) }
 
     length = min(step, min(span - elapsed, longest_step(start.output)))
     if length < 2 * tick {

@@ -62,25 +62,47 @@ skipped. Write a keyword in full or as just its capitals, in either case. `ch` i
 src/errors.stet lists the error numbers, and NOTES.md has the finer rules.
 
 ## How sure is it?
-**Proved**
-- An operating point is CV, at exactly the voltage asked for, if the loads would draw no more than
-  the limit there. Otherwise it's CC, at exactly the limit. It never passes more than the limit, or
-  drives current out above the set voltage. What the loads draw, where the voltage falls in CC, and
-  how channels' settings and readings make up an output are only tested.
-- A channel is never joined or separated while it's on, and a valid join is refused only for that.
-- Partners are on or off together. A trip turns them all off, and while the channel is tripped
-  neither it nor its partners can be on. Noticing that a level was passed is only tested.
-- A ramp stays between its ends, and is exactly on its target once its time is up.
-- The error queue gives back each error once, oldest first, and marks any that didn't fit. Putting
-  refusals and trips into it in the right order is only tested.
-- A command that's refused changes nothing but the error queue.
+**Proved,** for any command once it's been parsed, provided that it finishes without a panic:
+- A live output is CV, at exactly its set voltage, if its loads would draw no more than its limit
+  there. Otherwise it's CC, at exactly the limit, in the direction that they draw. In series the
+  channels' voltages add, and in parallel their limits do.
+- `MEASure?` shows the channel's own reading: exactly its own set voltage in CV, exactly its own
+  limit in CC, never more than that limit, and no current while it's off. A joined channel shows its
+  share, with the output's sign. What the loads draw, where the voltage falls in CC, how a series
+  stack divides a voltage above its setting, and writing a number to four places are only tested.
+- After each command and each passage of time, no live channel measures more than 1e-6 over a
+  protection level. A channel only trips when it does. Noticing a peak that comes and goes during
+  one advance, and finding the moment of a trip, are only tested.
+- Partners are on or off together. A trip turns them all off until it's cleared. Nothing else
+  switches a channel but `OUTPut` and `*RST`.
+- A channel is never joined or separated while it's on. `*RST` leaves it off and separated.
+- Each refusal and each trip enters the error queue once, behind the errors already there. Trips go
+  in by their times, and those between lines go ahead of the next line's errors. Only
+  `SYSTem:ERRor?`, which takes the oldest, and `*CLS` remove any. A full queue keeps what it has and
+  marks the loss. An error's wording, and the error for a line that's too long, are only tested.
+- A command that's refused changes nothing but the error queue, and nothing more of its line is run.
+  One that parses is refused only for a live channel, a trip, a 17th load or a missing one.
+- A command changes only the settings, protection levels and loads that it's meant to. Joined
+  channels have one setting in common, and a join never raises it. `*RST` keeps the loads, the
+  errors, the time and the pause. A query changes nothing, apart from `SYSTem:ERRor?`.
+- A ramp stays between its ends, keeps time even through a trip, and is exactly on its target once
+  its time is up. That it's a straight line is only tested.
+- No argument that the parser accepts is outside the range of its type.
 
-**Only tested:** the above jobs, parsing and replies, by examples and against a plain model of the
-commands; capacitors, batteries and ramps through time, against exact answers and a plain
-simulation; clients that race; and the built server with 256 clients and 48 loads.
+**Checked at run time:** the other ranges and indexes, such as those in the simulation's arithmetic.
+A failure would undo the line and end its connection. Nothing proves that a simulation ends, so a
+line has a CPU limit, which no test reaches.
+
+**Only tested:** the above jobs, parsing, the rest of the loop over a line's commands, and the other
+queries' replies. Besides the examples, src/model.tests runs random commands and passages of time on
+a plain model with resistors, capacitors, batteries and ramps, and compares what the queries show.
+Diodes and a battery's ends aren't in that model, and are tested on their own. Other tests cover
+transients against exact answers, clients that race, and the built server with 256 clients and 48
+loads.
 
 ## The source
 `talk` serves a connection, `command` and `arguments` read its text, and `instrument` runs it.
-`supply` holds the `channel`s with their `setting`s, and the `switchboard`. An `output` is one or
-more channels. `regulator` finds its operating point against each `load`, and `transient` runs it
+`rules` says what each command may change. `supply`, with its parts `measuring` and `advancing`,
+holds the `channel`s with their `setting`s, and the `switchboard`. An `output` is one or more
+channels. `regulator` finds its operating point against each `load`, and `transient` runs it
 through time.

@@ -56,6 +56,11 @@ test "an output crosses between constant voltage and constant current" {
   expect bench.ask("CURR CH2,3;MEAS? CH2") == "12.0000,1.2000,CV"
 }
 
+test "a load that draws exactly the limit is CV, though a float rounds its current up" {
+  var bench = bench_after("LOAD:RES CH1,10;VOLT CH1,1.1;CURR CH1,0.11;OUTP CH1,ON")
+  expect bench.ask("MEAS? CH1") == "1.1000,0.1100,CV"
+}
+
 test "loads are added in parallel, and can be taken away" {
   var bench = bench_after("VOLT CH1,5;OUTP CH1,1;LOAD:DIOD CH1,2,10;LOAD:RES CH1,100")
   expect bench.ask("MEAS? CH1") == "5.0000,0.3500,CV"

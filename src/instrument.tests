@@ -61,6 +61,29 @@ test "a load that draws exactly the limit is CV, though a float rounds its curre
   expect bench.ask("MEAS? CH1") == "1.1000,0.1100,CV"
 }
 
+type Millivolts = Int where 0 <= it <= 30_000
+
+test "the mode changes just where exact arithmetic on the script's decimals says" (
+  set: Millivolts,
+  battery: Millivolts,
+) {
+  ohms = each(10, 25, 500)
+  microamps = (set - battery).abs() * 1000 / ohms
+
+  // Joined channels each take a part of what adds up.
+  (wiring, own_millivolts, own_microamps) = each(
+    ("SEP", set, microamps),
+    ("JOIN SER,CH1,CH2;VOLT CH2,{set / 3}e-3", set - set / 3, microamps),
+    ("JOIN PAR,CH1,CH2;CURR CH2,{microamps / 3}e-6", set, microamps - microamps / 3),
+  )
+  var bench = bench_after("{wiring};LOAD:BATT CH1,{battery}e-3,{battery}e-3,1,{ohms},50")
+  _ = bench.ask("VOLT CH1,{own_millivolts}e-3;OUTP CH1,ON")
+  expect bench.ask("CURR CH1,{own_microamps}e-6;OUTP:MODE? CH1") == "CV"
+  if microamps > 0 {
+    expect bench.ask("CURR CH1,{own_microamps - 1}e-6;OUTP:MODE? CH1") == "CC"
+  }
+}
+
 test "loads are added in parallel, and can be taken away" {
   var bench = bench_after("VOLT CH1,5;OUTP CH1,1;LOAD:DIOD CH1,2,10;LOAD:RES CH1,100")
   expect bench.ask("MEAS? CH1") == "5.0000,0.3500,CV"

@@ -30,6 +30,8 @@
 - The queue holds 256 errors. Then one -350 stands for all those that were lost.
 - A channel takes 16 loads. Ohms are from 0.001 to 1e9, farads from 1e-12 to 1e4, amp hours from
   0.001 to 1e4, a load's volts up to 100, and a diode's knee at least 0.1 V.
+- Loads that draw exactly the limit leave an output in CV. So that rounding can't change that, it's
+  only CC if its voltage would have to move by more than a picovolt.
 - A ramp or an advance takes up to 1e6 s. Time is counted in microseconds, so a transient that's
   over in a few milliseconds or less is only approximate. `SIM:TIME?` stops at about 36,000 years,
   though the simulation goes on.

@@ -64,8 +64,8 @@ src/errors.stet lists the error numbers, and NOTES.md has the finer rules.
 ## How sure is it?
 **Proved,** for any command once it's been parsed, provided that it finishes without a panic:
 - A live output is CV, at exactly its set voltage, if its loads would draw no more than its limit
-  there. Otherwise it's CC, at exactly the limit, in the direction that they draw. In series the
-  channels' voltages add, and in parallel their limits do.
+  there, or a picovolt away. Otherwise it's CC, at exactly the limit, in the direction that they
+  draw. In series the channels' voltages add, and in parallel their limits do.
 - `MEASure?` shows the channel's own reading: exactly its own set voltage in CV, exactly its own
   limit in CC, never more than that limit, and no current while it's off. A joined channel shows its
   share, with the output's sign. What the loads draw, where the voltage falls in CC, how a series

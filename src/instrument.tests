@@ -61,6 +61,11 @@ test "a load that draws exactly the limit is CV, though a float rounds its curre
   expect bench.ask("MEAS? CH1") == "1.1000,0.1100,CV"
 }
 
+test "a stack that's set to its battery's voltage is CV, even with a limit of 0" {
+  var bench = bench_after("JOIN SER,CH1,CH2;LOAD:BATT CH1,0.009,0.009,1,10,50;CURR CH1,0")
+  expect bench.ask("VOLT CH1,0.006;VOLT CH2,0.003;OUTP CH1,ON;OUTP:MODE? CH1") == "CV"
+}
+
 type Millivolts = Int where 0 <= it <= 30_000
 
 test "the mode changes just where exact arithmetic on the script's decimals says" (

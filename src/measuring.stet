@@ -50,18 +50,8 @@ pub fn Supply.measure(self, id: ChannelId) -> Point {
 
 // Measures across all of the output that the channel is part of.
 pub fn Supply.measure_output(self, id: ChannelId) -> Point {
-  spec set_volts = @total_setting(id, :voltage)
-  spec limit = @total_setting(id, :current)
-  spec wanted = total_amps(@total_loads(id), set_volts)
-
-  // An output holds its set voltage unless that would exceed its current limit.
-  claim if @board.is_on[id] {
-    if wanted.abs() <= limit {
-      result.mode is :constant_voltage and result.volts == set_volts and result.amps == wanted
-    } else {
-      result.mode is :constant_current and result.amps == if wanted > 0.0 { limit } else { -limit }
-    }
-  }
+  spec drive = Drive { volts: @total_setting(id, :voltage), limit: @total_setting(id, :current) }
+  claim if @board.is_on[id] { is_regulated(result, drive, @total_loads(id), 0.0) }
 
   @output(id).point()
 }

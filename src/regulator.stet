@@ -15,19 +15,31 @@ pub const switched_off: Drive = Drive { volts: 0.0, limit: 0.0 }
 // The current is negative if the loads push it back into the output.
 pub data Point { mode: Mode, volts: F64, amps: F64 }
 
+// An output holds its set voltage unless that would exceed its current limit, even a picovolt away.
+pub spec fn is_regulated(point: Point, drive: Drive, loads: [Load], seconds: F64) -> Bool {
+  wanted = total_amps(loads, drive.volts, seconds)
+  (can_hold, amps) = if wanted.abs() <= drive.limit {
+    (true, wanted)
+  } else if wanted > 0.0 {
+    (total_amps(loads, drive.volts - 1e-12, seconds) <= drive.limit, drive.limit)
+  } else {
+    (total_amps(loads, drive.volts + 1e-12, seconds) >= -drive.limit, -drive.limit)
+  }
+
+  (point.mode is :constant_voltage) == can_hold
+    and point.amps == amps
+    and (if can_hold { point.volts == drive.volts })
+}
+
+// In volts. Rounding mustn't put loads that draw exactly the limit over it, as it puts 1.1 V across
+// 10 ohms over 0.11 A. A margin in amps would let a limit of 0 charge a small capacitor.
+const tie_margin = 1e-12
+
 // Returns the point at the end of a step of this many seconds, or else at this instant.
 pub fn operating_point(drive: Drive, loads: [Load], seconds: F64 = 0.0) -> Point {
   require 0.0 <= drive.volts <= highest_volts, drive.limit >= 0.0
 
-  // An output holds its set voltage unless that would exceed its current limit.
-  claim (result.mode is :constant_voltage)
-    == (total_amps(loads, drive.volts, seconds).abs() <= drive.limit)
-  claim if result.mode is :constant_voltage {
-    result.volts == drive.volts and result.amps == total_amps(loads, drive.volts, seconds)
-  } else {
-    result.amps
-      == if total_amps(loads, drive.volts, seconds) > 0.0 { drive.limit } else { -drive.limit }
-  }
+  claim is_regulated(result, drive, loads, seconds)
 
   // It never passes more than its limit, and never drives a load above the set voltage.
   claim result.amps.abs() <= drive.limit
@@ -40,13 +52,19 @@ pub fn operating_point(drive: Drive, loads: [Load], seconds: F64 = 0.0) -> Point
     return Point { mode: :constant_voltage, volts: drive.volts, amps: wanted }
   }
 
-  if wanted > 0.0 {
-    volts = volts_for(loads, seconds, drive.limit, 0.0, drive.volts)
-    Point { mode: :constant_current, volts, amps: drive.limit }
+  amps = if wanted > 0.0 { drive.limit } else { -drive.limit }
+  is_tie = if wanted > 0.0 {
+    total_amps(loads, drive.volts - tie_margin, seconds) <= amps
   } else {
-    volts = volts_for(loads, seconds, -drive.limit, drive.volts, highest_volts)
-    Point { mode: :constant_current, volts, amps: -drive.limit }
+    total_amps(loads, drive.volts + tie_margin, seconds) >= amps
   }
+
+  if is_tie {
+    return Point { mode: :constant_voltage, volts: drive.volts, amps }
+  }
+
+  (from, to) = if wanted > 0.0 { (0.0, drive.volts) } else { (drive.volts, highest_volts) }
+  Point { mode: :constant_current, volts: volts_for(loads, seconds, amps, from, to), amps }
 }
 
 // A voltage that has been tried, and how much more than the wanted current the loads drew at it.

@@ -5,7 +5,7 @@ import ./channel { Channel, ChannelId, Quantity, channel_count }
 import ./errors { Code }
 import ./load { Load, total_amps }
 import ./output { Output, common_quantity, is_portion, sum_of }
-import ./regulator { Point }
+import ./regulator { Drive, Point, is_regulated }
 import ./setting { Level, Setting, Span }
 import ./switchboard { Group, Switchboard, are_partners, group_of }
 import ./transient

@@ -257,6 +257,13 @@ test "a peak that nobody measured still trips" {
   expect bench.ask("OUTP? CH1;VOLT? CH1") == "0;30.0000"
 }
 
+test "a peak trips however long the advance, even if it hardly moves the loads' voltages" {
+  // The two currents of 10 mA cancel at first. Their sum is over 5 mA from 0.1 s to 0.7 s.
+  var bench = bench_after("LOAD:CAP CH1,100,0.001,5.00001;LOAD:CAP CH1,1000,0.001,4.99999")
+  expect bench.ask("VOLT CH1,5;CURR:PROT CH1,0.005;OUTP CH1,ON;OUTP? CH1") == "1"
+  expect bench.ask("SIM:ADV {each(1, 1_000_000)};OUTP:PROT:TRIP? CH1") == "OCP"
+}
+
 test "trips are queued in the order that they happened, ahead of a later error" {
   var bench = bench_after("VOLT:PROT CH1,8;VOLT:RAMP CH1,9,9;OUTP CH1,ON")
   _ = bench.ask("VOLT:PROT CH3,2;VOLT:RAMP CH3,9,9;OUTP CH3,ON")

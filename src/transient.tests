@@ -67,6 +67,29 @@ test "a peak is found between loads whose currents cancel at first" {
   }
 }
 
+type Decade = Int where -3 <= it <= 0
+type SpanDecade = Int where 1 <= it <= 6
+data Scales { ohms: Decade, amps: Decade, time_constant: Decade, span: SpanDecade }
+
+test "a peak trips just if it's over the level, at any scale" (scales: Scales, ratio: Small) {
+  (ohms, amps) = (10.0.powi(scales.ohms), 10.0.powi(scales.amps))
+  (farads, slower) = (10.0.powi(scales.time_constant) / ohms, F64(ratio + 1))
+  ramps = Ramps { from_volts: 5, to_volts: 5, from_amps: 3, to_amps: 3, seconds: 1 }
+  var output = live_output(ramps, [])
+  _ = run_until_fault(edit output, 1s)  // The ramps end, or they'd keep the steps short.
+  output.channels[0].loads = [
+    :capacitor(farads, ohms, 5.0 + amps * ohms),
+    :capacitor(farads * slower, ohms, 5.0 - amps * ohms),
+  ]
+
+  // The current is the difference of two decays, so it starts and ends at 0.
+  peak = amps * (1.0 - 1.0 / slower) * slower.pow(-1.0 / (slower - 1.0))
+  level = peak + each(-5e-5, 5e-5)
+  output.channels[0].current.protection = level
+  span = 10.pow(scales.span) * 1s
+  expect (run_until_fault(edit output, span) < span) == (peak > level)
+}
+
 type Loads = List<Load> where it.size <= 3
 
 test "how often an output is measured doesn't change what it does" (ramps: Ramps, loads: Loads) {

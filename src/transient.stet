@@ -34,7 +34,7 @@ pub fn run_until_fault(edit output: Output, span: Span) -> Duration {
     half = length / 2
     middle = start.after(half)
     end = middle.after(half)
-    error = bend(start, middle, end)
+    error = max(bend(start, middle, end), skipped_amps(start, middle, end))
     if error > tolerance {
       step = half
     } else if middle.has_fault() {
@@ -123,3 +123,19 @@ fn bend(start: Sample, middle: Sample, end: Sample) -> F64 {
 
   worst
 }
+
+// Returns the most current that a load gained or lost too quickly for the step to follow. Behind a
+// small resistance that hardly changes what it has stored, so `bend` may not see it. A gentle curve
+// is let off, since loads can pass each other thousands of amps, which would take too many steps.
+fn skipped_amps(start: Sample, middle: Sample, end: Sample) -> F64 {
+  (first, last) = (start.load_amps(), end.load_amps())
+  var worst = 0.0
+  for at, amps in middle.load_amps() {
+    gentle_curve = (last[at] - first[at]).abs() / 10.0
+    worst = max(worst, (amps - (first[at] + last[at]) / 2.0).abs() - gentle_curve)
+  }
+
+  worst
+}
+
+fn Sample.load_amps(self) -> List<F64> { @output.loads().map(load => load.amps_at(@point.volts)) }

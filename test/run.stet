@@ -1,5 +1,5 @@
-// Checks the built server for what a simulation can't show: real sockets, the real clock, and the
-// speed of the largest circuit.
+// Checks the built server for what a simulation can't show: real sockets, the real clock, the
+// speed of the largest circuit, and the CPU limit.
 import exec
 import net
 import settings
@@ -19,6 +19,7 @@ fn main() {
   check_real_clock(edit script)
   check_many_clients(edit script, port)
   check_largest_circuit(edit script)
+  check_cpu_limit(edit script, port)
 
   // A second supply can't have the same port.
   if exec.run(command, timeout: 10s).code() != 1 { panic("a second server didn't exit with 1") }
@@ -79,4 +80,27 @@ fn check_largest_circuit(edit script: listener.Connection) {
   replies = ask(edit script, "LOAD? CH1;".repeat(102).pad_end(1024))
   if replies.count("BATT") != 4 * 102 { panic("some loads weren't listed") }
   check_reply(edit script, "SYST:ERR?", `0,"No error"`)
+}
+
+// A line that computes for too long is undone, and takes nothing else with it.
+fn check_cpu_limit(edit script: listener.Connection, port: net.Port) {
+  script.send("LOAD:CLE CH1;LOAD:CLE CH2;LOAD:CLE CH3;LOAD:RES CH1,30\n")
+  for number in 1..48 {
+    cell = "{number},{number + 40},{0.001 * 1.3.powi(number)}"
+    script.send("LOAD:BATT CH{number % 3 + 1},{cell},30,0\n")
+  }
+
+  check_reply(edit script, "FIRST\nSECOND\nSYST:ERR:COUN?", "2")
+  state = "SIM:TIME?;LOAD? CH1"
+  before = ask(edit script, state)
+
+  socket = net.connect("127.0.0.1", port)
+  var hog = listener.wrap_outgoing(socket.id(), 2m)
+  slow_line = "SYST:ERR?;" + "OUTP CH1,1;SIM:ADV 1e6;OUTP CH1,0;SIM:ADV 1e6;".repeat(22)
+  check_reply(edit hog, "SYST:ERR?\n{slow_line}", `-113,"Undefined header;FIRST"`)
+  reply = hog.read_line(100).utf8_lossy() catch :aborted { "a reset" }
+  if reply != "a reset" { panic("the slow line wasn't stopped, and got {reply}") }
+
+  check_reply(edit script, state, before)
+  check_reply(edit script, "SYST:ERR?", `-113,"Undefined header;SECOND"`)
 }

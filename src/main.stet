@@ -10,6 +10,9 @@ import server/listener
 import ./instrument { Instrument }
 import ./talk { Bench }
 
+// One function runs the instrument, and decides what happens if that's stopped.
+claim never uses Bench except [talk.use_bench]
+
 data Options is cli.Cli {
   listen: net.Address,  // where clients connect
 }

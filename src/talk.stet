@@ -23,12 +23,19 @@ pub fn handle_connection(edit connection: listener.Connection) {
     connection.mark_idle()  // A shutdown doesn't wait for a connection that is between requests.
     line = connection.read_line(max_line_size) catch :too_long {
       // The client may be speaking some other protocol, so nothing more of its input is run.
-      shared_state.change(Bench, (bench, _) => bench.report_long_line(Clock.monotonic()))
+      use_bench(edit connection, bench => bench.report_long_line(Clock.monotonic()))
       fail listener.EndReason.too_long
     }
 
     reply =
-      shared_state.change(Bench, (bench, _) => bench.run_line(line.utf8_lossy(), Clock.monotonic()))
+      use_bench(edit connection, bench => bench.run_line(line.utf8_lossy(), Clock.monotonic()))
     if reply is some(text) { connection.send("{text}\n") }
   }
+}
+
+fn use_bench<R: Copy + Owned>(
+  edit _connection: listener.Connection,
+  change: fn(edit Instrument) -> R,
+) -> R {
+  shared_state.change(Bench, (bench, _) => change(edit bench))
 }

@@ -50,4 +50,5 @@
   divides its voltage evenly.
 - A trip stays with its channel: a new partner can't be switched on, and a separated one can.
 - Other clients wait while a line runs, which can take most of a second for each advance of the largest
-  circuit. A line that computes for 10 s is undone, and its connection is reset.
+  circuit. A line that computes for 10 s is undone, and its connection is reset once the replies to
+  its earlier lines have been sent.

@@ -7,6 +7,7 @@ import ./instrument { Instrument }
 pub shared port Bench = SharedState<Instrument>
 
 const max_line_size = 1024
+const line_limits = tasks.Limits { cpu: :total(10s), memory: 4 << 20 }
 
 pub const options: listener.Options = listener.Options {
   // A script may sleep through a long ramp or an overnight charge.
@@ -15,7 +16,8 @@ pub const options: listener.Options = listener.Options {
   evict_when_full: :any_idle,
   shutdown_timeout: 4s,
   files_per_connection: 0,
-  limits: tasks.Limits { cpu: :per_slice(10s), memory: 4 << 20 },
+  // These are above a line's, so that it's the line that gets stopped.
+  limits: tasks.Limits { cpu: :per_slice(20s), memory: 16 << 20 },
 }
 
 pub fn handle_connection(edit connection: listener.Connection) {
@@ -33,9 +35,17 @@ pub fn handle_connection(edit connection: listener.Connection) {
   }
 }
 
+// If the change panics or passes a limit, it's undone, and the connection ends once the replies to
+// its earlier lines have been sent.
 fn use_bench<R: Copy + Owned>(
-  edit _connection: listener.Connection,
+  edit connection: listener.Connection,
   change: fn(edit Instrument) -> R,
 ) -> R {
-  shared_state.change(Bench, (bench, _) => change(edit bench))
+  tasks.isolated(
+    limits: line_limits,
+    () => shared_state.change(Bench, (bench, _) => change(edit bench)),
+  ) catch tasks.StopReport(report) {
+    connection.flush()
+    fail listener.EndReason.stopped(report.reason)
+  }
 }

@@ -45,7 +45,13 @@ pub spec fn Channel.follows(self, was: Channel, span: Duration) -> Bool {
     and @current.setting.follows(was.current.setting, span)
     and identical(@voltage.protection, was.voltage.protection)
     and identical(@current.protection, was.current.protection)
-    and @loads.size == was.loads.size
+    and @has_same_parts(was)
+}
+
+// Its loads are the same but for their charge.
+pub spec fn Channel.has_same_parts(self, was: Channel) -> Bool {
+  @loads.size == was.loads.size
+    and every at in 0..@loads.size { identical(@loads[at].emptied(), was.loads[at].emptied()) }
 }
 
 pub spec fn Channel.has_only_changed_setting(self, was: Channel, quantity: Quantity) -> Bool {

@@ -40,6 +40,8 @@ pub fn Load.stored(self) -> F64 {
 // Rounding and extrapolation can carry a load that has settled at the end of its range just past
 // it.
 pub fn Load.with_stored(self, stored: F64) -> Load {
+  claim identical(result.emptied(), @emptied())
+
   match self {
     :resistor(_) | :diode(_, _) => self
     :capacitor(farads, ohms, _) => :capacitor(farads, ohms, stored.clamp(0.0, highest_volts))
@@ -47,8 +49,19 @@ pub fn Load.with_stored(self, stored: F64) -> Load {
   }
 }
 
+// Returns the part that the user described, without its charge.
+pub spec fn Load.emptied(self) -> Load {
+  match self {
+    :resistor(_) | :diode(_, _) => self
+    :capacitor(farads, ohms, _) => :capacitor(farads, ohms, 0.0)
+    :battery(cell, _) => :battery(cell, 0.0)
+  }
+}
+
 // Returns the load after the step that `amps_at` describes.
 pub fn Load.after(self, volts: F64, seconds: F64) -> Load {
+  claim identical(result.emptied(), @emptied())
+
   coulombs_per_unit: F64 = match self {
     :resistor(_) | :diode(_, _) => return self
     :capacitor(farads, _, _) => farads

@@ -72,7 +72,7 @@ pub spec fn keeps_loads(was: Channel, now: Channel, request: Command, id: Channe
     :remove_load(named, index) if named == id =>
       0 <= index < was.loads.size and identical(now.loads, was.loads.without(index))
     :clear_loads(named) if named == id => now.loads.is_empty()
-    :advance(_) => now.loads.size == was.loads.size
+    :advance(_) => now.has_same_parts(was)
     else => identical(now.loads, was.loads)
   }
 }

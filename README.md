@@ -85,6 +85,7 @@ src/errors.stet lists the error numbers, and NOTES.md has the finer rules.
 - A command changes only the settings, protection levels and loads that it's meant to. Joined
   channels have one setting in common, and a join never raises it. `*RST` keeps the loads, the
   errors, the time and the pause. A query changes nothing, apart from `SYSTem:ERRor?`.
+- Real time is simulated once, and time spent paused never is.
 - Time only changes a load's charge, and never its kind, ohms, farads or other ratings.
 - A ramp stays between its ends, keeps time even through a trip, and is exactly on its target once
   its time is up. That it's a straight line is only tested.

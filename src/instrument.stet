@@ -76,6 +76,10 @@ fn Instrument.catch_up(edit self, now: MonotonicTime) {
   claim if (old self).is_paused { identical(@supply, was) and @errors == (old self).errors }
   claim if not (old self).is_paused { has_queued_trips(old self, self) }
 
+  // Each stretch of real time is run once, or never if it was spent paused.
+  claim @last_seen == now and @is_paused == (old self).is_paused
+  claim if not @is_paused { @supply.time == was.time + span }
+
   // Real time keeps the same rules as a command to advance.
   claim rules.keeps_switchboard(was.board, @supply.board, :advance(0s))
   claim if not (old self).is_paused {

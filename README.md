@@ -83,8 +83,8 @@ src/errors.stet lists the error numbers, and NOTES.md has the finer rules.
 - A command that's refused changes nothing but the error queue, and nothing more of its line is run.
   One that parses is refused only for a live channel, a trip, a 17th load or a missing one.
 - A command changes only the settings, protection levels and loads that it's meant to. Joined
-  channels have one setting in common, and a join never raises it. `*RST` keeps the loads, the
-  errors, the time and the pause. A query changes nothing, apart from `SYSTem:ERRor?`.
+  channels have one setting in common, which starts at the lowest of theirs. `*RST` keeps the loads,
+  the errors, the time and the pause. A query changes nothing, apart from `SYSTem:ERRor?`.
 - Real time is simulated once, and time spent paused never is.
 - Time only changes a load's charge, and never its kind, ohms, farads or other ratings.
 - A ramp stays between its ends, keeps time even through a trip, and is exactly on its target once

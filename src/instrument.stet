@@ -3,6 +3,7 @@ import ./channel { ChannelId, Quantity, channel_count, channel_name }
 import ./command { Command }
 import ./errors { Code, Entry, ErrorQueue, queued }
 import ./load { Load }
+import ./output { common_quantity }
 import ./regulator { Point }
 import ./rules
 import ./setting { Span }
@@ -160,6 +161,16 @@ fn Instrument.run(edit self, request: Command) -> Text? {
   claim if succeeds {
     every id in 0..channel_count {
       every quantity: Quantity { rules.keeps_control(was, @supply, request, id, quantity) }
+    }
+  }
+
+  // A join only lowers a setting as far as a partner's.
+  claim if succeeds and request is :join(group) {
+    common = common_quantity(group.coupling)
+    every id in 0..channel_count {
+      if group.has[id] {
+        @supply.channels[id].control(common).setting.target >= was.lowest_level(group, common)
+      }
     }
   }
 

@@ -109,7 +109,7 @@ pub fn Supply.join(edit self, group: Group) {
         now = @channels[id].control(common).setting
         @channels[id].has_only_changed_setting(was, common)
           and now.time_left == 0s
-          and now.target <= was.level(common)
+          and (old self).lowest_level(group, common) <= now.target <= was.level(common)
       } else {
         identical(@channels[id], was)
       }
@@ -129,6 +129,10 @@ pub fn Supply.join(edit self, group: Group) {
   for id in 0..channel_count {
     if group.has[id] { @channels[id].control(quantity).setting = setting }
   }
+}
+
+pub spec fn Supply.lowest_level(self, group: Group, quantity: Quantity) -> Level {
+  group.members().map(id => @channels[id].level(quantity)).min() else 0.0
 }
 
 pub fn Supply.separate(edit self) { @board.rewire(none) }

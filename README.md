@@ -67,9 +67,10 @@ src/errors.stet lists the error numbers, and NOTES.md has the finer rules.
   there, or a picovolt away. Otherwise it's CC, at exactly the limit, in the direction that they
   draw. In series the channels' voltages add, and in parallel their limits do.
 - `MEASure?` shows the channel's own reading: exactly its own set voltage in CV, exactly its own
-  limit in CC, never more than that limit, and no current while it's off. A joined channel shows its
-  share, with the output's sign. What the loads draw, where the voltage falls in CC, how a series
-  stack divides a voltage above its setting, and writing a number to four places are only tested.
+  limit in CC, never more than that limit, and no current while it's off. It never gives current
+  above its set voltage, or takes it in below. A joined channel shows its share, with the output's
+  sign. What the loads draw, how far the voltage moves in CC, how a series stack divides a voltage
+  above its setting, and writing a number to four places are only tested.
 - After each command and each passage of time, no live channel measures more than 1e-6 over a
   protection level. A channel only trips when it does. Noticing a peak that comes and goes during
   one advance, and finding the moment of a trip, are only tested.

@@ -36,9 +36,11 @@ pub fn Supply.measure(self, id: ChannelId) -> Point {
     }
   }
 
-  // It never passes more than its own limit, or drives current out above its own set voltage.
+  // It never passes more than its own limit, drives current out above its own set voltage, or takes
+  // it in below.
   claim result.amps.abs() <= limit
   claim if result.amps > 0.0 { result.volts <= set_volts }
+  claim if result.amps < 0.0 { result.volts >= set_volts }
   claim if not @board.is_on[id] { result.amps == 0.0 }
 
   // It shows its output's mode, and its part of the output's volts and amps.

@@ -68,6 +68,10 @@ pub fn Output.reading(self, channel: Channel, whole: Point) -> Point {
 }
 
 fn Output.series_volts(self, channel: Channel, whole_volts: F64) -> F64 {
+  claim if @is_on and @setting(:voltage) < whole_volts <= 100.0 {
+    result >= channel.level(:voltage)
+  }
+
   if not @is_on { return whole_volts / F64(@channels.size) }
   if whole_volts <= @setting(:voltage) { return @share(channel, :voltage, whole_volts) }
 
@@ -75,6 +79,8 @@ fn Output.series_volts(self, channel: Channel, whole_volts: F64) -> F64 {
   // so that turning one channel down doesn't push its voltage onto a higher one.
   var floor = whole_volts, rest = whole_volts
   for at, level in @channels.map(each => F64(each.level(:voltage))).sorted_by(level => -level) {
+    invariant if whole_volts <= 100.0 { floor <= 100.0 and rest <= 100.0 }  // Neither is NaN.
+
     floor = min(floor, rest / F64(@channels.size - at))
     rest -= level
   }

@@ -257,6 +257,13 @@ test "a peak that nobody measured still trips" {
   expect bench.ask("OUTP? CH1;VOLT? CH1") == "0;30.0000"
 }
 
+test "a peak trips even if a ramp's start, middle and end lie in a line" {
+  // Those are 12 V, 11 V and 10 V. The output gives current at first, and peaks at 12.6 V.
+  var bench = bench_after("LOAD:BATT CH1,12,12,1e4,1,50;VOLT CH1,18;CURR CH1,0;VOLT:PROT CH1,12.5")
+  expect bench.ask("OUTP CH1,ON;VOLT:RAMP CH1,0,1;CURR:RAMP CH1,2,1;SIM:ADV 1;SYST:ERR?")
+    == `301,"Overvoltage trip;CH1 at 0.250001 s"`
+}
+
 test "a peak trips however long the advance, even if it hardly moves the loads' voltages" {
   // The two currents of 10 mA cancel at first. Their sum is over 5 mA from 0.1 s to 0.7 s.
   var bench = bench_after("LOAD:CAP CH1,100,0.001,5.00001;LOAD:CAP CH1,1000,0.001,4.99999")

@@ -84,7 +84,10 @@ test "a peak trips just if it's over the level, at any scale" (scales: Scales, r
 
   // The current is the difference of two decays, so it starts and ends at 0.
   peak = amps * (1.0 - 1.0 / slower) * slower.pow(-1.0 / (slower - 1.0))
-  level = peak + each(-5e-5, 5e-5)
+
+  // A millisecond is only a thousand ticks, so a peak that quick is less exact.
+  margin = if scales.time_constant == -3 { 5e-5 } else { 1e-5 }
+  level = peak + each(-margin, margin)
   output.channels[0].current.protection = level
   span = 10.pow(scales.span) * 1s
   expect (run_until_fault(edit output, span) < span) == (peak > level)

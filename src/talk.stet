@@ -7,7 +7,6 @@ import ./instrument { Instrument }
 pub shared port Bench = SharedState<Instrument>
 
 const max_line_size = 1024
-const line_limits = tasks.Limits { cpu: :total(10s), memory: 4 << 20 }
 
 pub const options: listener.Options = listener.Options {
   // A script may sleep through a long ramp or an overnight charge.
@@ -20,17 +19,20 @@ pub const options: listener.Options = listener.Options {
   limits: tasks.Limits { cpu: :per_slice(20s), memory: 16 << 20 },
 }
 
-pub fn handle_connection(edit connection: listener.Connection) {
+pub fn handle_connection(edit connection: listener.Connection, cpu_limit: Duration = 10s) {
   loop {
     connection.mark_idle()  // A shutdown doesn't wait for a connection that is between requests.
     line = connection.read_line(max_line_size) catch :too_long {
       // The client may be speaking some other protocol, so nothing more of its input is run.
-      use_bench(edit connection, bench => bench.report_long_line(Clock.monotonic()))
+      use_bench(edit connection, cpu_limit, bench => bench.report_long_line(Clock.monotonic()))
       fail listener.EndReason.too_long
     }
 
-    reply =
-      use_bench(edit connection, bench => bench.run_line(line.utf8_lossy(), Clock.monotonic()))
+    reply = use_bench(
+      edit connection,
+      cpu_limit,
+      bench => bench.run_line(line.utf8_lossy(), Clock.monotonic()),
+    )
     if reply is some(text) { connection.send("{text}\n") }
   }
 }
@@ -39,10 +41,11 @@ pub fn handle_connection(edit connection: listener.Connection) {
 // its earlier lines have been sent.
 fn use_bench<R: Copy + Owned>(
   edit connection: listener.Connection,
+  cpu_limit: Duration,
   change: fn(edit Instrument) -> R,
 ) -> R {
   tasks.isolated(
-    limits: line_limits,
+    limits: tasks.Limits { cpu: :total(cpu_limit), memory: 4 << 20 },
     () => shared_state.change(Bench, (bench, _) => change(edit bench)),
   ) catch tasks.StopReport(report) {
     connection.flush()

@@ -1,15 +1,21 @@
 import sim
-import server/scenarios { write_bytes }
+import server/scenarios { wait, write_bytes }
 
-// No line is known to panic or to run out of memory, so this server has one that does each.
-fn faulty_server() -> u8 {
+// No line is known to panic or to run out of memory, so the faulty server has one that does each.
+// The hurried one gives a line so little CPU time that a few loads are too much for it.
+type Server = faulty | hurried
+
+fn serve(server: Server) -> u8 {
   with Bench = shared_state.new(Instrument(Clock.monotonic())) {
     _ = listener.serve(
       "127.0.0.1",
       8090,
       options,
       _ => {},
-      connection => echo(edit connection),
+      connection => match server {
+        :faulty => echo(edit connection)
+        :hurried => handle_connection(edit connection, 50ms)
+      },
       (_, _) => {},
     )
   }
@@ -21,7 +27,7 @@ fn echo(edit connection: listener.Connection) {
   loop {
     connection.mark_idle()
     line = connection.read_line(max_line_size).utf8_lossy()
-    reply = use_bench(edit connection, _ => {
+    reply = use_bench(edit connection, 10s, _ => {
       if line == "panic" { panic("it was asked to") }
       line.repeat(if line == "grow" { 64 << 20 } else { 1 })
     })
@@ -34,9 +40,39 @@ test "however a line is stopped, the replies to those before it are sent" with s
   sim.allow_panics(1)
   earlier = "reply\n".repeat(each(0..3))
   fault = each("panic", "grow")
-  scenarios.run(faulty_server, () => {
-    reply = write_bytes("a", "{earlier}{fault}\nlater\n", 1s)
-    expect reply.bytes().utf8_lossy() == earlier
-    expect reply.is_closed()
-  })
+  scenarios.run(
+    () => serve(:faulty),
+    () => {
+      reply = write_bytes("a", "{earlier}{fault}\nlater\n", 1s)
+      expect reply.bytes().utf8_lossy() == earlier
+      expect reply.is_closed()
+    },
+  )
+}
+
+fn ask(connection: Str, line: Str) -> Text {
+  write_bytes(connection, "{line}\n", 1s).bytes().utf8_lossy()
+}
+
+// Wires up batteries that run flat one after another.
+fn add_batteries(amp_hours: F64) {
+  _ = ask("setup", "SIM:PAUS ON;LOAD:RES CH1,30")
+  for number in 1..16 {
+    _ = ask("setup", "LOAD:BATT CH1,{number},{number + 40},{amp_hours * 1.5.powi(number)},30,100")
+  }
+
+  expect ask("setup", "SIM:PAUS OFF;SYST:ERR:COUN?") == "0\n"
+}
+
+test "the supply answers after a silence that's too much for one line to simulate" with scenarios {
+  sim.allow_panics(2)
+  scenarios.run(
+    () => serve(:hurried),
+    () => {
+      add_batteries(0.1)
+      expect ask("a", "SIM:ADV 1e6;*OPC?") == ""
+      wait(1_000_000s)
+      expect ask("b", "*RST;*OPC?") == "1\n"
+    },
+  )
 }

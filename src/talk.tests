@@ -76,3 +76,24 @@ test "the supply answers after a silence that's too much for one line to simulat
     },
   )
 }
+
+test "all of a silence is simulated, however long it is and wherever the work falls"
+    with scenarios {
+  sim.allow_panics(100)
+  (amp_hours, silence) = (each(0.001, 0.1, 10.0), each(1h, 100h, 10_000h))
+  scenarios.run(
+    () => serve(:hurried),
+    () => {
+      _ = ask("setup", "SIM:PAUS ON;VOLT:PROT CH2,29;VOLT:RAMP CH2,30,3600;OUTP CH2,ON")
+      add_batteries(amp_hours)
+      wait(silence)
+
+      // A line that's too long has to catch up too.
+      _ = ask("a", each("OOPS", "X".repeat(2000)))
+      expect ask("b", "SYST:ERR:COUN?;SYST:ERR?")
+        .starts_with(`2;301,"Overvoltage trip;CH2 at 3480.`)
+      expect ask("b", "SIM:TIME?").trim().to_float() is some(time)
+        and time.is_near(silence.float_seconds(), 2.0)
+    },
+  )
+}

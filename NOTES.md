@@ -49,6 +49,6 @@
   that the loads add above the set one lifts the lowest channels first. A stack that's off
   divides its voltage evenly.
 - A trip stays with its channel: a new partner can't be switched on, and a separated one can.
-- Other clients wait while a line runs, which can take most of a second for each advance of the largest
-  circuit. A line that computes for 10 s is undone, and its connection is reset once the replies to
-  its earlier lines have been sent.
+- Other clients, and a shutdown, wait while a line runs. An advance of 48 loads can take seconds. A
+  line that computes for 10 s is undone, and its connection is reset once the replies to its earlier
+  lines have been sent. Simulating the silence before a line doesn't count toward that.

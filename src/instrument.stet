@@ -69,6 +69,12 @@ pub fn Instrument.report_long_line(edit self, now: MonotonicTime) {
   @errors.push(Entry { code: :line_too_long })
 }
 
+// Simulates at most this much of the real time that has passed, and returns whether that was all.
+pub fn Instrument.catch_up_by(edit self, piece: Span, now: MonotonicTime) -> Bool {
+  @catch_up(min(now, @last_seen + piece))
+  @last_seen == now
+}
+
 // Nothing runs between lines. The time that has passed is simulated when the next one arrives, and
 // before anything else, so that an earlier trip is ahead of that line's error in the queue.
 fn Instrument.catch_up(edit self, now: MonotonicTime) {

@@ -44,11 +44,39 @@ fn use_bench<R: Copy + Owned>(
   cpu_limit: Duration,
   change: fn(edit Instrument) -> R,
 ) -> R {
-  tasks.isolated(
-    limits: tasks.Limits { cpu: :total(cpu_limit), memory: 4 << 20 },
-    () => shared_state.change(Bench, (bench, _) => change(edit bench)),
-  ) catch tasks.StopReport(report) {
+  {
+    catch_up(cpu_limit)
+    change_bench(cpu_limit, change)
+  } catch tasks.StopReport(report) {
     connection.flush()
     fail listener.EndReason.stopped(report.reason)
   }
+}
+
+const shortest_piece = 1ms  // a thousand steps at most
+
+// A long silence may be too much to simulate within the limit, and then every line would be undone
+// for good. So it's run in pieces, each of which is kept.
+fn catch_up(cpu_limit: Duration) {
+  var piece = shortest_piece
+  loop {
+    is_done = change_bench(
+      cpu_limit,
+      bench => bench.catch_up_by(piece, Clock.monotonic()),
+    ) catch tasks.StopReport(report) {
+      if report.reason is not :cpu or piece == shortest_piece { fail report }
+      piece = shortest_piece
+      continue
+    }
+
+    if is_done { return }
+    piece *= 2
+  }
+}
+
+fn change_bench<R: Copy + Owned>(cpu_limit: Duration, change: fn(edit Instrument) -> R) -> R {
+  tasks.isolated(
+    limits: tasks.Limits { cpu: :total(cpu_limit), memory: 4 << 20 },
+    () => shared_state.change(Bench, (bench, _) => change(edit bench)),
+  )
 }

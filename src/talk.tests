@@ -65,7 +65,7 @@ fn add_batteries(amp_hours: F64) {
 }
 
 test "the supply answers after a silence that's too much for one line to simulate" with scenarios {
-  sim.allow_panics(2)
+  sim.allow_panics(10)  // Each stop at the CPU limit counts as one.
   scenarios.run(
     () => serve(:hurried),
     () => {

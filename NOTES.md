@@ -25,7 +25,10 @@
 
 ## Other rules
 - A line may have 1,024 bytes. A longer one queues error -363 and closes the connection.
-- A connection is closed after 48 hours of silence. Closing one leaves the outputs as they are.
+- A connection is closed after 48 hours of silence, or a minute in the middle of a line. Closing one
+  leaves the outputs as they are. A line with no newline isn't run, and queues no error.
+- Lines that arrive together may be answered together, once the last has run. If a client closes
+  without reading its replies, its later lines may not be run.
 - Each command after a semicolon is spelled from its start, where SCPI would carry on from the last.
 - The queue holds 256 errors. Then one -350 stands for all those that were lost.
 - A channel takes 16 loads. Ohms are from 0.001 to 1e9, farads from 1e-12 to 1e4, amp hours from

@@ -69,6 +69,19 @@ test "a connection that's closed, or silent for two days, leaves the outputs on"
   })
 }
 
+test "a line that's never finished isn't run, and has a minute to arrive" with scenarios {
+  with_server(() => {
+    _ = send("a", "OUTP CH1,ON")
+    close("a")
+    _ = send("b", "OUTP CH2,ON")
+    wait(55s)
+    expect not write_bytes("b", "", 1s).is_closed()
+    wait(10s)
+    expect write_bytes("b", "", 1s).is_closed()
+    expect send("c", "OUTP? CH1;OUTP? CH2;SYST:ERR:COUN?\n") == "0;0;0\n"
+  })
+}
+
 test "no client's command runs in the middle of another's line" with scenarios {
   with_server(() => {
     replies = simulate(

@@ -11,6 +11,14 @@
   share. An error that one client has read is gone for the others.
 - **Where do the loads of joined channels go?** Every load on any of them is wired across the
   whole joined output. A series stack has no center tap.
+- **Should a peak shorter than a microsecond trip?** Here it may not, unless it's there at the
+  instant of a command. A trip can also be up to a microsecond late, so 100 nF charging at 1 A is
+  left at 10 V by a level of 5.5 V. The alternative is a finer clock, and slower advances.
+- **May a partner be separated from a trip?** Here it may, and can then be switched on while the
+  trip stands. The alternative is to refuse `SEParate` and `JOIN` until it's cleared.
+- **Who gives way when the connections run out?** Here a new client evicts one that has been silent
+  for 5 s, so a script that leaks connections can cut off one that's sleeping. The alternative is to
+  refuse new clients, for up to 48 hours. How many fit depends on the limit on open files.
 - **Which instrument is it?** The spec names none. The commands are in the style of SCPI, and each
   channel is rated for 30 V and 3 A.
 
@@ -18,8 +26,9 @@
 1. An output holds its set voltage unless that would exceed its current limit.
 2. No more than the current limit ever flows, in either direction.
 3. Channels can't be joined or separated while live.
-4. A trip on one channel turns off its partners, and they all stay off until it's cleared.
-5. An output that goes over a protection level trips, whether or not anyone is measuring it.
+4. A trip on one channel turns off its partners. Until it's cleared, nothing joined to it is on.
+5. An output that's over a protection level for a microsecond trips, whether or not anyone is
+   measuring it.
 6. Errors are read back once each, oldest first.
 7. A command that's refused changes nothing but the error queue.
 
@@ -41,6 +50,7 @@
 - A ramp runs whether or not its output is on, even after a trip. A new setting or ramp replaces it.
 - An output that's off passes no current, but its loads still act on each other, and it measures
   their voltage. A current that flows into an output is negative.
+- A diode draws nothing at all when it's more than 1 V below its knee.
 - Past empty or full, a battery's voltage runs away within one percent, to 0 V or to 100 V.
 - Only a live channel trips, at once, when its own reading is over the level by more than 1e-6. So
   an inrush trips, and a current that's held exactly at the level doesn't. If both levels are passed

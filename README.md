@@ -74,8 +74,8 @@ src/errors.stet lists the error numbers, and NOTES.md has the finer rules.
 - After each command and each passage of time, no live channel measures more than 1e-6 over a
   protection level. A channel only trips when it does. Noticing a peak that comes and goes during
   one advance, and finding the moment of a trip, are only tested.
-- Partners are on or off together. A trip turns them all off until it's cleared. Nothing else
-  switches a channel but `OUTPut` and `*RST`.
+- Partners are on or off together. A trip turns them all off, and until it's cleared, neither that
+  channel nor any that's joined to it is on. Nothing else switches a channel but `OUTPut` and `*RST`.
 - A channel is never joined or separated while it's on. `*RST` leaves it off and separated.
 - Each refusal and each trip enters the error queue once, behind the errors already there. Trips go
   in by their times, and those between lines go ahead of the next line's errors. Only
@@ -94,7 +94,8 @@ src/errors.stet lists the error numbers, and NOTES.md has the finer rules.
 
 **Checked at run time:** the other ranges and indexes, such as those in the simulation's arithmetic.
 A failure would undo the line and end its connection. Nothing proves that a simulation ends, so a
-line has a CPU limit, which no test reaches.
+line has a CPU limit. That a stopped line loses no earlier reply, and that a long silence is
+simulated in spite of that limit, are only tested.
 
 **Only tested:** the above jobs, parsing, the rest of the loop over a line's commands, and the other
 queries' replies. Besides the examples, src/model.tests runs random commands and passages of time on

@@ -21,6 +21,8 @@ pub fn run_until_fault(edit output: Output, span: Span) -> Duration {
   var elapsed = 0s, step = span, start = Sample(output)
   while elapsed < span and not start.has_fault() {
     invariant 0s <= elapsed <= span and start.output.follows(output, elapsed)
+
+    // So a fault that ends the loop is one that the output really has.
     invariant identical(start.point, start.output.point())
 
     length = min(step, min(span - elapsed, longest_step(start.output)))

@@ -1,26 +1,7 @@
 # Notes
 
 ## Open questions about the spec
-- **Can an output take current in?** The spec says that an output holds its set voltage unless
-  that would exceed its current limit, and makes no exception for a battery or a capacitor that's
-  above that voltage. So an output sinks current too, up to the same limit. Many real bench
-  supplies can't, and would let the voltage float up.
-- **What does "live" mean?** Here it means switched on. A channel that's off may be joined even if
-  a battery or a charged capacitor keeps a voltage on its terminals.
-- **Whose errors are they?** There's one supply, so there's one error queue, which all connections
-  share. An error that one client has read is gone for the others.
-- **Where do the loads of joined channels go?** Every load on any of them is wired across the
-  whole joined output. A series stack has no center tap.
-- **Should a peak shorter than a microsecond trip?** Here it may not, unless it's there at the
-  instant of a command. A trip can also be up to a microsecond late, so 100 nF charging at 1 A is
-  left at 10 V by a level of 5.5 V. The alternative is a finer clock, and slower advances.
-- **May a partner be separated from a trip?** Here it may, and can then be switched on while the
-  trip stands. The alternative is to refuse `SEParate` and `JOIN` until it's cleared.
-- **Who gives way when the connections run out?** Here a new client evicts one that has been silent
-  for 5 s, so a script that leaks connections can cut off one that's sleeping. The alternative is to
-  refuse new clients, for up to 48 hours. How many fit depends on the limit on open files.
-- **Which instrument is it?** The spec names none. The commands are in the style of SCPI, and each
-  channel is rated for 30 V and 3 A.
+None.
 
 ## Rules that must always hold
 1. An output holds its set voltage unless that would exceed its current limit.
@@ -31,8 +12,20 @@
    measuring it.
 6. Errors are read back once each, oldest first.
 7. A command that's refused changes nothing but the error queue.
+8. A load that's over its rating for its time burns, whether or not anyone is measuring, and however
+   the time is split into advances. No other load ever burns.
+9. A burned load stays burned until it's removed, and is reported once.
+10. Once a burn has played out, every output still keeps its current limit and its protection.
 
 ## Other rules
+- An output takes current in too, up to the same limit, from a load that's above its set voltage.
+- "Live" means switched on. A channel that's off may be joined even if a battery or a charged
+  capacitor keeps a voltage on its terminals.
+- All connections share one error queue. An error that one client has read is gone for the others.
+- Every load on any of the joined channels is wired across the whole joined output. A series stack
+  has no center tap.
+- When the connections run out, a new client evicts one that has been silent for 5 s. How many fit
+  depends on the limit on open files.
 - A line may have 1,024 bytes. A longer one queues error -363 and closes the connection.
 - A connection is closed after 48 hours of silence, or a minute in the middle of a line. Closing one
   leaves the outputs as they are. A line with no newline isn't run, and queues no error.
@@ -56,12 +49,29 @@
   an inrush trips, and a current that's held exactly at the level doesn't. If both levels are passed
   at once, it's an overvoltage. Trips in the same microsecond are queued in the order of their
   channels.
+- A peak shorter than a microsecond may not trip, burn or be recorded, unless it's there at the
+  instant of a command. A trip can be up to a microsecond late, so 100 nF charging at 1 A is left at
+  10 V by a level of 5.5 V, and burns if it's rated for less.
 - There's one joined group at most, and a new join replaces it. The setting that its channels share
   starts at the lowest of theirs, which stops any ramp of it. They keep it when they're separated.
 - Joined channels divide the other quantity in proportion to their settings. In series, any voltage
   that the loads add above the set one lifts the lowest channels first. A stack that's off
   divides its voltage evenly.
 - A trip stays with its channel: a new partner can't be switched on, and a separated one can.
+- A load's volts are those across its whole output, its amps are its own in either direction, and
+  its watts are their product. It's over when any of them passes its limit by more than 1e-6.
+- A load burns once it has been over for its seconds without a break, though the limit that it's
+  over may change. The cause is the first of volts, amps and watts that's over as it burns.
+- A new rating restarts the count, even if it's the same one. So does any break, even one that takes
+  no time, between two commands or two rounds of burns.
+- At any instant, trips come first. Loads are judged, and peaks taken, on what's left, whether the
+  output is on or off. Then all loads that are due burn together, and that repeats until nothing
+  more happens. Burns and trips are queued by time, then in that order across all the outputs, then
+  by channel and place.
+- A burned load keeps its place, and the charge and peaks that it had as it burned. A burn itself
+  switches nothing off.
+- Ratings, peaks, counts and burns belong to the load. They follow it when an earlier one is removed,
+  and outlast `*RST`, `*CLS`, clearing a trip, joining and separating.
 - Other clients, and a shutdown, wait while a line runs. An advance of 48 loads can take seconds. A
   line that computes for 10 s is undone, and its connection is reset once the replies to its earlier
   lines have been sent. Simulating the silence before a line doesn't count toward that.

@@ -45,6 +45,18 @@ pub fn Arguments.number(edit self, low: F64, high: F64) -> F64 {
   number
 }
 
+// Reads a number, or the word NONE.
+pub fn Arguments.optional_number(edit self, low: F64, high: F64) -> F64? {
+  claim if succeeds and result is some(number) { low <= number <= high }
+
+  if not (@words.get(@read_count) else "").trim().equals_no_case_ascii("NONE") {
+    return @number(low, high)
+  }
+
+  @read_count += 1
+  none
+}
+
 const max_seconds = 1e6  // over eleven days
 
 // Reads a number of seconds, to the nearest microsecond.

@@ -1,6 +1,6 @@
 // One channel's settings, and the loads on its terminals.
+import ./component { Component }
 import ./errors { Code }
-import ./load { Load }
 import ./setting { Level, Setting }
 
 pub const channel_count = 3
@@ -27,7 +27,7 @@ pub data Channel {
     setting: Setting.steady(1.0),
     protection: Quantity.current.max_protection,
   },
-  loads: List<Load> = [],
+  loads: List<Component> = [],
 }
 
 pub fn Channel.control(self, quantity: Quantity) -> edit Control {
@@ -51,7 +51,7 @@ pub spec fn Channel.follows(self, was: Channel, span: Duration) -> Bool {
 // Its loads are the same but for their charge.
 pub spec fn Channel.has_same_parts(self, was: Channel) -> Bool {
   @loads.size == was.loads.size
-    and every at in 0..@loads.size { identical(@loads[at].emptied(), was.loads[at].emptied()) }
+    and every at in 0..@loads.size { @loads[at].is_same_but_charge(was.loads[at]) }
 }
 
 pub spec fn Channel.has_only_changed_setting(self, was: Channel, quantity: Quantity) -> Bool {

@@ -5,6 +5,7 @@ import ./arguments { Arguments }
 import ./channel { ChannelId, Quantity, channel_count }
 import ./errors { Code }
 import ./load { Battery, Load, Ohms, highest_volts }
+import ./rating { Failure, Limit, Rating }
 import ./setting { Level, Span }
 import ./switchboard { Coupling, Group }
 
@@ -35,6 +36,8 @@ pub type Command =
   | remove_load(ChannelId, index: Int)
   | clear_loads(ChannelId)
   | list_loads(ChannelId)
+  | rate_load(ChannelId, index: Int, Rating)
+  | get_rating(ChannelId, index: Int)
   | pause(Bool)
   | get_pause
   | advance(Span)
@@ -79,6 +82,8 @@ table Header       | pattern: Str {
   remove_load      | "LOAD:REMove"
   clear_loads      | "LOAD:CLEar"
   list_loads       | "LOAD?"
+  rate_load        | "LOAD:RATing"
+  get_rating       | "LOAD:RATing?"
   pause            | "SIMulation:PAUSe"
   get_pause        | "SIMulation:PAUSe?"
   advance          | "SIMulation:ADVance"
@@ -137,6 +142,8 @@ fn read_command(header: Header, edit args: Arguments) -> Command {
     :remove_load => :remove_load(args.channel(), args.index())
     :clear_loads => :clear_loads(args.channel())
     :list_loads => :list_loads(args.channel())
+    :rate_load => :rate_load(args.channel(), args.index(), read_rating(edit args))
+    :get_rating => :get_rating(args.channel(), args.index())
     :pause => :pause(args.is_on())
     :get_pause => :get_pause
     :advance => :advance(args.duration())
@@ -191,6 +198,25 @@ fn read_battery(edit args: Arguments) -> Load {
 }
 
 fn read_ohms(edit args: Arguments) -> Ohms { args.number(0.001, 1e9) }
+
+fn read_rating(edit args: Arguments) -> Rating {
+  Rating {
+    volts: read_limit(edit args),
+    amps: read_limit(edit args),
+    watts: read_limit(edit args),
+    delay: if args.is_finished() { 0s } else { args.duration() },
+    failure: if args.is_finished() { :open } else { read_failure(edit args) },
+  }
+}
+
+fn read_limit(edit args: Arguments) -> Limit? { args.optional_number(0.0, 1e6) }
+
+fn read_failure(edit args: Arguments) -> Failure {
+  word = args.word()
+  if is_keyword(word, "OPEN") { return :open }
+  if is_keyword(word, "SHORt") { return :short }
+  fail Code.illegal_value
+}
 
 const blank = ascii_set(" \t")
 

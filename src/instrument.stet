@@ -4,6 +4,7 @@ import ./command { Command }
 import ./errors { Code, Entry, ErrorQueue, queued }
 import ./load { Load }
 import ./output { common_quantity }
+import ./rating { Rating }
 import ./regulator { Point }
 import ./rules
 import ./setting { Span }
@@ -229,8 +230,14 @@ fn Instrument.run(edit self, request: Command) -> Text? {
     :clear_loads(id) => @supply.clear_loads(id)
     :list_loads(id) => {
       loads = @supply.channels[id].loads
-      return if loads.is_empty() { "NONE" } else { loads.map(load_text).join(",") }
+      return if loads.is_empty() {
+        "NONE"
+      } else {
+        loads.map(each => load_text(each.load)).join(",")
+      }
     }
+    :rate_load(id, index, rating) => @supply.rate_load(id, index, rating)
+    :get_rating(id, index) => return rating_text(@supply.find_load(id, index).rating)
     :pause(is_paused) => @is_paused = is_paused
     :get_pause => return flag_text(@is_paused)
     :advance(_) => {}
@@ -273,6 +280,12 @@ fn load_text(load: Load) -> Text {
       "\"BATT {range},{cell.amp_hours},{cell.ohms},{number_text(percent)}\""
     }
   }
+}
+
+fn rating_text(rating: Rating) -> Text {
+  limits =
+    [rating.volts, rating.amps, rating.watts].map(limit => limit.map(number_text) else "NONE")
+  "{limits.join(",")},{seconds_text(rating.delay)},{rating.failure.label}"
 }
 
 // Volts and amps are shown to four places, and never as a negative zero.

@@ -127,6 +127,16 @@ test "a bad argument is refused" {
     ("VOLT ,5", -109),
     ("MEAS?", -109),
     ("VOLT CH1,1,5", -108),
+    ("LOAD:RAT CH1,1,1,1,1", 102),
+    ("LOAD:RAT? CH1,1", 102),
+    ("LOAD:RAT CH1,0,1,1,1", -222),
+    ("LOAD:RAT CH1,1,1,1", -109),
+    ("LOAD:RAT CH1,1,1,1,1,,OPEN", -109),
+    ("LOAD:RAT CH1,1,1,NO,1", -104),
+    ("LOAD:RAT CH1,1,1,1,1,NONE", -104),
+    ("LOAD:RAT CH1,1,1,1,1,SHORT", -104),
+    ("LOAD:RAT CH1,1,1,1,1,0,SHO", -224),
+    ("LOAD:RAT CH1,1,1,1,1,0,OPEN,1", -108),
   )
   var bench = new_bench()
   expect bench.refusal(line) == number
@@ -150,8 +160,12 @@ test "each range is accepted to its very ends, and refused just past them" {
     ("LOAD:BATT CH1,3,#,1,1,50", 3.0, 100.0),
     ("LOAD:BATT CH1,3,4,#,1,50", 0.001, 1e4),
     ("LOAD:BATT CH1,3,4,1,1,#", 0.0, 100.0),
+    ("LOAD:RAT CH2,1,#,1,1", 0.0, 1e6),
+    ("LOAD:RAT CH2,1,1,#,1", 0.0, 1e6),
+    ("LOAD:RAT CH2,1,1,1,#", 0.0, 1e6),
+    ("LOAD:RAT CH2,1,1,1,1,#", 0.0, 1e6),
   )
-  var bench = bench_after("VOLT CH1,5;OUTP CH1,ON")
+  var bench = bench_after("VOLT CH1,5;OUTP CH1,ON;LOAD:RES CH2,1")
   expect bench.refusal(line.replace("#", "{each(lowest * 0.999 - 1e-15, highest * 1.001)}")) == -222
   expect bench.ask(line.replace("#", "{each(lowest, highest)}") + ";SIM:ADV 1;*OPC?") == "1"
 }
@@ -398,4 +412,14 @@ test "a peak in one channel's share of a series stack trips" {
 test "a trip is found even if a microsecond's change is too small for a float" {
   var bench = bench_after("LOAD:CAP CH1,1e4,1,10;CURR CH1,1e-6;VOLT CH1,20;VOLT:PROT CH1,10.00005")
   expect bench.ask("OUTP CH1,ON;SIM:ADV 4e5;OUTP? CH1;SIM:ADV 2e5;OUTP? CH1") == "1;0"
+}
+
+test "a rating is read back, replaced as a whole, and follows its load" {
+  var bench = bench_after("LOAD:RES CH2,1;LOAD:RES CH2,2")
+  unrated = "NONE,NONE,NONE,0.000000,OPEN"
+  expect bench.ask("LOAD:RATING CH2,2,6.3, none ,0.25,1.5e-3,{each("shor", "SHORT")}") == ""
+  expect bench.ask("LOAD:RAT? CH2,1;LOAD:REM CH2,1;*RST;LOAD:RAT? CH2,1")
+    == "{unrated};6.3000,NONE,0.2500,0.001500,SHORT"
+  expect bench.ask("LOAD:RAT CH2,1,NONE,2,NONE{each("", ",0", ",0,open")};LOAD:RAT? CH2,1")
+    == "NONE,2.0000,NONE,0.000000,OPEN"
 }

@@ -48,7 +48,9 @@ fn Output.drive(self) -> Drive {
   Drive { volts: @setting(:voltage), limit: @setting(:current) }
 }
 
-pub fn Output.loads(self) -> List<Load> { @channels.flat_map(each => copy each.loads) }
+pub fn Output.loads(self) -> List<Load> {
+  @channels.flat_map(each => each.loads.map(wired => wired.load))
+}
 
 pub fn Output.point(self) -> Point { operating_point(@drive(), @loads()) }
 
@@ -135,8 +137,8 @@ pub fn Output.after(self, step: Span) -> Output {
   coarse = @after_euler_step(step)
   var fine = @after_euler_step(step / 2).after_euler_step(step - step / 2)
   for at, edit channel in fine.channels {
-    for index, edit load in channel.loads {
-      load = load.with_stored(2.0 * load.stored() - coarse.channels[at].loads[index].stored())
+    for index, edit wired in channel.loads {
+      wired.set_stored(2.0 * wired.load.stored() - coarse.channels[at].loads[index].load.stored())
     }
   }
 
@@ -154,7 +156,7 @@ fn Output.after_euler_step(self, step: Span) -> Output {
   seconds = step.float_seconds()
   volts = operating_point(next.drive(), next.loads(), seconds).volts
   for edit channel in next.channels {
-    for edit load in channel.loads { load = load.after(volts, seconds) }
+    for edit wired in channel.loads { wired.charge(volts, seconds) }
   }
 
   next

@@ -1,6 +1,7 @@
 // What each command may do to the supply. Instrument.run is proved to keep these rules.
 import ./channel { Channel, ChannelId, Quantity, channel_count }
 import ./command { Command }
+import ./component { Component }
 import ./supply { Supply }
 import ./switchboard { Group, Switchboard, are_partners, group_of }
 
@@ -13,7 +14,8 @@ pub spec fn is_refused(was: Supply, request: Command) -> Bool {
     :join(group) => has_live_member(was.board, group) or has_live_member(was.board, was.board.group)
     :separate => has_live_member(was.board, was.board.group)
     :add_load(id, _) => was.channels[id].loads.size == 16
-    :remove_load(id, index) => not (0 <= index < was.channels[id].loads.size)
+    :remove_load(id, index) | :rate_load(id, index, _) | :get_rating(id, index) =>
+      not (0 <= index < was.channels[id].loads.size)
     else => false
   }
 }
@@ -68,10 +70,18 @@ spec fn keeps_trip(was: Switchboard, now: Switchboard, request: Command, id: Cha
 // Only a command that names a channel adds or removes its loads, and only time charges them.
 pub spec fn keeps_loads(was: Channel, now: Channel, request: Command, id: ChannelId) -> Bool {
   match request {
-    :add_load(named, load) if named == id => identical(now.loads, was.loads + [load])
+    :add_load(named, load) if named == id => identical(now.loads, was.loads + [Component(load)])
     :remove_load(named, index) if named == id =>
       0 <= index < was.loads.size and identical(now.loads, was.loads.without(index))
     :clear_loads(named) if named == id => now.loads.is_empty()
+    :rate_load(named, index, rating) if named == id => now.loads.size == was.loads.size
+      and every at in 0..now.loads.size {
+        identical(now.loads[at].load, was.loads[at].load)
+          and identical(
+            now.loads[at].rating,
+            if at == index { rating } else { was.loads[at].rating },
+          )
+      }
     :advance(_) => now.has_same_parts(was)
     else => identical(now.loads, was.loads)
   }

@@ -2,9 +2,11 @@
 part advancing, measuring
 
 import ./channel { Channel, ChannelId, Quantity, channel_count }
+import ./component { Component }
 import ./errors { Code }
 import ./load { Load, total_amps }
 import ./output { Output, common_quantity, is_portion, sum_of }
+import ./rating { Rating }
 import ./regulator { Drive, Point, is_regulated }
 import ./setting { Level, Setting, Span }
 import ./switchboard { Group, Switchboard, are_partners, group_of }
@@ -139,7 +141,16 @@ pub fn Supply.separate(edit self) { @board.rewire(none) }
 
 pub fn Supply.add_load(edit self, id: ChannelId, load: Load) {
   if @channels[id].loads.size >= max_loads { fail Code.too_many_loads }
-  @channels[id].loads.push(load)
+  @channels[id].loads.push(Component(load))
+}
+
+pub fn Supply.find_load(self, id: ChannelId, index: Int) -> Component {
+  @channels[id].loads.get(index) else fail Code.no_such_load
+}
+
+pub fn Supply.rate_load(edit self, id: ChannelId, index: Int, rating: Rating) {
+  if not (0 <= index < @channels[id].loads.size) { fail Code.no_such_load }
+  @channels[id].loads[index].rate(rating)
 }
 
 pub fn Supply.remove_load(edit self, id: ChannelId, index: Int) {

@@ -109,7 +109,7 @@ fn Sample.traces(self) -> List<F64> {
   for channel in @output.channels {
     reading = @output.reading(channel, @point)
     traces.extend([reading.volts, reading.amps])
-    for load in channel.loads { traces.push(load.stored()) }
+    for wired in channel.loads { traces.push(wired.load.stored()) }
   }
 
   traces

@@ -1,4 +1,5 @@
 import ./channel { Channel, Control }
+import ./component { Component }
 import ./load { Load }
 import ./setting { Setting }
 
@@ -13,10 +14,11 @@ fn ramped(from: Int, to: Int, seconds: Int) -> Control {
   Control { setting, protection: 33.0 }
 }
 
-fn live_output(ramps: Ramps, take loads: List<Load>) -> Output {
+fn live_output(ramps: Ramps, loads: [Load]) -> Output {
   voltage = ramped(ramps.from_volts, ramps.to_volts, ramps.seconds)
   current = ramped(ramps.from_amps, ramps.to_amps, ramps.seconds)
-  Output { coupling: :series, is_on: true, channels: [Channel { voltage, current, loads }] }
+  channel = Channel { voltage, current, loads: loads.map(Component.new) }
+  Output { coupling: :series, is_on: true, channels: [channel] }
 }
 
 // A plain model of a resistor beside a 1 F capacitor that has 1 ohm in series. It takes many equal
@@ -78,8 +80,8 @@ test "a peak trips just if it's over the level, at any scale" (scales: Scales, r
   var output = live_output(ramps, [])
   _ = run_until_fault(edit output, 1s)  // The ramps end, or they'd keep the steps short.
   output.channels[0].loads = [
-    :capacitor(farads, ohms, 5.0 + amps * ohms),
-    :capacitor(farads * slower, ohms, 5.0 - amps * ohms),
+    Component(:capacitor(farads, ohms, 5.0 + amps * ohms)),
+    Component(:capacitor(farads * slower, ohms, 5.0 - amps * ohms)),
   ]
 
   // The current is the difference of two decays, so it starts and ends at 0.

@@ -83,12 +83,21 @@ fn Supply.advance_output(edit self, id: ChannelId, span: Span) -> List<Trip> {
     }
   }
 
-  delay = @run_output(id, span)
-  trips = @trip_faults(id, delay)
+  var trips = List<Trip>(), delay = 0s
+  loop {
+    trips.append(@trip_faults(id, delay))
+    @judge_loads(id)
+    if delay == span { return trips }
+    delay += @run_output(id, span - delay)
+  }
+}
 
-  // If it tripped, it spends the rest of the span switched off.
-  if not trips.is_empty() { _ = @run_output(id, span - delay) }
-  trips
+// Shows each of the output's loads what it's under now.
+fn Supply.judge_loads(edit self, id: ChannelId) {
+  volts = @measure_output(id).volts
+  for member in @board.partners(id) {
+    for edit wired in @channels[member].loads { wired.take_peaks(wired.stress_at(volts)) }
+  }
 }
 
 // Trips each channel of the output that's over a protection level now.

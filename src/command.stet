@@ -38,6 +38,8 @@ pub type Command =
   | list_loads(ChannelId)
   | rate_load(ChannelId, index: Int, Rating)
   | get_rating(ChannelId, index: Int)
+  | get_peaks(ChannelId, index: Int)
+  | clear_peaks(ChannelId)
   | pause(Bool)
   | get_pause
   | advance(Span)
@@ -84,6 +86,8 @@ table Header       | pattern: Str {
   list_loads       | "LOAD?"
   rate_load        | "LOAD:RATing"
   get_rating       | "LOAD:RATing?"
+  get_peaks        | "LOAD:PEAK?"
+  clear_peaks      | "LOAD:PEAK:CLEar"
   pause            | "SIMulation:PAUSe"
   get_pause        | "SIMulation:PAUSe?"
   advance          | "SIMulation:ADVance"
@@ -144,6 +148,8 @@ fn read_command(header: Header, edit args: Arguments) -> Command {
     :list_loads => :list_loads(args.channel())
     :rate_load => :rate_load(args.channel(), args.index(), read_rating(edit args))
     :get_rating => :get_rating(args.channel(), args.index())
+    :get_peaks => :get_peaks(args.channel(), args.index())
+    :clear_peaks => :clear_peaks(args.channel())
     :pause => :pause(args.is_on())
     :get_pause => :get_pause
     :advance => :advance(args.duration())

@@ -1,12 +1,25 @@
-// A load on the bench, with its rating.
+// A load on the bench, with its rating and what it has been through.
 import ./load { Load }
 import ./rating { Rating }
+import ./stress { Stress }
 
-pub type Component { pub readonly load: Load, pub readonly rating: Rating = Rating {} }
+pub type Component {
+  pub readonly load: Load,
+  pub readonly rating: Rating = Rating {},
+  pub readonly peaks: Stress = Stress {},
+}
 
 pub fn Component.new(load: Load) -> Component { Component { load } }
 
 pub fn Component.rate(edit self, rating: Rating) { @rating = rating }
+
+pub fn Component.amps_at(self, volts: F64) -> F64 { @load.amps_at(volts) }
+
+pub fn Component.stress_at(self, volts: F64) -> Stress { Stress(volts, @amps_at(volts)) }
+
+pub fn Component.take_peaks(edit self, stress: Stress) { @peaks.raise_to(stress) }
+
+pub fn Component.clear_peaks(edit self) { @peaks = Stress {} }
 
 // Takes the step that `Load.after` describes.
 pub fn Component.charge(edit self, volts: F64, seconds: F64) {

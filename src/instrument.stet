@@ -8,6 +8,7 @@ import ./rating { Rating }
 import ./regulator { Point }
 import ./rules
 import ./setting { Span }
+import ./stress { Gauge }
 import ./supply { Supply, Trip, lists_new_trips }
 import ./switchboard { Group }
 
@@ -238,6 +239,11 @@ fn Instrument.run(edit self, request: Command) -> Text? {
     }
     :rate_load(id, index, rating) => @supply.rate_load(id, index, rating)
     :get_rating(id, index) => return rating_text(@supply.find_load(id, index).rating)
+    :get_peaks(id, index) => {
+      peaks = @supply.find_load(id, index).peaks
+      return Gauge.all.map(gauge => number_text(peaks.on(gauge))).join(",")
+    }
+    :clear_peaks(id) => @supply.clear_peaks(id)
     :pause(is_paused) => @is_paused = is_paused
     :get_pause => return flag_text(@is_paused)
     :advance(_) => {}

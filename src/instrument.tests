@@ -129,6 +129,8 @@ test "a bad argument is refused" {
     ("VOLT CH1,1,5", -108),
     ("LOAD:RAT CH1,1,1,1,1", 102),
     ("LOAD:RAT? CH1,1", 102),
+    ("LOAD:PEAK? CH1,1", 102),
+    ("LOAD:PEAK:CLE CH1,1", -108),
     ("LOAD:RAT CH1,0,1,1,1", -222),
     ("LOAD:RAT CH1,1,1,1", -109),
     ("LOAD:RAT CH1,1,1,1,1,,OPEN", -109),
@@ -422,4 +424,42 @@ test "a rating is read back, replaced as a whole, and follows its load" {
     == "{unrated};6.3000,NONE,0.2500,0.001500,SHORT"
   expect bench.ask("LOAD:RAT CH2,1,NONE,2,NONE{each("", ",0", ",0,open")};LOAD:RAT? CH2,1")
     == "NONE,2.0000,NONE,0.000000,OPEN"
+}
+
+test "peaks outlast a reset, and are cleared to the present readings, one channel at a time" {
+  var bench = bench_after("LOAD:RES CH1,10;LOAD:RES CH2,20;JOIN SER,CH1,CH2;VOLT CH1,2;VOLT CH2,4")
+  peaks = "LOAD:PEAK? CH1,1;LOAD:PEAK? CH2,1"
+  expect bench.ask(peaks) == "0.0000,0.0000,0.0000;0.0000,0.0000,0.0000"
+  expect bench.ask("OUTP CH1,ON;VOLT CH2,0;LOAD:PEAK:CLE CH1;*RST;*CLS;{peaks}")
+    == "2.0000,0.2000,0.4000;6.0000,0.3000,1.8000"
+}
+
+test "a peak leaves out what a trip cut off, and includes the microsecond before" {
+  var bench = bench_after("LOAD:RES CH1,100;VOLT:PROT CH1,5.5;VOLT CH1,5;OUTP CH1,ON")
+  (change, peaks) = each(
+    ("VOLT CH1,12", "5.0000,0.0500,0.2500"),
+    ("VOLT:RAMP CH1,15,1e-4", "5.5000,0.0550,0.3025"),
+    ("VOLT:RAMP CH1,15,0.01", "5.5000,0.0550,0.3025"),
+    ("VOLT:RAMP CH1,14,100", "5.5000,0.0550,0.3025"),
+  )
+  expect bench.ask("{change};SIM:ADV 1e6;OUTP? CH1;LOAD:PEAK? CH1,1") == "0;{peaks}"
+}
+
+test "a peak in watts is found where the volts and amps are both straight lines" {
+  // The battery gives (12 - V) amps, so its watts peak at 6 V, between two steps.
+  var bench = bench_after("LOAD:BATT CH1,12,12,1e4,2,50;JOIN PAR,CH1,CH2;CURR CH1,3;CURR CH2,3")
+  _ = bench.ask("VOLT CH1,11.3;OUTP CH1,ON;VOLT:RAMP CH1,0,{each(1, 7, 1000)};SIM:ADV 1000")
+  expect bench.ask("LOAD:PEAK? CH1,1") == "12.0000,6.0000,18.0000"
+}
+
+test "a peak is found at the corner between CV and CC" (seconds: u16) {
+  // The ramps cross at 27 V and 2.7 A.
+  var bench = bench_after("LOAD:RES CH1,10;CURR CH1,3;OUTP CH1,ON")
+  _ = bench.ask("VOLT:RAMP CH1,30,{Int(seconds) + 100};CURR:RAMP CH1,0,{9 * (Int(seconds) + 100)}")
+  expect bench.ask("SIM:ADV 1e6;LOAD:PEAK? CH1,1") == "27.0000,2.7000,72.9000"
+}
+
+test "a capacitor's peaks don't overshoot, however quickly it charges" {
+  var bench = bench_after("LOAD:BATT CH1,12,12,1,0.1,50;LOAD:CAP CH1,1e{each(-12..0)},0.02")
+  expect bench.ask("SIM:ADV 1e6;LOAD:PEAK? CH1,2").starts_with("12.0000,100.0000,")
 }

@@ -1,8 +1,10 @@
 // An output is a lone channel, or joined channels that work as one against all of their loads.
 import ./channel { Channel, Quantity, channel_count }
+import ./component { Component }
 import ./load { Load }
 import ./regulator { Drive, Point, operating_point }
 import ./setting { Level, Span }
+import ./stress { Stress }
 import ./switchboard { Coupling }
 
 // A lone channel behaves the same with either coupling.
@@ -50,6 +52,27 @@ fn Output.drive(self) -> Drive {
 
 pub fn Output.loads(self) -> List<Load> {
   @channels.flat_map(each => each.loads.map(wired => wired.load))
+}
+
+// Lists something about each of the loads, by channel and then by place.
+pub fn Output.map_loads<T: Plain>(self, f: fn(Component) -> T) -> List<T> {
+  var found = List<T>()
+  for channel in @channels {
+    for wired in channel.loads { found.push(f(wired)) }
+  }
+
+  found
+}
+
+// The peaks are in the order of `map_loads`.
+pub fn Output.take_peaks(edit self, peaks: [Stress]) {
+  var at = 0
+  for edit channel in @channels {
+    for edit wired in channel.loads {
+      wired.take_peaks(peaks[at])
+      at += 1
+    }
+  }
 }
 
 pub fn Output.point(self) -> Point { operating_point(@drive(), @loads()) }

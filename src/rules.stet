@@ -14,8 +14,10 @@ pub spec fn is_refused(was: Supply, request: Command) -> Bool {
     :join(group) => has_live_member(was.board, group) or has_live_member(was.board, was.board.group)
     :separate => has_live_member(was.board, was.board.group)
     :add_load(id, _) => was.channels[id].loads.size == 16
-    :remove_load(id, index) | :rate_load(id, index, _) | :get_rating(id, index) =>
-      not (0 <= index < was.channels[id].loads.size)
+    :remove_load(id, index)
+      | :rate_load(id, index, _)
+      | :get_rating(id, index)
+      | :get_peaks(id, index) => not (0 <= index < was.channels[id].loads.size)
     else => false
   }
 }

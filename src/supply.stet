@@ -159,3 +159,7 @@ pub fn Supply.remove_load(edit self, id: ChannelId, index: Int) {
 }
 
 pub fn Supply.clear_loads(edit self, id: ChannelId) { @channels[id].loads.clear() }
+
+pub fn Supply.clear_peaks(edit self, id: ChannelId) {
+  for edit wired in @channels[id].loads { wired.clear_peaks() }
+}

@@ -1,12 +1,15 @@
-// Runs the supply's outputs through time, and trips them.
+// Runs the supply's outputs through time, trips them, and burns their loads.
 part of supply
 
-// The delay is from the start of the span. The clock can't order trips, since it stops at its end.
-pub data Trip { delay: Duration, id: ChannelId, cause: Quantity }
+// The delay is from the start of the span. The clock can't order events, since it stops at its end.
+// An instant plays out in rounds, each of which has its trips and then its burns.
+pub data Event { delay: Duration, round: Int, id: ChannelId, kind: EventKind }
 
-// Lets time pass, and returns the trips in the order that they happened. Even if the span is 0, it
-// trips any channel that's over a protection level now.
-pub fn Supply.advance(edit self, span: Span) -> List<Trip> {
+pub type EventKind = trip(cause: Quantity) | burn(index: Int, cause: Gauge)
+
+// Lets time pass, and returns the trips and burns in the order that they happened. Even if the span
+// is 0, it trips any channel that's over a protection level now, and judges the loads.
+pub fn Supply.advance(edit self, span: Span) -> List<Event> {
   // Every ramp moves on by the whole span, even past a trip.
   claim every id in 0..channel_count { @channels[id].follows((old self).channels[id], span) }
   claim if span == 0s { identical(@channels, (old self).channels) }
@@ -15,14 +18,14 @@ pub fn Supply.advance(edit self, span: Span) -> List<Trip> {
   claim never uses Switchboard.trip except [Supply.trip_faults]
   claim @is_protected()
   claim lists_new_trips(result, (old self).board, @board)
-  claim every trip in result { 0s <= trip.delay <= span }
+  claim every event in result { 0s <= event.delay <= span }
   claim every at in 1..result.size { result[at - 1].delay <= result[at].delay }
 
-  var trips = List<Trip>()
+  var events = List<Event>()
   for id in 0..channel_count {
-    invariant lists_new_trips(trips, (old self).board, @board)
+    invariant lists_new_trips(events, (old self).board, @board)
       and @board.group == (old self).board.group
-    invariant every trip in trips { 0s <= trip.delay <= span }
+    invariant every event in events { 0s <= event.delay <= span }
     invariant every other in 0..channel_count {
       if @board.partners(other)[0] < id {
         @fault(other) is none and @channels[other].follows((old self).channels[other], span)
@@ -36,7 +39,7 @@ pub fn Supply.advance(edit self, span: Span) -> List<Trip> {
 
     // Outputs don't affect each other, so each is run by itself, when its first channel comes up.
     spec before = self
-    if @board.partners(id)[0] == id { trips.append(@advance_output(id, span)) }
+    if @board.partners(id)[0] == id { events.append(@advance_output(id, span)) }
     prove every other in 0..channel_count {
       if @board.partners(other)[0] < id { @fault(other) == before.fault(other) }
     } by {
@@ -50,15 +53,21 @@ pub fn Supply.advance(edit self, span: Span) -> List<Trip> {
     same_fault(before, self, id)
   }
 
-  trips.sorted_by(trip => (trip.delay, trip.id))
+  // The sort is stable, so a channel's burns stay in the order of their places.
+  events.sorted_by(event => (event.delay, event.round, event.kind is :burn(_, _), event.id))
 }
+
+pub spec fn Event.is_trip_of(self, id: ChannelId) -> Bool { @id == id and @kind is :trip(_) }
 
 // The list has each channel that has tripped between the two boards, once, and no others. Those
 // channels were live, and they and their partners are all that have been switched.
-pub spec fn lists_new_trips(trips: [Trip], was: Switchboard, now: Switchboard) -> Bool {
-  (every trip in trips { was.is_on[trip.id] and now.trips[trip.id] == trip.cause })
+pub spec fn lists_new_trips(events: [Event], was: Switchboard, now: Switchboard) -> Bool {
+  (every event in events {
+    if event.kind is :trip(cause) { was.is_on[event.id] and now.trips[event.id] == cause }
+  })
     and every id in 0..channel_count {
-      trips.count(trip => trip.id == id) == (if now.trips[id] == was.trips[id] { 0 } else { 1 })
+      events.count(event => event.is_trip_of(id))
+          == (if now.trips[id] == was.trips[id] { 0 } else { 1 })
         and now.is_on[id]
           == (was.is_on[id] and every other in 0..channel_count {
             if are_partners(was.group, id, other) { now.trips[other] is none }
@@ -66,13 +75,13 @@ pub spec fn lists_new_trips(trips: [Trip], was: Switchboard, now: Switchboard) -
     }
 }
 
-fn Supply.advance_output(edit self, id: ChannelId, span: Span) -> List<Trip> {
+fn Supply.advance_output(edit self, id: ChannelId, span: Span) -> List<Event> {
   claim only_output_ran(old self, self, id, span)
   claim if span == 0s { identical(@channels, (old self).channels) }
   claim @time == (old self).time and @board.group == (old self).board.group
   claim lists_new_trips(result, (old self).board, @board)
-  claim every trip in result {
-    0s <= trip.delay <= span and are_partners(@board.group, id, trip.id)
+  claim every event in result {
+    0s <= event.delay <= span and are_partners(@board.group, id, event.id)
   }
 
   claim every other in 0..channel_count {
@@ -83,25 +92,38 @@ fn Supply.advance_output(edit self, id: ChannelId, span: Span) -> List<Trip> {
     }
   }
 
-  var trips = List<Trip>(), delay = 0s
+  var events = List<Event>(), delay = 0s, round = 0
   loop {
-    trips.append(@trip_faults(id, delay))
-    @judge_loads(id)
-    if delay == span { return trips }
-    delay += @run_output(id, span - delay)
+    events.append(@trip_faults(id, delay, round))
+    burns = @judge_loads(id, delay, round)
+    if not burns.is_empty() {
+      events.append(burns)
+      round += 1
+    } else if delay < span {
+      delay += @run_output(id, span - delay)
+      round = 0
+    } else {
+      return events
+    }
   }
 }
 
-// Shows each of the output's loads what it's under now.
-fn Supply.judge_loads(edit self, id: ChannelId) {
+// Judges all of the output's loads at one voltage, so that those that are due burn together.
+fn Supply.judge_loads(edit self, id: ChannelId, delay: Duration, round: Int) -> List<Event> {
   volts = @measure_output(id).volts
+  var burns = List<Event>()
   for member in @board.partners(id) {
-    for edit wired in @channels[member].loads { wired.take_peaks(wired.stress_at(volts)) }
+    for index, edit wired in @channels[member].loads {
+      cause = wired.judge(volts, @time + delay) else continue
+      burns.push(Event { delay, round, id: member, kind: :burn(index, cause) })
+    }
   }
+
+  burns
 }
 
 // Trips each channel of the output that's over a protection level now.
-fn Supply.trip_faults(edit self, id: ChannelId, delay: Duration) -> List<Trip> {
+fn Supply.trip_faults(edit self, id: ChannelId, delay: Duration, round: Int) -> List<Event> {
   claim identical(@channels, (old self).channels) and @time == (old self).time
   claim @board.group == (old self).board.group
   claim lists_new_trips(result, (old self).board, @board)
@@ -125,19 +147,22 @@ fn Supply.trip_faults(edit self, id: ChannelId, delay: Duration) -> List<Trip> {
     not @board.is_on[id]
   }
 
-  var trips = List<Trip>()
+  var trips = List<Event>()
   for other in 0..channel_count {
     if are_partners(@board.group, id, other) and @fault(other) is some(cause) {
-      trips.push(Trip { delay, id: other, cause })
+      trips.push(Event { delay, round, id: other, kind: :trip(cause) })
     }
   }
 
-  for trip in trips { @board.trip(trip.id, trip.cause) }
+  for trip in trips {
+    if trip.kind is :trip(cause) { @board.trip(trip.id, cause) }
+  }
+
   trips
 }
 
-// Runs the channel's output until the span is over or it's due to trip, and returns how long that
-// took.
+// Runs the channel's output until the span is over or it's due to trip or burn a load, and returns
+// how long that took.
 fn Supply.run_output(edit self, id: ChannelId, span: Span) -> Duration {
   claim 0s <= result <= span and identical(@board, (old self).board) and @time == (old self).time
   claim only_output_ran(old self, self, id, result)
@@ -145,7 +170,7 @@ fn Supply.run_output(edit self, id: ChannelId, span: Span) -> Duration {
   claim if @has_no_fault(id) or not @board.is_on[id] { result == span }
 
   var whole = @output(id)
-  elapsed = transient.run_until_fault(edit whole, span)
+  elapsed = transient.run_until_fault(edit whole, min(span, whole.time_to_burn()))
   members = @board.partners(id)
   for at, member in members {
     invariant identical(@board, (old self).board) and @time == (old self).time

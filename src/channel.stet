@@ -1,6 +1,7 @@
 // One channel's settings, and the loads on its terminals.
 import ./component { Component }
 import ./errors { Code }
+import ./load { Load }
 import ./setting { Level, Setting }
 
 pub const channel_count = 3
@@ -38,6 +39,8 @@ pub fn Channel.control(self, quantity: Quantity) -> edit Control {
 }
 
 pub fn Channel.level(self, quantity: Quantity) -> Level { @control(quantity).setting.level() }
+
+pub fn Channel.circuit(self) -> List<Load> { @loads.filter_map(wired => wired.circuit()) }
 
 // Only this much time has happened to it. Its ramps have moved on, and its loads may have charged.
 pub spec fn Channel.follows(self, was: Channel, span: Duration) -> Bool {

@@ -38,6 +38,8 @@ pub type Command =
   | list_loads(ChannelId)
   | rate_load(ChannelId, index: Int, Rating)
   | get_rating(ChannelId, index: Int)
+  | get_state(ChannelId, index: Int)
+  | count_burned
   | get_peaks(ChannelId, index: Int)
   | clear_peaks(ChannelId)
   | pause(Bool)
@@ -86,6 +88,8 @@ table Header       | pattern: Str {
   list_loads       | "LOAD?"
   rate_load        | "LOAD:RATing"
   get_rating       | "LOAD:RATing?"
+  get_state        | "LOAD:STATe?"
+  count_burned     | "LOAD:BURNed?"
   get_peaks        | "LOAD:PEAK?"
   clear_peaks      | "LOAD:PEAK:CLEar"
   pause            | "SIMulation:PAUSe"
@@ -148,6 +152,8 @@ fn read_command(header: Header, edit args: Arguments) -> Command {
     :list_loads => :list_loads(args.channel())
     :rate_load => :rate_load(args.channel(), args.index(), read_rating(edit args))
     :get_rating => :get_rating(args.channel(), args.index())
+    :get_state => :get_state(args.channel(), args.index())
+    :count_burned => :count_burned
     :get_peaks => :get_peaks(args.channel(), args.index())
     :clear_peaks => :clear_peaks(args.channel())
     :pause => :pause(args.is_on())

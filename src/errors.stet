@@ -12,10 +12,12 @@ pub table Code      | number: Int | message: Str {
   line_too_long     | -363        | "Input buffer overrun"
   too_many_loads    | 101         | "Too many loads"
   no_such_load      | 102         | "No such load"
+  load_is_burned    | 103         | "Load is burned"
   channel_is_live   | 201         | "Channel is live"
   still_tripped     | 202         | "Protection is tripped"
   overvoltage       | 301         | "Overvoltage trip"
   overcurrent       | 302         | "Overcurrent trip"
+  load_burned       | 401         | "Load burned"
 }
 
 // The detail says which command or channel it was about, and may be empty.

@@ -9,7 +9,7 @@ import ./regulator { Point }
 import ./rules
 import ./setting { Span }
 import ./stress { Gauge }
-import ./supply { Supply, Trip, lists_new_trips }
+import ./supply { Event, Supply, lists_new_trips }
 import ./switchboard { Group }
 
 pub type Instrument {
@@ -83,7 +83,7 @@ fn Instrument.catch_up(edit self, now: MonotonicTime) {
   spec was = (old self).supply
   spec span = now - (old self).last_seen
   claim if (old self).is_paused { identical(@supply, was) and @errors == (old self).errors }
-  claim if not (old self).is_paused { has_queued_trips(old self, self) }
+  claim if not (old self).is_paused { has_queued_events(old self, self) }
 
   // Each stretch of real time is run once, or never if it was spent paused.
   claim @last_seen == now and @is_paused == (old self).is_paused
@@ -103,18 +103,18 @@ fn advance(edit supply: Supply, edit errors: ErrorQueue, span: Span) {
   claim supply.is_protected()
 
   // Each channel that trips enters the queue once, in the order of time, and nothing else does.
-  claim last Supply.advance returned trips
-    and lists_new_trips(trips, (old supply).board, supply.board)
+  claim last Supply.advance returned events
+    and lists_new_trips(events, (old supply).board, supply.board)
     and errors.entries
-      == queued((old errors).entries, trips.map(trip => trip_entry(trip, (old supply).time)))
+      == queued((old errors).entries, events.map(event => event_entry(event, (old supply).time)))
 
   start = supply.time
-  trips = supply.advance(span)
-  for at, trip in trips {
+  events = supply.advance(span)
+  for at, event in events {
     invariant errors.entries
-      == queued((old errors).entries, trips[..at].map(each => trip_entry(each, start)))
+      == queued((old errors).entries, events[..at].map(each => event_entry(each, start)))
 
-    errors.push(trip_entry(trip, start))
+    errors.push(event_entry(event, start))
   }
 }
 
@@ -128,27 +128,37 @@ spec fn keeps_errors(was: Instrument, now: Instrument, request: Command, reply: 
       reply == `0,"No error"` and now.errors.entries.is_empty()
     }
     :clear_errors => now.errors.entries.is_empty()
-    else => if reply is none { has_queued_trips(was, now) } else { identical(now, was) }
+    else => if reply is none { has_queued_events(was, now) } else { identical(now, was) }
   }
 }
 
 // The queue has gained one entry for each channel that has tripped, in the order that the supply
 // gave them, and no others.
-spec fn has_queued_trips(was: Instrument, now: Instrument) -> Bool {
-  last Supply.advance returned trips
+spec fn has_queued_events(was: Instrument, now: Instrument) -> Bool {
+  last Supply.advance returned events
     and now.errors.entries
-      == queued(was.errors.entries, trips.map(trip => trip_entry(trip, was.supply.time)))
+      == queued(was.errors.entries, events.map(event => event_entry(event, was.supply.time)))
     and every id in 0..channel_count {
       is_new = was.supply.board.trips[id] is none and now.supply.board.trips[id] is not none
-      trips.count(trip => trip.id == id) == if is_new { 1 } else { 0 }
+      events.count(event => event.is_trip_of(id)) == if is_new { 1 } else { 0 }
     }
 }
 
-fn trip_entry(trip: Trip, start: Duration) -> Entry {
-  claim result.code == if trip.cause is :voltage { Code.overvoltage } else { Code.overcurrent }
+fn event_entry(event: Event, start: Duration) -> Entry {
+  claim result.code == match event.kind {
+    :trip(:voltage) => Code.overvoltage
+    :trip(:current) => Code.overcurrent
+    :burn(_, _) => Code.load_burned
+  }
 
-  detail = "{channel_name(trip.id)} at {seconds_text(start + trip.delay)} s"
-  Entry { code: trip.cause.trip_code, detail }
+  (name, time) = (channel_name(event.id), seconds_text(start + event.delay))
+  match event.kind {
+    :trip(cause) => Entry { code: cause.trip_code, detail: "{name} at {time} s" }
+    :burn(index, cause) => Entry {
+      code: :load_burned,
+      detail: "{name} load {index + 1} {cause.label} at {time} s",
+    }
+  }
 }
 
 fn Instrument.run(edit self, request: Command) -> Text? {
@@ -239,6 +249,11 @@ fn Instrument.run(edit self, request: Command) -> Text? {
     }
     :rate_load(id, index, rating) => @supply.rate_load(id, index, rating)
     :get_rating(id, index) => return rating_text(@supply.find_load(id, index).rating)
+    :get_state(id, index) => {
+      burn = @supply.find_load(id, index).burn else return "OK"
+      return "BURNED,{burn.cause.label},{seconds_text(burn.time)}"
+    }
+    :count_burned => return "{@supply.count_burned()}"
     :get_peaks(id, index) => {
       peaks = @supply.find_load(id, index).peaks
       return Gauge.all.map(gauge => number_text(peaks.on(gauge))).join(",")
@@ -250,7 +265,7 @@ fn Instrument.run(edit self, request: Command) -> Text? {
     :get_time => return seconds_text(@supply.time)
   }
 
-  // Any command can trip an output, even if the next one would undo it.
+  // Any command can trip an output or burn a load, even if the next one would undo it.
   advance(edit @supply, edit @errors, if request is :advance(span) { span } else { 0s })
   none
 }

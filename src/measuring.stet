@@ -74,7 +74,7 @@ spec fn Supply.total_setting(self, id: ChannelId, quantity: Quantity) -> F64 {
 spec fn Supply.total_loads(self, id: ChannelId) -> [Load] {
   claim result.size <= channel_count * max_loads
 
-  @board.partners(id).flat_map(each => @channels[each].loads.map(wired => wired.load))
+  @board.partners(id).flat_map(each => @channels[each].circuit())
 }
 
 spec fn Supply.is_parallel(self, id: ChannelId) -> Bool {

@@ -50,9 +50,7 @@ fn Output.drive(self) -> Drive {
   Drive { volts: @setting(:voltage), limit: @setting(:current) }
 }
 
-pub fn Output.loads(self) -> List<Load> {
-  @channels.flat_map(each => each.loads.map(wired => wired.load))
-}
+pub fn Output.loads(self) -> List<Load> { @channels.flat_map(each => each.circuit()) }
 
 // Lists something about each of the loads, by channel and then by place.
 pub fn Output.map_loads<T: Plain>(self, f: fn(Component) -> T) -> List<T> {
@@ -64,12 +62,16 @@ pub fn Output.map_loads<T: Plain>(self, f: fn(Component) -> T) -> List<T> {
   found
 }
 
-// The peaks are in the order of `map_loads`.
-pub fn Output.take_peaks(edit self, peaks: [Stress]) {
+pub fn Output.time_to_burn(self) -> Span {
+  @map_loads(wired => wired.time_to_burn()).min() else forever
+}
+
+// Records a span in which no load crossed a limit. The peaks are in the order of `map_loads`.
+pub fn Output.endure(edit self, span: Span, peaks: [Stress]) {
   var at = 0
   for edit channel in @channels {
     for edit wired in channel.loads {
-      wired.take_peaks(peaks[at])
+      wired.endure(span, peaks[at])
       at += 1
     }
   }

@@ -15,9 +15,11 @@ pub spec fn is_refused(was: Supply, request: Command) -> Bool {
     :separate => has_live_member(was.board, was.board.group)
     :add_load(id, _) => was.channels[id].loads.size == 16
     :remove_load(id, index)
-      | :rate_load(id, index, _)
       | :get_rating(id, index)
+      | :get_state(id, index)
       | :get_peaks(id, index) => not (0 <= index < was.channels[id].loads.size)
+    :rate_load(id, index, _) =>
+      not (0 <= index < was.channels[id].loads.size and was.channels[id].loads[index].burn is none)
     else => false
   }
 }

@@ -9,6 +9,7 @@ import ./output { Output, common_quantity, is_portion, sum_of }
 import ./rating { Rating }
 import ./regulator { Drive, Point, is_regulated }
 import ./setting { Level, Setting, Span }
+import ./stress { Gauge }
 import ./switchboard { Group, Switchboard, are_partners, group_of }
 import ./transient
 
@@ -162,4 +163,8 @@ pub fn Supply.clear_loads(edit self, id: ChannelId) { @channels[id].loads.clear(
 
 pub fn Supply.clear_peaks(edit self, id: ChannelId) {
   for edit wired in @channels[id].loads { wired.clear_peaks() }
+}
+
+pub fn Supply.count_burned(self) -> Int {
+  @channels.sum(each => each.loads.count(wired => wired.burn is not none))
 }

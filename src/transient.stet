@@ -65,7 +65,7 @@ pub fn run_until_fault(edit output: Output, span: Span) -> Duration {
   }
 
   output = start.output
-  output.take_peaks(peaks)
+  output.endure(elapsed, peaks)
   elapsed
 }
 

@@ -161,8 +161,8 @@ fn Supply.trip_faults(edit self, id: ChannelId, delay: Duration, round: Int) -> 
   trips
 }
 
-// Runs the channel's output until the span is over or it's due to trip or burn a load, and returns
-// how long that took.
+// Runs the channel's output until the span is over or it has to be judged, and returns how long
+// that took.
 fn Supply.run_output(edit self, id: ChannelId, span: Span) -> Duration {
   claim 0s <= result <= span and identical(@board, (old self).board) and @time == (old self).time
   claim only_output_ran(old self, self, id, result)
@@ -170,7 +170,7 @@ fn Supply.run_output(edit self, id: ChannelId, span: Span) -> Duration {
   claim if @has_no_fault(id) or not @board.is_on[id] { result == span }
 
   var whole = @output(id)
-  elapsed = transient.run_until_fault(edit whole, min(span, whole.time_to_burn()))
+  elapsed = transient.run_until_event(edit whole, span)
   members = @board.partners(id)
   for at, member in members {
     invariant identical(@board, (old self).board) and @time == (old self).time

@@ -36,6 +36,10 @@ pub fn Component.amps_at(self, volts: F64) -> F64 { @circuit()?.amps_at(volts) e
 
 pub fn Component.stress_at(self, volts: F64) -> Stress { Stress(volts, @amps_at(volts)) }
 
+pub fn Component.threshold(self, gauge: Gauge) -> F64? {
+  if @burn is none { @rating.threshold(gauge) } else { none }
+}
+
 // Takes its peaks at this voltage, and starts or breaks its count. If that burns it, it returns the
 // cause.
 pub fn Component.judge(edit self, volts: F64, time: Duration) -> Gauge? {

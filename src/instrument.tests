@@ -562,3 +562,86 @@ test "an instant's events go round by round, across all of the outputs" {
       "301 CH1",
     ].map(event => "{event} at 2.000000 s")
 }
+
+test "a ramp overheats a quarter-watt resistor" {
+  var bench = bench_after("LOAD:RES CH1,100;LOAD:RAT CH1,1,NONE,NONE,0.25;OUTP CH1,ON")
+  expect bench.ask("VOLT:RAMP CH1,10,10;SIM:ADV 1e6;MEAS? CH1;LOAD:PEAK? CH1,1")
+    == "10.0000,0.0000,CV;5.0000,0.0500,0.2500"
+  expect bench.ask("SYST:ERR?;SYST:ERR?")
+    == `401,"Load burned;CH1 load 1 WATTS at 5.000010 s";0,"No error"`
+  expect bench.ask("*RST;*CLS;LOAD:BURN?") == "1"
+  expect bench.refusal("LOAD:RAT CH1,1,NONE,NONE,1") == 103
+  expect bench.refusal("LOAD:STAT? CH1,2") == 102
+  expect bench.ask("LOAD:REM CH1,1;LOAD:BURN?") == "0"
+}
+
+test "an LED on a charged capacitor burns with the output off, unless it can wait" {
+  (seconds, state) = each(("0.005", "BURNED,AMPS,0.005000"), ("0.02", "OK"))
+  var bench = bench_after("LOAD:CAP CH1,4.7e-4,0.1,12;LOAD:DIOD CH1,2,10")
+  _ = bench.ask("LOAD:RAT CH1,2,NONE,0.1,NONE,{seconds}")
+  expect bench.ask("SIM:ADV 1e6;LOAD:STAT? CH1,2;LOAD:PEAK? CH1,2")
+    == "{state};11.9010,0.9901,11.7832"
+}
+
+// Lets the time pass in one advance, in many, or on the real clock.
+fn Instrument.pass_somehow(edit self, span: Duration) {
+  count = each(1, 7, 100)
+  is_real = each(false, true)
+  for _ in 0..count {
+    if is_real {
+      _ = @run_line("", @last_seen + span / count)
+    } else {
+      _ = @ask("SIM:ADV {(span / count).float_seconds()}")
+    }
+  }
+}
+
+// Returns whether CH1's first load burned from this cause, within 0.1 ms of this time.
+fn Instrument.has_burned(edit self, cause: Str, seconds: F64) -> Bool {
+  @ask("LOAD:STAT? CH1,1").strip_prefix("BURNED,{cause},")?.to_float() is some(time)
+    and time.is_near(seconds, 1e-4)
+}
+
+test "a current that turns round is a break, however low the limit" {
+  // The current passes through 0 after 4 s, and the ramp ends after 11 s.
+  limit = each(0.0, 0.001, 0.5)
+  var bench = bench_after("LOAD:BATT CH1,12,12,1e4,10,50;VOLT CH1,8;OUTP CH1,ON;CURR CH1,3")
+  _ = bench.ask("LOAD:RAT CH1,1,NONE,{limit / 10.0},NONE,5;VOLT:RAMP CH1,19,11")
+  bench.pass_somehow(20s)
+  expect bench.has_burned("AMPS", 9.0 + limit)
+}
+
+test "a count goes on from one limit to another, unless there's a gap between them" {
+  // The current falls below 0.2 A after 2 s, as the voltage rises through 10 V.
+  (volts, time) = each((9.999, 3.0), (10.001, 5.001))
+  var bench = bench_after("LOAD:BATT CH1,12,12,1e4,10,50;VOLT CH1,8;OUTP CH1,ON")
+  _ = bench.ask("LOAD:RAT CH1,1,{volts},0.2,NONE,3;VOLT:RAMP CH1,19,11")
+  bench.pass_somehow(20s)
+  expect bench.has_burned("VOLTS", time)
+}
+
+test "a peak in watts that lies between two steps burns, just if it's over" {
+  // The watts are 18 - (V - 6)^2 / 2, and the ramp reaches 6 V after 5.3 s.
+  var bench = bench_after("LOAD:BATT CH1,12,12,1e4,2,50;JOIN PAR,CH1,CH2;CURR CH1,3;CURR CH2,3")
+  limit = each(17.999997, 18.0)
+  _ = bench.ask("VOLT CH1,11.3;OUTP CH1,ON;VOLT:RAMP CH1,0,11.3;LOAD:RAT CH1,1,NONE,NONE,{limit}")
+  bench.pass_somehow(20s)
+  expect if limit == 18.0 { bench.events().is_empty() } else { bench.has_burned("WATTS", 5.298) }
+}
+
+test "a load that settles exactly on its rating is safe, however the steps fall" (head: u16) {
+  var bench = bench_after("LOAD:RES CH1,10;LOAD:RAT CH1,1,29,2.9,84.1;VOLT CH1,30;CURR CH1,2.9")
+  _ = bench.ask("LOAD:CAP CH1,1e-3,0.01,{29.0 - F64(head) * 1e-9};OUTP CH1,ON")
+  expect bench.ask("SIM:ADV {each(0.2, 0.5, 1e6)};LOAD:STAT? CH1,1;LOAD:PEAK? CH1,1")
+    == "OK;29.0000,2.9000,84.1000"
+}
+
+test "a trip at a load's own limit saves it, unless a microsecond overcharges it" {
+  (load, events) = each(
+    ("RES CH1,100;VOLT:RAMP CH1,10,1", ["301"]),
+    ("CAP CH1,1e-7,0.001;VOLT CH1,30", ["301", "401"]),
+  )
+  var bench = bench_after("LOAD:{load};LOAD:RAT CH1,1,5.5,NONE,NONE;VOLT:PROT CH1,5.5;OUTP CH1,ON")
+  bench.pass_somehow(1s)
+  expect bench.events().map(event => event.first_bytes(3)) == events
+}

@@ -11,22 +11,31 @@ const tick = 1us
 // percent. That bounds any peak that could hide inside a step.
 const tolerance = 1e-5
 
-// Runs the output until the span is over or it's due to trip, and returns how long that took. Its
-// loads take their peaks on the way, but leave the last instant to the caller, which may trip it.
-pub fn run_until_fault(edit output: Output, span: Span) -> Duration {
+// Runs the output until the span is over, it's due to trip, or a load crosses a limit or is due to
+// burn, and returns how long that took. The caller judges the last instant, since trips come first.
+pub fn run_until_event(edit output: Output, span: Span) -> Duration {
+  claim 0s <= result <= span and output.follows(old output, result)
+
+  var peaks = output.map_loads(wired => wired.peaks)
+  elapsed = take_steps(edit output, min(span, output.time_to_burn()), edit peaks)
+  output.endure(elapsed, peaks)
+  elapsed
+}
+
+fn take_steps(edit output: Output, span: Span, edit peaks: [Stress]) -> Duration {
   claim 0s <= result <= span and output.follows(old output, result)
   claim if span == 0s { identical(output, old output) }
 
-  // It only stops early for a fault.
-  claim if result < span { output.has_fault(output.point()) }
+  // It only stops early for a fault, or for a load that has crossed a limit.
+  claim if result < span { Sample(output).has_event(Sample(old output).thresholds()) }
 
   var elapsed = 0s, step = span, start = Sample(output)
-  var peaks = output.map_loads(wired => wired.peaks)
-  while elapsed < span and not start.has_fault() {
+  thresholds = start.thresholds()
+  while elapsed < span and not start.has_event(thresholds) {
     invariant 0s <= elapsed <= span and start.output.follows(output, elapsed)
 
-    // So a fault that ends the loop is one that the output really has.
-    invariant identical(start.point, start.output.point())
+    // So an event that ends the loop is one that the output really has.
+    invariant identical(start, Sample(start.output))
 
     take_peaks(edit peaks, start)
     length = min(step, min(span - elapsed, longest_step(start.output)))
@@ -40,16 +49,19 @@ pub fn run_until_fault(edit output: Output, span: Span) -> Duration {
     half = length / 2
     middle = start.after(half)
     end = middle.after(half)
-    error = max(bend(start, middle, end), skipped_amps(start, middle, end))
+    error = max(
+      max(bend(start, middle, end), skipped_amps(start, middle, end)),
+      bend_near_limits(start, middle, end, thresholds),
+    )
     if error > tolerance {
       step = half
-    } else if middle.has_fault() {
-      wait = time_to_fault(start, half)
+    } else if middle.has_event(thresholds) {
+      wait = time_to_event(start, half, thresholds)
       take_peaks_before(edit peaks, start, wait)
       start = start.after(wait)
       elapsed += wait
-    } else if end.has_fault() {
-      wait = time_to_fault(middle, half)
+    } else if end.has_event(thresholds) {
+      wait = time_to_event(middle, half, thresholds)
       take_peaks_between(edit peaks, start, middle, half)
       take_peaks_before(edit peaks, middle, wait)
       start = middle.after(wait)
@@ -65,22 +77,21 @@ pub fn run_until_fault(edit output: Output, span: Span) -> Duration {
   }
 
   output = start.output
-  output.endure(elapsed, peaks)
   elapsed
 }
 
-// Finds the moment of a trip to the tick, given a step that ends in a fault. Every trial begins at
+// Finds the moment of an event to the tick, given a step that ends after it. Every trial begins at
 // the same sample, since short steps in a row might each round to no change, and never arrive.
-fn time_to_fault(start: Sample, step: Duration) -> Duration {
+fn time_to_event(start: Sample, step: Duration, thresholds: [Threshold]) -> Duration {
   claim if step >= tick { tick <= result <= step }
 
-  var clean = 0s, faulty = step
-  while faulty - clean > tick {
-    trial = clean + (faulty - clean) / 2
-    if start.after(trial).has_fault() { faulty = trial } else { clean = trial }
+  var early = 0s, late = step
+  while late - early > tick {
+    trial = early + (late - early) / 2
+    if start.after(trial).has_event(thresholds) { late = trial } else { early = trial }
   }
 
-  faulty
+  late
 }
 
 // A step stops at the end of a ramp, and covers little of it, since three samples of a whole ramp
@@ -165,7 +176,28 @@ fn Sample.stress(self, at: Int) -> Stress { Stress(@point.volts, @load_amps[at])
 
 fn Sample.after(self, step: Duration) -> Sample { Sample(@output.after(step)) }
 
-fn Sample.has_fault(self) -> Bool { @output.has_fault(@point) }
+// One limit of a load that can still burn, and which side of it the load began on.
+data Threshold { at: Int, gauge: Gauge, level: F64, was_over: Bool }
+
+fn Sample.thresholds(self) -> List<Threshold> {
+  var found = List<Threshold>()
+  for gauge in Gauge.all {
+    for at, threshold in @output.map_loads(wired => wired.threshold(gauge)) {
+      level = threshold else continue
+      found.push(Threshold { at, gauge, level, was_over: @stress(at).on(gauge) > level })
+    }
+  }
+
+  found
+}
+
+fn Sample.height_above(self, threshold: Threshold) -> F64 {
+  @stress(threshold.at).on(threshold.gauge) - threshold.level
+}
+
+fn Sample.has_event(self, thresholds: [Threshold]) -> Bool {
+  @output.has_fault(@point) or thresholds.any(each => (@height_above(each) > 0.0) != each.was_over)
+}
 
 // Returns the numbers that a step has to follow. Protection goes by each channel's own reading. The
 // loads count too, since their currents may cancel at the terminals.
@@ -203,4 +235,23 @@ fn skipped_amps(start: Sample, middle: Sample, end: Sample) -> F64 {
   }
 
   worst
+}
+
+// In volts, amps or watts. It's as fine as the margin on a rating.
+const tolerance_at_limit = 1e-6
+
+// A rated reading may bend by half of its distance from the limit, so that neither a peak nor a
+// break can hide in a step. That includes a current that turns round, which bends sharply at 0.
+// Returns the worst bend, on the scale where `tolerance` is allowed.
+fn bend_near_limits(start: Sample, middle: Sample, end: Sample, thresholds: [Threshold]) -> F64 {
+  var worst = 0.0
+  for each in thresholds {
+    (first, between, last) =
+      (start.height_above(each), middle.height_above(each), end.height_above(each))
+    distance = min(between.abs(), min(first.abs(), last.abs()))
+    allowed = max(distance / 2.0, tolerance_at_limit)
+    worst = max(worst, (between - (first + last) / 2.0).abs() / allowed)
+  }
+
+  worst * tolerance
 }

@@ -40,7 +40,7 @@ fn plain_model(ramps: Ramps, ohms: F64, start_volts: F64) -> (F64, F64) {
 
 test "ramps into a capacitor agree with a plain model" (ramps: Ramps, ohms: Small, start: Volts) {
   var output = live_output(ramps, [:resistor(F64(ohms)), :capacitor(1.0, 1.0, F64(start))])
-  expect run_until_fault(edit output, 5s) == 5s
+  expect run_until_event(edit output, 5s) == 5s
   (volts, amps) = plain_model(ramps, F64(ohms), F64(start))
   expect output.point().volts.is_near(volts, 1e-3)
   expect output.point().amps.is_near(amps, 1e-3)
@@ -51,7 +51,7 @@ test "a decay is right to the last digit shown, at any time scale" {
   ohms = time_constant.float_seconds() * 1000.0
   ramps = Ramps { from_volts: 0, to_volts: 0, from_amps: 0, to_amps: 0, seconds: 1 }
   var output = live_output(ramps, [:resistor(ohms * 0.9), :capacitor(0.001, ohms * 0.1, 30.0)])
-  _ = run_until_fault(edit output, time_constant)
+  _ = run_until_event(edit output, time_constant)
   expect output.point().volts.is_near(27.0 * (-1.0).exp(), 5e-5)
 }
 
@@ -61,7 +61,7 @@ test "a peak is found between loads whose currents cancel at first" {
   output.channels[0].current.protection = each(0.6, 0.65)
 
   // The current is 2.5 (e^(-t/4ms) - e^(-t/2ms)), which peaks at 0.625 A.
-  elapsed = run_until_fault(edit output, 1h)
+  elapsed = run_until_event(edit output, 1h)
   if output.channels[0].current.protection < 0.625 {
     expect (elapsed - 2043us).abs() <= 2us
   } else {
@@ -78,7 +78,7 @@ test "a peak trips just if it's over the level, at any scale" (scales: Scales, r
   (farads, slower) = (10.0.powi(scales.time_constant) / ohms, F64(ratio + 1))
   ramps = Ramps { from_volts: 5, to_volts: 5, from_amps: 3, to_amps: 3, seconds: 1 }
   var output = live_output(ramps, [])
-  _ = run_until_fault(edit output, 1s)  // The ramps end, or they'd keep the steps short.
+  _ = run_until_event(edit output, 1s)  // The ramps end, or they'd keep the steps short.
   output.channels[0].loads = [
     Component(:capacitor(farads, ohms, 5.0 + amps * ohms)),
     Component(:capacitor(farads * slower, ohms, 5.0 - amps * ohms)),
@@ -92,7 +92,7 @@ test "a peak trips just if it's over the level, at any scale" (scales: Scales, r
   level = peak + each(-margin, margin)
   output.channels[0].current.protection = level
   span = 10.pow(scales.span) * 1s
-  expect (run_until_fault(edit output, span) < span) == (peak > level)
+  expect (run_until_event(edit output, span) < span) == (peak > level)
 }
 
 type Loads = List<Load> where it.size <= 3
@@ -101,8 +101,8 @@ test "how often an output is measured doesn't change what it does" (ramps: Ramps
   set_time_limit(120s)
   var ignored = live_output(ramps, loads), watched = live_output(ramps, loads)
   var watched_time = 0s
-  ignored_time = run_until_fault(edit ignored, 10s)
-  for _ in 0..20 { watched_time += run_until_fault(edit watched, 500ms) }
+  ignored_time = run_until_event(edit ignored, 10s)
+  for _ in 0..20 { watched_time += run_until_event(edit watched, 500ms) }
   expect (ignored_time - watched_time).abs() <= 1ms
   expect ignored.point().volts.is_near(watched.point().volts, 1e-3)
   expect ignored.point().amps.is_near(watched.point().amps, 1e-3)

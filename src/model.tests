@@ -17,7 +17,56 @@ table Kind  | label: Str | ohms: F64 | volts_per_coulomb: F64 {
   battery   | "BATT"     | 2.0       | 0.5555555555555556
 }
 
-data ModelLoad { kind: Kind, volts: F64 }
+// Volts, amps and watts, in that order. A limit is a multiple of an odd unit, so that it's seldom
+// crossed just as something else happens, where a microsecond's difference would change the order.
+const gauges = ["VOLTS", "AMPS", "WATTS"]
+const limit_units = [1.3719, 0.2903, 1.1311]
+
+type Units = Int where 1 <= it <= 3
+data ModelRating { units: [Units?; 3], quarters: Quarters, fails_short: Bool }
+
+const unrated: ModelRating = ModelRating {
+  units: [none, none, none],
+  quarters: 0,
+  fails_short: false,
+}
+
+fn ModelRating.limit(self, gauge: Int) -> F64? { F64(try @units[gauge]) * limit_units[gauge] }
+
+fn ModelRating.text(self) -> Text {
+  limits = [0, 1, 2].map(gauge => @limit(gauge)?.to_fixed(4) else "NONE").join(",")
+  "{limits},{(F64(@quarters) / 4.0).to_fixed(6)},{if @fails_short { "SHORT" } else { "OPEN" }}"
+}
+
+data ModelLoad {
+  kind: Kind,
+  volts: F64,
+  rating: ModelRating = unrated,
+  peaks: [F64; 3] = [0.0; 3],
+  over_since: Duration? = none,
+  burn: (Int, Duration)? = none,  // the gauge and the time
+}
+
+// Returns the conductance that the output sees, and the voltage behind it.
+fn ModelLoad.source(self) -> (F64, F64) {
+  if @burn is none { return (1.0 / @kind.ohms, @volts) }
+  (if @rating.fails_short { 1000.0 } else { 0.0 }, 0.0)
+}
+
+fn ModelLoad.readings(self, volts: F64) -> [F64; 3] {
+  amps = (volts - @volts).abs() / @kind.ohms
+  [volts, amps, volts * amps]
+}
+
+fn ModelLoad.cause(self, volts: F64) -> Int? {
+  [0, 1, 2].find_where(
+    gauge => @rating.limit(gauge) is some(limit) and @readings(volts)[gauge] > limit + 1e-6
+  )
+}
+
+fn ModelLoad.is_due(self, time: Duration) -> Bool {
+  @over_since is some(since) and time - since >= @rating.quarters * 250ms
+}
 
 type Action =
   | set_volts(Id, Volts)
@@ -36,6 +85,8 @@ type Action =
   | add_battery(Id, Volts)
   | remove_load(Id, Place)
   | clear_loads(Id)
+  | rate(Id, Place, ModelRating)
+  | clear_peaks(Id)
   | pause(Bool)
   | reset
   | misspell
@@ -68,6 +119,7 @@ data ModelChannel {
 type ModelError =
   | refusal(number: Int, command: Text)
   | trip(number: Int, id: Int, time: Duration)
+  | burn(id: Int, place: Int, gauge: Int, time: Duration)
   | overflow
 
 data Model {
@@ -100,8 +152,9 @@ fn Model.whole(self, id: Int) -> Whole {
     if channel.is_on and (other == id or @is_series) { set_volts += channel.volts.level }
     if channel.is_on and (other == id or not @is_series) { limit += channel.limit.level }
     for load in channel.loads {
-      siemens += 1.0 / load.kind.ohms
-      short_circuit_amps += load.volts / load.kind.ohms
+      (own_siemens, own_volts) = load.source()
+      siemens += own_siemens
+      short_circuit_amps += own_volts * own_siemens
     }
   }
 
@@ -166,6 +219,8 @@ fn Action.command(self) -> Text {
     :add_battery(id, volts) => "LOAD:BATT {name(id)},0,25,0.0125,2,{4 * volts}"
     :remove_load(id, place) => "LOAD:REM {name(id)},{place}"
     :clear_loads(id) => "LOAD:CLE {name(id)}"
+    :rate(id, place, rating) => "LOAD:RAT {name(id)},{place},{rating.text()}"
+    :clear_peaks(id) => "LOAD:PEAK:CLE {name(id)}"
     :pause(is_paused) => "SIM:PAUS {flag(is_paused)}"
     :reset => "*RST"
     :misspell => "OOPS"
@@ -203,6 +258,15 @@ fn Model.apply(edit self, action: Action) {
       @channels[id].loads.remove(place - 1)
     }
     :clear_loads(id) => @channels[id].loads.clear()
+    :rate(id, place, rating) => {
+      edit load = @channels[id].loads.get(place - 1) else fail Refused { number: 102 }
+      if load.burn is not none { fail Refused { number: 103 } }
+      load.rating = rating
+      load.over_since = none
+    }
+    :clear_peaks(id) => for edit load in @channels[id].loads {
+      if load.burn is none { load.peaks = [0.0; 3] }
+    }
     :pause(is_paused) => @is_paused = is_paused
     :reset => @channels = @channels.map(each => ModelChannel { loads: each.loads })
     :misspell => fail Refused { number: -113 }
@@ -261,6 +325,44 @@ fn Model.protect(edit self) {
   }
 }
 
+// Judges every load on the bench at once, and returns whether any has burned.
+fn Model.judge(edit self) -> Bool {
+  var burns = List<ModelError>()
+  for id, volts in [0, 1, 2].map(each => @whole(each).volts) {
+    for at, edit load in @channels[id].loads {
+      if load.burn is not none { continue }
+      for gauge, reading in load.readings(volts) {
+        load.peaks[gauge] = max(load.peaks[gauge], reading)
+      }
+
+      load.over_since = if load.cause(volts) is none { none } else { load.over_since else @time }
+      if load.is_due(@time) and load.cause(volts) is some(gauge) {
+        load.burn = (gauge, @time)
+        burns.push(:burn(id, at + 1, gauge, @time))
+      }
+    }
+  }
+
+  for burn in burns { @report(burn) }
+  not burns.is_empty()
+}
+
+fn Model.settle(edit self) {
+  @protect()
+  while @judge() { @protect() }
+}
+
+// Returns whether the channel would trip, change its mode, or burn or count a load differently.
+fn Model.has_news(self, id: Int, was: Model) -> Bool {
+  (whole, earlier) = (@whole(id), was.whole(id))
+  @excess(id) is not none
+    or (whole.wanted.abs() > whole.limit + 1e-9) != (earlier.wanted.abs() > earlier.limit + 1e-9)
+    or @channels[id].loads.any(
+      load => load.burn is none
+        and (load.is_due(@time) or (load.cause(whole.volts) is none) != (load.over_since is none))
+    )
+}
+
 // Returns the model this much later, if each load draws all along what it does in `sample`.
 fn Model.moved(self, span: Duration, sample: Model) -> Model {
   var next = Model { ..self, time: @time + span }
@@ -269,6 +371,7 @@ fn Model.moved(self, span: Duration, sample: Model) -> Model {
     channel.limit.pass(span)
     volts = sample.whole(id).volts
     for at, edit load in channel.loads {
+      if load.burn is not none { continue }
       amps = (volts - sample.channels[id].loads[at].volts) / load.kind.ohms
       load.volts += amps * span.float_seconds() * load.kind.volts_per_coulomb
     }
@@ -277,17 +380,17 @@ fn Model.moved(self, span: Duration, sample: Model) -> Model {
   next
 }
 
-// Takes equal steps by the midpoint method. A step that ends in a trip is taken again in smaller
+// Takes equal steps by the midpoint method. A step that ends in any news is taken again in smaller
 // ones, down to the microsecond.
 fn Model.pass(edit self, span: Duration, step: Duration = 2500us) {
   end = @time + span
   while @time < end {
     next = @moved(step, @moved(step / 2, self))
-    if step > 1us and [0, 1, 2].any(id => next.excess(id) is not none) {
+    if step > 1us and [0, 1, 2].any(id => next.has_news(id, self)) {
       @pass(step, step / 50)
     } else {
       self = next
-      @protect()
+      @settle()
     }
   }
 }
@@ -317,7 +420,7 @@ fn Rig.run(edit self, actions: [Action]) {
     }
 
     @model.apply(action) catch refused { @model.report(:refusal(refused.number, action.command())) }
-    @model.protect()
+    @model.settle()
     @compare()
   }
 }
@@ -335,12 +438,15 @@ fn Rig.compare(edit self) {
   expect @ask("JOIN?")
     == if joined.is_empty() { "NONE" } else { group_text(@model.is_series, joined) }
   expect @ask("SYST:ERR:COUN?") == "{@model.errors.size}"
+  expect @ask("LOAD:BURN?")
+    == "{@model.channels.sum(each => each.loads.count(load => load.burn is not none))}"
   expect @ask("SIM:TIME?;SIM:PAUS?")
     == "{@model.time.float_seconds().to_fixed(6)};{flag(@model.is_paused)}"
   for id in 0..3 {
     @compare_settings(id)
     @compare_measurements(id)
     @compare_loads(id)
+    @compare_damage(id)
   }
 }
 
@@ -398,6 +504,26 @@ fn Rig.compare_loads(edit self, id: Int) {
   }
 }
 
+fn Rig.compare_damage(edit self, id: Int) {
+  for at, load in copy @model.channels[id].loads {
+    place = "{name(id)},{at + 1}"
+    expect @ask("LOAD:RAT? {place}") == load.rating.text()
+    state = @ask("LOAD:STAT? {place}")
+    expect match load.burn {
+      none => state == "OK"
+      some((gauge, time)) =>
+        is_shown_as(state.trim_prefix("BURNED,{gauges[gauge]},"), time.float_seconds(), 1e-3)
+    }
+
+    // An error in the volts or the amps is multiplied in the watts.
+    peaks = @ask("LOAD:PEAK? {place}")
+    drifts = [@drift(), @drift(), @drift() * (load.peaks[0] + load.peaks[1])]
+    for gauge, shown in peaks.split(',').list() {
+      expect is_shown_as(shown, load.peaks[gauge], drifts[gauge])
+    }
+  }
+}
+
 // Reads back every error that's left, and one more.
 fn Rig.drain_errors(edit self) { @run(List.filled(@model.errors.size + 1, Action.read_error)) }
 
@@ -415,6 +541,10 @@ fn is_error(reply: Str, error: ModelError?) -> Bool {
       shown = reply.cut_text(";{name(id)} at ").1 else ""
       reply.starts_with("{number},")
         and is_shown_as(shown.trim_suffix(` s"`), time.float_seconds(), 1e-3)
+    }
+    some(:burn(id, place, gauge, time)) => {
+      shown = reply.trim_prefix("401,\"Load burned;{name(id)} load {place} {gauges[gauge]} at ")
+      is_shown_as(shown.trim_suffix(` s"`), time.float_seconds(), 1e-3)
     }
   }
 }
@@ -477,6 +607,40 @@ test "channels that ramp past their protection trip when the model does, and in 
   }
 
   rig.pass(12, is_real)
+  rig.drain_errors()
+}
+
+test "rated loads burn when the model's do, and in its order" (
+  wiring: Wiring?,
+  held: [Volts; 3],
+  ratings: [ModelRating; 6],
+  ramps: [(Volts, Seconds); 3],
+  steps: Steps,
+) {
+  set_time_limit(120s)
+  var rig = Rig()
+  rig.run([:add_capacitor(0, held[0]), :add_battery(1, held[1]), :add_capacitor(2, held[2])])
+  for id in 0..3 { rig.run([:set_volts(id, held[id])]) }
+  rig.wire(wiring)
+  for id, (volts, seconds) in ramps {
+    rig.run([:protect_volts(id, 6), :switch_on(id), :ramp_volts(id, volts, seconds)])
+  }
+
+  for at, rating in ratings { rig.run([:rate(at / 2, at % 2 + 1, rating)]) }
+  for step in steps {
+    rig.pass(step.quarters, step.is_real)
+    rig.run([step.action])
+  }
+
+  rig.pass(8, false)
+  rig.drain_errors()
+}
+
+test "a burn that finds the queue full is marked as lost, and still counted" {
+  var rig = Rig()
+  rig.run(List.filled(256, Action.misspell))
+  rig.run([:switch_on(0), :rate(0, 1, ModelRating { ..unrated, units: [1, none, none] })])
+  expect rig.ask("LOAD:BURN?") == "1"
   rig.drain_errors()
 }
 

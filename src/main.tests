@@ -103,6 +103,20 @@ test "a trip that nobody saw goes to just one of the clients that ask at once" w
   })
 }
 
+test "a burn that nobody saw goes to just one of the clients that ask at once" with scenarios {
+  with_server(() => {
+    _ = send("a", "LOAD:RES CH2,10;LOAD:RAT CH2,1,5,NONE,NONE,9;VOLT:RAMP CH2,10,60;OUTP CH2,ON\n")
+    wait(1h)
+    replies = simulate(
+      only: [],
+      () => tasks.map_index(3, i => send("client-{i}", "LOAD:BURN?;SYST:ERR?\n")),
+    )
+    expect replies.count(reply => reply.starts_with(`1;401,"Load burned;CH2 load 1 VOLTS at 39.`))
+      == 1
+    expect replies.count(reply => reply == "1;0,\"No error\"\n") == 2
+  })
+}
+
 test "a join and a switch that race never leave half of a group on" with scenarios {
   with_server(() => {
     lines = ["JOIN SER,CH1,CH2\n", "OUTP CH1,ON\n"]

@@ -19,6 +19,7 @@ fn main() {
   check_real_clock(edit script)
   check_many_clients(edit script, port)
   check_largest_circuit(edit script)
+  check_most_burns(edit script)
   check_cpu_limit(edit script, port)
 
   // A second supply can't have the same port.
@@ -80,6 +81,24 @@ fn check_largest_circuit(edit script: listener.Connection) {
   replies = ask(edit script, "LOAD? CH1;".repeat(102).pad_end(1024))
   if replies.count("BATT") != 4 * 102 { panic("some loads weren't listed") }
   check_reply(edit script, "SYST:ERR?", `0,"No error"`)
+}
+
+// Every load of the largest circuit is rated, and a slow ramp burns them one by one.
+fn check_most_burns(edit script: listener.Connection) {
+  script.send("OUTP CH1,ON;VOLT CH1,0;VOLT CH2,0;VOLT CH3,0;SIM:ADV 1e6\n")
+  for number in 0..48 {
+    script.send("LOAD:RAT CH{number % 3 + 1},{number / 3 + 1},{88 - number},100,1e4,0.5\n")
+  }
+
+  script.send("VOLT:RAMP CH1,30,1e4;VOLT:RAMP CH2,30,1e4;VOLT:RAMP CH3,30,1e4\n")
+  check_reply(edit script, "SIM:ADV 1e6;LOAD:BURN?;MEAS:TOT? CH1", "48;90.0000,0.0000,CV")
+  for number in reverse 0..48 {
+    reply = ask(edit script, "SYST:ERR?")
+    wanted = "401,\"Load burned;CH{number % 3 + 1} load {number / 3 + 1} VOLTS at "
+    if not reply.starts_with(wanted) { panic("got {reply}, and not {wanted}") }
+  }
+
+  check_reply(edit script, "OUTP CH1,OFF;SYST:ERR?", `0,"No error"`)
 }
 
 // A line that computes for too long is undone, and takes nothing else with it.

@@ -12,12 +12,17 @@ pub type EventKind = trip(cause: Quantity) | burn(index: Int, cause: Gauge)
 pub fn Supply.advance(edit self, span: Span) -> List<Event> {
   // Every ramp moves on by the whole span, even past a trip.
   claim every id in 0..channel_count { @channels[id].follows((old self).channels[id], span) }
-  claim if span == 0s { identical(@channels, (old self).channels) }
+  claim every id in 0..channel_count {
+    if span == 0s { @channels[id].has_same_controls((old self).channels[id]) }
+  }
+
   claim @time == (old self).time + span and @board.group == (old self).board.group
 
   claim never uses Switchboard.trip except [Supply.trip_faults]
-  claim @is_protected()
+  claim never uses Component.judge except [Supply.judge_loads]
+  claim @is_protected() and @is_judged()
   claim lists_new_trips(result, (old self).board, @board)
+  claim lists_new_burns(result, old self, self)
   claim every event in result { 0s <= event.delay <= span }
   claim every at in 1..result.size { result[at - 1].delay <= result[at].delay }
 
@@ -25,33 +30,31 @@ pub fn Supply.advance(edit self, span: Span) -> List<Event> {
   for id in 0..channel_count {
     invariant lists_new_trips(events, (old self).board, @board)
       and @board.group == (old self).board.group
+    invariant lists_new_burns(events, old self, self)
     invariant every event in events { 0s <= event.delay <= span }
     invariant every other in 0..channel_count {
       if @board.partners(other)[0] < id {
-        @fault(other) is none and @channels[other].follows((old self).channels[other], span)
+        @is_settled(other) and @channels[other].follows((old self).channels[other], span)
       } else {
         identical(@channels[other], (old self).channels[other])
       }
     }
 
     invariant @time == (old self).time
-    invariant if span == 0s { identical(@channels, (old self).channels) }
 
     // Outputs don't affect each other, so each is run by itself, when its first channel comes up.
     spec before = self
     if @board.partners(id)[0] == id { events.append(@advance_output(id, span)) }
     prove every other in 0..channel_count {
-      if @board.partners(other)[0] < id { @fault(other) == before.fault(other) }
+      if @board.partners(other)[0] < id { @is_settled(other) }
     } by {
-      same_fault(before, self, other)
+      stays_settled(before, self, other)
     }
   }
 
   spec before = self
   @time += span
-  prove every id in 0..channel_count { @fault(id) == before.fault(id) } by {
-    same_fault(before, self, id)
-  }
+  prove every id in 0..channel_count { @is_settled(id) } by { stays_settled(before, self, id) }
 
   // The sort is stable, so a channel's burns stay in the order of their places.
   events.sorted_by(event => (event.delay, event.round, event.kind is :burn(_, _), event.id))
@@ -75,18 +78,50 @@ pub spec fn lists_new_trips(events: [Event], was: Switchboard, now: Switchboard)
     }
 }
 
+pub spec fn Event.is_burn_of(self, id: ChannelId, at: Int) -> Bool {
+  @id == id and @kind is :burn(index, _) and index == at
+}
+
+// The list has each load that has burned between the two supplies, once, and no others. It gives
+// the cause and the time that the load itself does.
+pub spec fn lists_new_burns(events: [Event], was: Supply, now: Supply) -> Bool {
+  opaque
+
+  (every event in events {
+    if event.kind is :burn(index, cause) {
+      0 <= index < now.channels[event.id].loads.size
+        and now.channels[event.id].loads[index].burn == Burn { cause, time: was.time + event.delay }
+    }
+  })
+    and every id in 0..channel_count {
+      counts_new_burns(events, id, was.channels[id].loads, now.channels[id].loads)
+    }
+}
+
+pub spec fn counts_new_burns(
+  events: [Event],
+  id: ChannelId,
+  was: [Component],
+  now: [Component],
+) -> Bool {
+  now.size == was.size and every at in 0..now.size {
+    events.count(event => event.is_burn_of(id, at))
+      == if was[at].burn is none and now[at].burn is not none { 1 } else { 0 }
+  }
+}
+
 fn Supply.advance_output(edit self, id: ChannelId, span: Span) -> List<Event> {
   claim only_output_ran(old self, self, id, span)
-  claim if span == 0s { identical(@channels, (old self).channels) }
   claim @time == (old self).time and @board.group == (old self).board.group
   claim lists_new_trips(result, (old self).board, @board)
+  claim lists_new_burns(result, old self, self)
   claim every event in result {
     0s <= event.delay <= span and are_partners(@board.group, id, event.id)
   }
 
   claim every other in 0..channel_count {
     if are_partners(@board.group, id, other) {
-      @fault(other) is none
+      @is_settled(other)
     } else {
       @board.is_on[other] == (old self).board.is_on[other]
     }
@@ -94,13 +129,37 @@ fn Supply.advance_output(edit self, id: ChannelId, span: Span) -> List<Event> {
 
   var events = List<Event>(), delay = 0s, round = 0
   loop {
-    events.append(@trip_faults(id, delay, round))
+    invariant 0s <= delay <= span and only_output_ran(old self, self, id, delay)
+    invariant @time == (old self).time and @board.group == (old self).board.group
+    invariant lists_new_trips(events, (old self).board, @board)
+    invariant lists_new_burns(events, old self, self)
+    invariant every event in events {
+      0s <= event.delay <= span and are_partners(@board.group, id, event.id)
+    }
+
+    invariant every other in 0..channel_count {
+      if not are_partners(@board.group, id, other) {
+        @board.is_on[other] == (old self).board.is_on[other]
+      }
+    }
+
+    spec untripped = self
+    trips = @trip_faults(id, delay, round)
+    proof burns_nothing(untripped, self, id, trips)
+    proof runs_on(old self, untripped, self, id, delay, 0s, events, trips)
+    events.append(trips)
+
+    spec unjudged = self
     burns = @judge_loads(id, delay, round)
+    proof runs_on(old self, unjudged, self, id, delay, 0s, events, burns)
     if not burns.is_empty() {
       events.append(burns)
       round += 1
     } else if delay < span {
-      delay += @run_output(id, span - delay)
+      spec judged = self
+      elapsed = @run_output(id, span - delay)
+      proof runs_on(old self, judged, self, id, delay, elapsed, events, [])
+      delay += elapsed
       round = 0
     } else {
       return events
@@ -110,13 +169,89 @@ fn Supply.advance_output(edit self, id: ChannelId, span: Span) -> List<Event> {
 
 // Judges all of the output's loads at one voltage, so that those that are due burn together.
 fn Supply.judge_loads(edit self, id: ChannelId, delay: Duration, round: Int) -> List<Event> {
+  // Trips come first.
+  proved require @has_no_fault(id) or not @board.is_on[id]
+
+  claim identical(@board, (old self).board) and @time == (old self).time
+  claim only_output_ran(old self, self, id, 0s) and lists_new_burns(result, old self, self)
+  claim every event in result {
+    event.kind is :burn(_, _) and event.delay == delay and are_partners(@board.group, id, event.id)
+  }
+
+  // A load burns if it's over its rating at its output's voltage and its time is up, and for no
+  // other reason.
+  claim every other in 0..channel_count {
+    if are_partners(@board.group, id, other) {
+      @channels[other].is_judgment_of(
+        (old self).channels[other],
+        (old self).measure_output(id).volts,
+        @time + delay,
+      )
+    }
+  }
+
+  claim if result.is_empty() {
+    every other in 0..channel_count {
+      if are_partners(@board.group, id, other) { @is_settled(other) }
+    }
+  }
+
   volts = @measure_output(id).volts
   var burns = List<Event>()
-  for member in @board.partners(id) {
-    for index, edit wired in @channels[member].loads {
-      cause = wired.judge(volts, @time + delay) else continue
-      burns.push(Event { delay, round, id: member, kind: :burn(index, cause) })
+  for other in 0..channel_count {
+    invariant identical(@board, (old self).board) and @time == (old self).time
+    invariant lists_new_burns(burns, old self, self)
+    invariant every event in burns {
+      event.kind is :burn(_, _)
+        and event.delay == delay
+        and event.id < other
+        and are_partners(@board.group, id, event.id)
     }
+
+    invariant every each in 0..channel_count {
+      if each < other and are_partners(@board.group, id, each) {
+        @channels[each].is_judgment_of((old self).channels[each], volts, @time + delay)
+      } else {
+        identical(@channels[each], (old self).channels[each])
+      }
+    }
+
+    if are_partners(@board.group, id, other) {
+      burns.append(judge_channel(edit @channels[other], other, volts, @time, delay, round))
+    }
+  }
+
+  prove every other in 0..channel_count {
+    if burns.is_empty() and are_partners(@board.group, id, other) { @is_settled(other) }
+  } by {
+    settles(old self, self, id, other, @time + delay)
+  }
+
+  burns
+}
+
+fn judge_channel(
+  edit channel: Channel,
+  id: ChannelId,
+  volts: F64,
+  start: Duration,
+  delay: Duration,
+  round: Int,
+) -> List<Event> {
+  claim channel.is_judgment_of(old channel, volts, start + delay)
+  claim counts_new_burns(result, id, (old channel).loads, channel.loads)
+  claim every event in result {
+    event.id == id
+      and event.delay == delay
+      and event.kind is :burn(index, cause)
+      and 0 <= index < channel.loads.size
+      and channel.loads[index].burn == Burn { cause, time: start + delay }
+  }
+
+  var burns = List<Event>()
+  for index, edit wired in channel.loads {
+    cause = wired.judge(volts, start + delay) else continue
+    burns.push(Event { delay, round, id, kind: :burn(index, cause) })
   }
 
   burns
@@ -128,7 +263,7 @@ fn Supply.trip_faults(edit self, id: ChannelId, delay: Duration, round: Int) -> 
   claim @board.group == (old self).board.group
   claim lists_new_trips(result, (old self).board, @board)
   claim every trip in result {
-    trip.delay == delay and are_partners(@board.group, id, trip.id)
+    trip.kind is :trip(_) and trip.delay == delay and are_partners(@board.group, id, trip.id)
   }
 
   // A channel trips if its own measurement is over a level, and for no other reason.
@@ -165,9 +300,12 @@ fn Supply.trip_faults(edit self, id: ChannelId, delay: Duration, round: Int) -> 
 // that took.
 fn Supply.run_output(edit self, id: ChannelId, span: Span) -> Duration {
   claim 0s <= result <= span and identical(@board, (old self).board) and @time == (old self).time
-  claim only_output_ran(old self, self, id, result)
-  claim if span == 0s { identical(@channels, (old self).channels) }
-  claim if @has_no_fault(id) or not @board.is_on[id] { result == span }
+  claim only_output_ran(old self, self, id, result) and lists_new_burns([], old self, self)
+  claim every other in 0..channel_count {
+    if are_partners(@board.group, id, other) {
+      @channels[other].has_endured((old self).channels[other], result)
+    }
+  }
 
   var whole = @output(id)
   elapsed = transient.run_until_event(edit whole, span)
@@ -183,28 +321,12 @@ fn Supply.run_output(edit self, id: ChannelId, span: Span) -> Duration {
   }
 
   prove only_output_ran(old self, self, id, elapsed)
-  prove identical(members.map(each => @channels[each]), whole.channels)
-  proof same_output(self, id, whole)
   elapsed
 }
 
 spec fn Supply.has_no_fault(self, id: ChannelId) -> Bool {
   every other in 0..channel_count {
     if are_partners(@board.group, id, other) { @fault(other) returns _ and @fault(other) is none }
-  }
-}
-
-proof fn same_output(supply: Supply, id: ChannelId, whole: Output) {
-  require whole.is_on == supply.board.is_on[id],
-    (whole.coupling is :parallel) == supply.is_parallel(id)
-  require identical(supply.board.partners(id).map(each => supply.channels[each]), whole.channels)
-
-  claim if supply.has_no_fault(id) { not whole.has_fault(whole.point()) }
-
-  spec members = supply.board.partners(id)
-  prove every at in 0..members.size { identical(supply.output(members[at]), whole) }
-  prove every at in 0..members.size {
-    identical(supply.measure(members[at]), whole.reading(whole.channels[at], whole.point()))
   }
 }
 
@@ -215,5 +337,48 @@ spec fn only_output_ran(was: Supply, now: Supply, id: ChannelId, span: Duration)
     } else {
       identical(now.channels[other], was.channels[other])
     }
+  }
+}
+
+proof fn burns_nothing(was: Supply, now: Supply, id: ChannelId, trips: [Event]) {
+  require identical(was.channels, now.channels), every trip in trips { trip.kind is :trip(_) }
+
+  claim only_output_ran(was, now, id, 0s) and lists_new_burns(trips, was, now)
+}
+
+// Two runs in a row make one.
+proof fn runs_on(
+  a: Supply,
+  b: Supply,
+  c: Supply,
+  id: ChannelId,
+  first: Span,
+  second: Span,
+  earlier: [Event],
+  later: [Event],
+) {
+  require a.board.group == b.board.group,
+    a.time == b.time,
+    (first + second).micros() == first.micros() + second.micros()
+  require only_output_ran(a, b, id, first), only_output_ran(b, c, id, second)
+  require lists_new_burns(earlier, a, b), lists_new_burns(later, b, c)
+
+  claim only_output_ran(a, c, id, first + second)
+  claim lists_new_burns(earlier + later, a, c)
+
+  prove every other in 0..channel_count {
+    every at in 0..c.channels[other].loads.size {
+      if are_partners(a.board.group, id, other) {
+        c.channels[other].loads[at].follows(a.channels[other].loads[at], first + second)
+      }
+    }
+  } by {
+    follows_on(
+      a.channels[other].loads[at],
+      b.channels[other].loads[at],
+      c.channels[other].loads[at],
+      first,
+      second,
+    )
   }
 }

@@ -2,7 +2,8 @@
 import ./component { Component }
 import ./errors { Code }
 import ./load { Load }
-import ./setting { Level, Setting }
+import ./setting { Level, Setting, Span }
+import ./stress { Stress }
 
 pub const channel_count = 3
 
@@ -42,19 +43,67 @@ pub fn Channel.level(self, quantity: Quantity) -> Level { @control(quantity).set
 
 pub fn Channel.circuit(self) -> List<Load> { @loads.filter_map(wired => wired.circuit()) }
 
-// Only this much time has happened to it. Its ramps have moved on, and its loads may have charged.
+pub fn Channel.endure(edit self, span: Span, peaks: [Stress]) {
+  claim @is_record_of(old self, span)
+
+  for at, edit wired in @loads { wired.endure(span, peaks[at]) }
+}
+
+pub spec fn Channel.is_record_of(self, was: Channel, span: Duration) -> Bool {
+  @has_same_controls(was)
+    and @loads.size == was.loads.size
+    and every at in 0..@loads.size { @loads[at].is_record_of(was.loads[at], span) }
+}
+
+pub fn Channel.clear_peaks(edit self) {
+  claim @has_same_controls(old self) and @loads.size == (old self).loads.size
+  claim every at in 0..@loads.size { identical(@loads[at], (old self).loads[at].without_peaks()) }
+
+  for edit wired in @loads { wired.clear_peaks() }
+}
+
+// Only this much time has happened to it. Its ramps have moved on, and its loads may have charged
+// or burned.
 pub spec fn Channel.follows(self, was: Channel, span: Duration) -> Bool {
+  @controls_follow(was, span) and loads_follow(@loads, was.loads, span)
+}
+
+pub spec fn Channel.has_same_controls(self, was: Channel) -> Bool {
+  identical(@voltage, was.voltage) and identical(@current, was.current)
+}
+
+pub spec fn Channel.controls_follow(self, was: Channel, span: Duration) -> Bool {
   @voltage.setting.follows(was.voltage.setting, span)
     and @current.setting.follows(was.current.setting, span)
     and identical(@voltage.protection, was.voltage.protection)
     and identical(@current.protection, was.current.protection)
-    and @has_same_parts(was)
+}
+
+pub spec fn loads_follow(now: [Component], was: [Component], span: Duration) -> Bool {
+  opaque
+
+  now.size == was.size and every at in 0..now.size { now[at].follows(was[at], span) }
 }
 
 // Its loads are the same but for their charge.
 pub spec fn Channel.has_same_parts(self, was: Channel) -> Bool {
   @loads.size == was.loads.size
     and every at in 0..@loads.size { @loads[at].is_same_but_charge(was.loads[at]) }
+}
+
+pub spec fn Channel.is_judgment_of(self, was: Channel, volts: F64, time: Duration) -> Bool {
+  @has_same_controls(was) and @loads.size == was.loads.size and every at in 0..@loads.size {
+    @loads[at].is_judgment_of(was.loads[at], volts, time)
+      and @loads[at].follows(was.loads[at], 0s)
+      and @loads[at].is_judged(volts)
+  }
+}
+
+// None of its loads has burned in this span, and their counts have run for all of it.
+pub spec fn Channel.has_endured(self, was: Channel, span: Duration) -> Bool {
+  @controls_follow(was, span)
+    and @loads.size == was.loads.size
+    and every at in 0..@loads.size { @loads[at].has_endured(was.loads[at], span) }
 }
 
 pub spec fn Channel.has_only_changed_setting(self, was: Channel, quantity: Quantity) -> Bool {

@@ -1,7 +1,7 @@
 // A load on the bench, with its rating and what it has been through.
 import ./errors { Code }
 import ./load { Load }
-import ./rating { Rating }
+import ./rating { Rating, passes }
 import ./setting { Span }
 import ./stress { Gauge, Stress }
 
@@ -14,6 +14,13 @@ pub type Component {
   pub readonly time_left: Span? = none,  // until it burns, while it's over its rating
   pub readonly burn: Burn? = none,
 }
+  claim @peaks.volts >= 0.0 and @peaks.amps >= 0.0 and @peaks.watts >= 0.0
+  claim if @time_left is some(time_left) { time_left <= @rating.delay }
+
+  // A burned load has run out of time, and its peaks show a reading past the limit that's blamed.
+  claim if @burn is some(burn) {
+    @time_left == 0s and passes(@peaks.on(burn.cause), @rating.limit(burn.cause))
+  }
 
 pub fn Component.new(load: Load) -> Component { Component { load } }
 
@@ -43,6 +50,9 @@ pub fn Component.threshold(self, gauge: Gauge) -> F64? {
 // Takes its peaks at this voltage, and starts or breaks its count. If that burns it, it returns the
 // cause.
 pub fn Component.judge(edit self, volts: F64, time: Duration) -> Gauge? {
+  claim @is_judgment_of(old self, volts, time) and @follows(old self, 0s) and @is_judged(volts)
+  claim result == if (old self).burn is none { @burn?.cause } else { none }
+
   if @burn is not none { return none }
   stress = @stress_at(volts)
   @peaks.raise_to(stress)
@@ -65,6 +75,8 @@ pub fn Component.time_to_burn(self) -> Span {
 
 // Records a span in which it didn't cross a limit, and the highest readings in it.
 pub fn Component.endure(edit self, span: Span, peaks: Stress) {
+  claim @is_record_of(old self, span)
+
   if @burn is not none { return }
   @peaks.raise_to(peaks)
   if @time_left is some(time_left) { @time_left = time_left - min(span, time_left) }
@@ -88,5 +100,76 @@ pub fn Component.set_stored(edit self, stored: F64) {
 }
 
 pub spec fn Component.is_same_but_charge(self, was: Component) -> Bool {
-  identical(@load.emptied(), was.load.emptied()) and identical(@rating, was.rating)
+  identical(@fixed_part(), was.fixed_part())
+}
+
+// Returns all that a step has to leave alone, which includes a burned load's charge.
+spec fn Component.fixed_part(self) -> Component {
+  opaque
+
+  if @burn is none { Component { ..self, load: @load.emptied() } } else { self }
+}
+
+// Only this much time has happened to it. It may have charged, reached new peaks or burned, but its
+// count has run no faster than the clock. If it had burned already, nothing has changed.
+pub spec fn Component.follows(self, was: Component, span: Duration) -> Bool {
+  identical(@load.emptied(), was.load.emptied())
+    and (if span == 0s { identical(@load, was.load) })
+    and identical(@rating, was.rating)
+    and @peaks.covers(was.peaks)
+    and @micros_left() >= was.micros_left() - span.micros()
+    and (if was.burn is not none { identical(self, was) })
+}
+
+pub proof fn follows_on(a: Component, b: Component, c: Component, first: Span, second: Span) {
+  require b.follows(a, first),
+    c.follows(b, second),
+    (first + second).micros() == first.micros() + second.micros()
+
+  claim c.follows(a, first + second)
+}
+
+spec fn Component.micros_left(self) -> Int { (@time_left else @rating.delay).micros() }
+
+// It hasn't burned in this span, and any count has run for all of it.
+pub spec fn Component.has_endured(self, was: Component, span: Duration) -> Bool {
+  @follows(was, span)
+    and @burn == was.burn
+    and if was.burn is none {
+      (@time_left is none) == (was.time_left is none)
+        and if @time_left is not none { @micros_left() == was.micros_left() - span.micros() }
+    }
+}
+
+pub spec fn Component.is_record_of(self, was: Component, span: Duration) -> Bool {
+  identical(@load, was.load) and if span <= was.time_to_burn() { @has_endured(was, span) }
+}
+
+// It has burned just if it's over at this voltage, and has no time left.
+pub spec fn Component.is_judgment_of(self, was: Component, volts: F64, time: Duration) -> Bool {
+  if was.burn is not none { return identical(self, was) }
+  cause = was.rating.excess(was.stress_at(volts)) else return @burn is none and @time_left is none
+  @time_left == (was.time_left else was.rating.delay)
+    and @burn == if @time_left == 0s { Burn { cause, time } } else { none }
+}
+
+// Unless it has burned, its peaks include its readings at this voltage, and it's counting just if
+// those are over its rating, with some time left.
+pub spec fn Component.is_judged(self, volts: F64) -> Bool {
+  if @burn is not none { return true }
+  amps = @load.amps_at(volts).abs()
+  is_over = passes(volts, @rating.volts)
+    or passes(amps, @rating.amps)
+    or passes(volts * amps, @rating.watts)
+  @peaks.covers(Stress { volts, amps, watts: volts * amps })
+    and (@time_left is not none) == is_over
+    and @time_left != 0s
+}
+
+pub spec fn Component.with_rating(self, rating: Rating) -> Component {
+  if @burn is none { Component { ..self, rating, time_left: none } } else { self }
+}
+
+pub spec fn Component.without_peaks(self) -> Component {
+  if @burn is none { Component { ..self, peaks: Stress {} } } else { self }
 }

@@ -3,13 +3,12 @@ import ./channel { ChannelId, Quantity, channel_count, channel_name }
 import ./command { Command }
 import ./errors { Code, Entry, ErrorQueue, queued }
 import ./load { Load }
-import ./output { common_quantity }
 import ./rating { Rating }
 import ./regulator { Point }
 import ./rules
 import ./setting { Span }
 import ./stress { Gauge }
-import ./supply { Event, Supply, lists_new_trips }
+import ./supply { Event, Supply, counts_new_burns, lists_new_burns, lists_new_trips }
 import ./switchboard { Group }
 
 pub type Instrument {
@@ -20,6 +19,9 @@ pub type Instrument {
 }
   // After each command and each passage of time, no live channel is over a protection level.
   claim @supply.is_protected()
+
+  // And every load has been judged on what it's under, and none is left that's due to burn.
+  claim @supply.is_judged()
 
 pub fn Instrument.new(now: MonotonicTime) -> Instrument { Instrument { last_seen: now } }
 
@@ -83,7 +85,9 @@ fn Instrument.catch_up(edit self, now: MonotonicTime) {
   spec was = (old self).supply
   spec span = now - (old self).last_seen
   claim if (old self).is_paused { identical(@supply, was) and @errors == (old self).errors }
-  claim if not (old self).is_paused { has_queued_events(old self, self) }
+  claim if not (old self).is_paused {
+    has_queued_events(was, (old self).errors, @supply, @errors, :advance(0s))
+  }
 
   // Each stretch of real time is run once, or never if it was spent paused.
   claim @last_seen == now and @is_paused == (old self).is_paused
@@ -100,11 +104,12 @@ fn Instrument.catch_up(edit self, now: MonotonicTime) {
 }
 
 fn advance(edit supply: Supply, edit errors: ErrorQueue, span: Span) {
-  claim supply.is_protected()
+  claim supply.is_protected() and supply.is_judged()
 
-  // Each channel that trips enters the queue once, in the order of time, and nothing else does.
+  // Each trip and each burn enters the queue once, in the order of time, and nothing else does.
   claim last Supply.advance returned events
     and lists_new_trips(events, (old supply).board, supply.board)
+    and lists_new_burns(events, old supply, supply)
     and errors.entries
       == queued((old errors).entries, events.map(event => event_entry(event, (old supply).time)))
 
@@ -118,8 +123,8 @@ fn advance(edit supply: Supply, edit errors: ErrorQueue, span: Span) {
   }
 }
 
-// Only two commands take errors out of the queue, only trips go in, and other queries change
-// nothing.
+// Only two commands take errors out of the queue, only trips and burns go in, and other queries
+// change nothing.
 spec fn keeps_errors(was: Instrument, now: Instrument, request: Command, reply: Text?) -> Bool {
   match request {
     :next_error => if was.errors.entries.first() is some(oldest) {
@@ -128,19 +133,32 @@ spec fn keeps_errors(was: Instrument, now: Instrument, request: Command, reply: 
       reply == `0,"No error"` and now.errors.entries.is_empty()
     }
     :clear_errors => now.errors.entries.is_empty()
-    else => if reply is none { has_queued_events(was, now) } else { identical(now, was) }
+    else => if reply is none {
+      has_queued_events(was.supply, was.errors, now.supply, now.errors, request)
+    } else {
+      identical(now, was)
+    }
   }
 }
 
-// The queue has gained one entry for each channel that has tripped, in the order that the supply
-// gave them, and no others.
-spec fn has_queued_events(was: Instrument, now: Instrument) -> Bool {
+// The queue has gained one entry for each channel that has tripped and each load that has burned,
+// in the order that the supply gave them, and no others.
+spec fn has_queued_events(
+  was: Supply,
+  held: ErrorQueue,
+  now: Supply,
+  errors: ErrorQueue,
+  request: Command,
+) -> Bool {
   last Supply.advance returned events
-    and now.errors.entries
-      == queued(was.errors.entries, events.map(event => event_entry(event, was.supply.time)))
+    and errors.entries == queued(held.entries, events.map(event => event_entry(event, was.time)))
     and every id in 0..channel_count {
-      is_new = was.supply.board.trips[id] is none and now.supply.board.trips[id] is not none
+      is_new = was.board.trips[id] is none and now.board.trips[id] is not none
       events.count(event => event.is_trip_of(id)) == if is_new { 1 } else { 0 }
+    }
+    and every id in 0..channel_count {
+      loads = rules.commanded_loads(was.channels[id].loads, request, id)
+      counts_new_burns(events, id, loads, now.channels[id].loads)
     }
 }
 
@@ -169,32 +187,10 @@ fn Instrument.run(edit self, request: Command) -> Text? {
   claim if fails { identical(self, old self) }
 
   claim if succeeds { keeps_errors(old self, self, request, result) }
-  claim if succeeds { rules.keeps_switchboard(was.board, @supply.board, request) }
-  claim if succeeds {
-    every id in 0..channel_count {
-      rules.keeps_loads(was.channels[id], @supply.channels[id], request, id)
-    }
-  }
+  claim if succeeds { rules.keeps_supply(was, @supply, request) }
 
-  claim if succeeds {
-    every id in 0..channel_count {
-      every quantity: Quantity { rules.keeps_control(was, @supply, request, id, quantity) }
-    }
-  }
-
-  // A join only lowers a setting as far as a partner's.
-  claim if succeeds and request is :join(group) {
-    common = common_quantity(group.coupling)
-    every id in 0..channel_count {
-      if group.has[id] {
-        @supply.channels[id].control(common).setting.target >= was.lowest_level(group, common)
-      }
-    }
-  }
-
-  // A reset leaves the errors and the time, and only an advance moves the time.
-  claim if request is :reset { @errors.entries == (old self).errors.entries }
-  claim @supply.time == if request is :advance(span) { was.time + span } else { was.time }
+  // A reset leaves the errors, though switching off can burn a load.
+  claim if request is :reset { (old self).errors.entries.is_prefix_of(@errors.entries) }
   claim @is_paused == if request is :pause(is_paused) { is_paused } else { (old self).is_paused }
 
   // A measurement shows the asked channel's own reading, or its whole output's.
@@ -210,35 +206,25 @@ fn Instrument.run(edit self, request: Command) -> Text? {
   match request {
     :identify => return "Stet,Bench Power Supply,0,1.0"
     :sync => return "1"
-    :reset => @supply.reset()
     :clear_errors => {
       @errors.clear()
       return none
     }
     :next_error => return @errors.pop()?.text() else `0,"No error"`
     :count_errors => return "{@errors.entries.size}"
-    :ramp(id, quantity, target, duration) => @supply.ramp(id, quantity, target, duration)
     :get_ramp(id, quantity) =>
       return seconds_text(@supply.channels[id].control(quantity).setting.time_left)
     :get(id, quantity) => return number_text(@supply.channels[id].level(quantity))
-    :set_protection(id, quantity, level) => @supply.set_protection(id, quantity, level)
     :get_protection(id, quantity) =>
       return number_text(@supply.channels[id].control(quantity).protection)
     :get_trip(id) => return @supply.board.trips[id]?.trip_label else "NONE"
-    :clear_trips(id) => @supply.clear_trips(id)
-    :switch(id, is_on) => @supply.switch(id, is_on)
     :get_switch(id) => return flag_text(@supply.board.is_on[id])
     :get_mode(id) => return @mode_text(id, @supply.measure(id))
     :measure(id, :voltage) => return number_text(@supply.measure(id).volts)
     :measure(id, :current) => return number_text(@supply.measure(id).amps)
     :measure_all(id) => return @point_text(id, @supply.measure(id))
     :measure_output(id) => return @point_text(id, @supply.measure_output(id))
-    :join(group) => @supply.join(group)
-    :separate => @supply.separate()
     :get_group => return @supply.board.group.map(group_text) else "NONE"
-    :add_load(id, load) => @supply.add_load(id, load)
-    :remove_load(id, index) => @supply.remove_load(id, index)
-    :clear_loads(id) => @supply.clear_loads(id)
     :list_loads(id) => {
       loads = @supply.channels[id].loads
       return if loads.is_empty() {
@@ -247,7 +233,6 @@ fn Instrument.run(edit self, request: Command) -> Text? {
         loads.map(each => load_text(each.load)).join(",")
       }
     }
-    :rate_load(id, index, rating) => @supply.rate_load(id, index, rating)
     :get_rating(id, index) => return rating_text(@supply.find_load(id, index).rating)
     :get_state(id, index) => {
       burn = @supply.find_load(id, index).burn else return "OK"
@@ -258,16 +243,86 @@ fn Instrument.run(edit self, request: Command) -> Text? {
       peaks = @supply.find_load(id, index).peaks
       return Gauge.all.map(gauge => number_text(peaks.on(gauge))).join(",")
     }
-    :clear_peaks(id) => @supply.clear_peaks(id)
     :pause(is_paused) => @is_paused = is_paused
     :get_pause => return flag_text(@is_paused)
-    :advance(_) => {}
     :get_time => return seconds_text(@supply.time)
+    :reset
+      | :ramp(_, _, _, _)
+      | :set_protection(_, _, _)
+      | :clear_trips(_)
+      | :switch(_, _)
+      | :join(_)
+      | :separate
+      | :add_load(_, _)
+      | :remove_load(_, _)
+      | :clear_loads(_)
+      | :rate_load(_, _, _)
+      | :clear_peaks(_)
+      | :advance(_) => {}
   }
 
-  // Any command can trip an output or burn a load, even if the next one would undo it.
-  advance(edit @supply, edit @errors, if request is :advance(span) { span } else { 0s })
+  change_supply(edit @supply, edit @errors, request)
   none
+}
+
+// Carries out a command that has no reply, and queues the trips and burns that follow.
+fn change_supply(edit supply: Supply, edit errors: ErrorQueue, request: Command) {
+  spec was = old supply
+  claim if not rules.reads_load(request) { fails == rules.is_refused(was, request) }
+  claim if fails { identical(supply, was) and identical(errors, old errors) }
+  claim if succeeds { supply.is_protected() and supply.is_judged() }
+  claim if succeeds { rules.keeps_supply(was, supply, request) }
+  claim if succeeds { has_queued_events(was, old errors, supply, errors, request) }
+
+  carry_out(edit supply, request)
+  spec commanded = supply
+
+  // Any command can trip an output or burn a load, even if the next one would undo it.
+  advance(edit supply, edit errors, if request is :advance(span) { span } else { 0s })
+  proof rules.outlasts_judging(was, commanded, supply, request)
+}
+
+fn carry_out(edit supply: Supply, request: Command) {
+  spec was = old supply
+  claim if not rules.reads_load(request) { fails == rules.is_refused(was, request) }
+  claim if fails { identical(supply, was) }
+  claim supply.time == was.time
+  claim if succeeds { rules.keeps_switchboard(was.board, supply.board, request) }
+  claim if succeeds { rules.joins_at_lowest(was, supply, request) }
+  claim every id in 0..channel_count {
+    if was.board.trips[id] is none { supply.board.trips[id] is none }
+  }
+
+  claim if succeeds {
+    every id in 0..channel_count {
+      identical(
+        supply.channels[id].loads,
+        rules.commanded_loads(was.channels[id].loads, request, id),
+      )
+    }
+  }
+
+  claim if succeeds {
+    every id in 0..channel_count {
+      every quantity: Quantity { rules.sets_control(was, supply, request, id, quantity) }
+    }
+  }
+
+  match request {
+    :reset => supply.reset()
+    :ramp(id, quantity, target, duration) => supply.ramp(id, quantity, target, duration)
+    :set_protection(id, quantity, level) => supply.set_protection(id, quantity, level)
+    :clear_trips(id) => supply.clear_trips(id)
+    :switch(id, is_on) => supply.switch(id, is_on)
+    :join(group) => supply.join(group)
+    :separate => supply.separate()
+    :add_load(id, load) => supply.add_load(id, load)
+    :remove_load(id, index) => supply.remove_load(id, index)
+    :clear_loads(id) => supply.clear_loads(id)
+    :rate_load(id, index, rating) => supply.rate_load(id, index, rating)
+    :clear_peaks(id) => supply.clear_peaks(id)
+    else => {}
+  }
 }
 
 fn Instrument.point_text(self, id: ChannelId, point: Point) -> Text {

@@ -645,3 +645,9 @@ test "a trip at a load's own limit saves it, unless a microsecond overcharges it
   bench.pass_somehow(1s)
   expect bench.events().map(event => event.first_bytes(3)) == events
 }
+
+test "a reset burns a load that only the output was holding down" {
+  var bench = bench_after("LOAD:BATT CH1,12,12,1,10,50;LOAD:RES CH1,1e3;VOLT CH1,5;OUTP CH1,ON")
+  expect bench.ask("LOAD:RAT CH1,2,6,NONE,NONE;LOAD:BURN?;*RST;LOAD:BURN?") == "0;1"
+  expect bench.events() == ["401 CH1 load 2 VOLTS at 0.000000 s"]
+}

@@ -119,12 +119,90 @@ pub spec fn Supply.is_protected(self) -> Bool {
   every id in 0..channel_count { @fault(id) is none }
 }
 
-// A channel's fault only depends on its own output.
-proof fn same_fault(a: Supply, b: Supply, id: ChannelId) {
+// Every load has been judged at its output's present voltage, and none is due to burn.
+pub spec fn Supply.is_judged(self) -> Bool {
+  opaque
+
+  every id in 0..channel_count { @has_judged(id) }
+}
+
+spec fn Supply.has_judged(self, id: ChannelId) -> Bool {
+  if @measure_output(id) returns point {
+    every wired in @channels[id].loads { wired.is_judged(point.volts) }
+  }
+}
+
+// Nothing more is due to happen to the channel at this instant.
+spec fn Supply.is_settled(self, id: ChannelId) -> Bool { @fault(id) is none and @has_judged(id) }
+
+// That only depends on the channel's own output.
+proof fn stays_settled(a: Supply, b: Supply, id: ChannelId) {
   require a.board.group == b.board.group, a.board.is_on[id] == b.board.is_on[id]
   require every other in 0..channel_count {
     if are_partners(a.board.group, id, other) { identical(a.channels[other], b.channels[other]) }
   }
 
   claim a.fault(id) == b.fault(id)
+  claim if a.has_judged(id) { b.has_judged(id) }
+
+  prove identical(a.output(id), b.output(id))
+}
+
+// A judgment that burns nothing leaves the readings as they were.
+proof fn settles(was: Supply, now: Supply, id: ChannelId, member: ChannelId, time: Duration) {
+  require identical(was.board, now.board), are_partners(was.board.group, id, member)
+  require was.has_no_fault(id) or not was.board.is_on[id]
+  require was.measure_output(id) returns _
+  require every other in 0..channel_count {
+    if are_partners(was.board.group, id, other) {
+      now.channels[other].is_judgment_of(was.channels[other], was.measure_output(id).volts, time)
+        and every at in 0..now.channels[other].loads.size {
+          now.channels[other].loads[at].burn == was.channels[other].loads[at].burn
+        }
+    }
+  }
+
+  claim now.fault(member) is none
+  claim now.has_judged(member)
+
+  prove every other in 0..channel_count {
+    if are_partners(was.board.group, id, other) {
+      identical(now.channels[other].circuit(), was.channels[other].circuit())
+    }
+  } by {
+    same_circuit(now.channels[other].loads, was.channels[other].loads)
+  }
+
+  same_measurement(now, was, member)
+  prove identical(was.output(member), was.output(id))
+}
+
+// A measurement goes by the settings and the circuit, and by nothing that the loads have recorded.
+proof fn same_measurement(a: Supply, b: Supply, id: ChannelId) {
+  require identical(a.board, b.board)
+  require every other in 0..channel_count {
+    if are_partners(a.board.group, id, other) {
+      a.channels[other].has_same_controls(b.channels[other])
+        and identical(a.channels[other].circuit(), b.channels[other].circuit())
+    }
+  }
+
+  claim identical(a.measure_output(id), b.measure_output(id))
+  claim identical(a.measure(id), b.measure(id))
+
+  spec first = a.output(id)
+  spec second = b.output(id)
+  prove every at in 0..first.channels.size {
+    first.channels[at].has_same_controls(second.channels[at])
+      and identical(first.channels[at].circuit(), second.channels[at].circuit())
+  }
+
+  same_point(first, second)
+  same_reading(first, second, a.channels[id], b.channels[id], first.point())
+}
+
+proof fn same_circuit(a: [Component], b: [Component]) {
+  require a.size == b.size, every at in 0..a.size { identical(a[at].circuit(), b[at].circuit()) }
+
+  claim identical(a.filter_map(wired => wired.circuit()), b.filter_map(wired => wired.circuit()))
 }

@@ -63,17 +63,27 @@ pub fn Output.map_loads<T: Plain>(self, f: fn(Component) -> T) -> List<T> {
 }
 
 pub fn Output.time_to_burn(self) -> Span {
-  @map_loads(wired => wired.time_to_burn()).min() else forever
+  claim every channel in @channels {
+    every wired in channel.loads { result <= wired.time_to_burn() }
+  }
+
+  var soonest: Span = forever
+  for channel in @channels {
+    for wired in channel.loads { soonest = min(soonest, wired.time_to_burn()) }
+  }
+
+  soonest
 }
 
 // Records a span in which no load crossed a limit. The peaks are in the order of `map_loads`.
 pub fn Output.endure(edit self, span: Span, peaks: [Stress]) {
-  var at = 0
+  claim @channels.size == (old self).channels.size
+  claim every at in 0..@channels.size { @channels[at].is_record_of((old self).channels[at], span) }
+
+  var start = 0
   for edit channel in @channels {
-    for edit wired in channel.loads {
-      wired.endure(span, peaks[at])
-      at += 1
-    }
+    channel.endure(span, peaks[start..])
+    start += channel.loads.size
   }
 }
 
@@ -104,15 +114,22 @@ fn Output.series_volts(self, channel: Channel, whole_volts: F64) -> F64 {
 
   // The loads hold the stack above its setting. That lifts the lowest channels to a common floor,
   // so that turning one channel down doesn't push its voltage onto a higher one.
+  floor = common_floor(@channels.map(each => each.level(:voltage)), whole_volts)
+  max(channel.level(:voltage), floor)
+}
+
+fn common_floor(levels: [Level], whole_volts: F64) -> F64 {
+  claim if whole_volts <= 100.0 { result <= 100.0 }
+
   var floor = whole_volts, rest = whole_volts
-  for at, level in @channels.map(each => F64(each.level(:voltage))).sorted_by(level => -level) {
+  for at, level in levels.sorted_by(level => -F64(level)) {
     invariant if whole_volts <= 100.0 { floor <= 100.0 and rest <= 100.0 }  // Neither is NaN.
 
-    floor = min(floor, rest / F64(@channels.size - at))
+    floor = min(floor, rest / F64(levels.size - at))
     rest -= level
   }
 
-  max(channel.level(:voltage), floor)
+  floor
 }
 
 fn Output.share(self, channel: Channel, quantity: Quantity, amount: F64) -> F64 {
@@ -139,6 +156,37 @@ pub spec fn is_portion(part: F64, own: F64, total: F64, amount: F64) -> Bool {
     and (if amount <= 0.0 { part <= 0.0 })
 }
 
+pub proof fn same_point(a: Output, b: Output) {
+  require a.coupling == b.coupling, a.is_on == b.is_on, a.channels.size == b.channels.size
+  require every at in 0..a.channels.size {
+    a.channels[at].has_same_controls(b.channels[at])
+      and identical(a.channels[at].circuit(), b.channels[at].circuit())
+  }
+
+  claim identical(a.point(), b.point())
+
+  prove every quantity: Quantity { identical(a.setting(quantity), b.setting(quantity)) }
+  prove identical(a.drive(), b.drive())
+  prove identical(a.loads(), b.loads())
+}
+
+pub proof fn same_reading(a: Output, b: Output, own_a: Channel, own_b: Channel, whole: Point) {
+  require a.coupling == b.coupling, a.is_on == b.is_on, a.channels.size == b.channels.size
+  require own_a.has_same_controls(own_b)
+  require every at in 0..a.channels.size { a.channels[at].has_same_controls(b.channels[at]) }
+
+  claim identical(a.reading(own_a, whole), b.reading(own_b, whole))
+
+  prove every quantity: Quantity {
+    identical(
+      a.channels.map(each => each.level(quantity)),
+      b.channels.map(each => each.level(quantity)),
+    )
+  }
+
+  prove every quantity: Quantity { identical(a.setting(quantity), b.setting(quantity)) }
+}
+
 // Returns whether any channel would trip at this point. Only a live output can trip.
 pub fn Output.has_fault(self, whole: Point) -> Bool {
   @is_on and @channels.any(channel => {
@@ -151,7 +199,10 @@ pub spec fn Output.follows(self, was: Output, span: Duration) -> Bool {
   @coupling == was.coupling
     and @is_on == was.is_on
     and @channels.size == was.channels.size
-    and every at in 0..@channels.size { @channels[at].follows(was.channels[at], span) }
+    and every at in 0..@channels.size {
+      @channels[at].controls_follow(was.channels[at], span)
+        and @channels[at].has_same_parts(was.channels[at])
+    }
 }
 
 // Returns the output one step later. Euler's method errs in proportion to its step, so the error

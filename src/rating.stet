@@ -35,9 +35,24 @@ pub fn Rating.threshold(self, gauge: Gauge) -> F64? { (try @limit(gauge)) + burn
 
 // Returns the first gauge that's over its limit, if any.
 pub fn Rating.excess(self, stress: Stress) -> Gauge? {
+  claim result
+    == if passes(stress.volts, @volts) {
+      Gauge.volts
+    } else if passes(stress.amps, @amps) {
+      Gauge.amps
+    } else if passes(stress.watts, @watts) {
+      Gauge.watts
+    } else {
+      none
+    }
+
   for gauge in Gauge.all {
     if @threshold(gauge) is some(level) and stress.on(gauge) > level { return gauge }
   }
 
   none
+}
+
+pub spec fn passes(reading: F64, limit: Limit?) -> Bool {
+  limit is some(level) and reading > level + 1e-6
 }

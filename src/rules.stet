@@ -1,7 +1,8 @@
 // What each command may do to the supply. Instrument.run is proved to keep these rules.
-import ./channel { Channel, ChannelId, Quantity, channel_count }
+import ./channel { Channel, ChannelId, Quantity, channel_count, loads_follow }
 import ./command { Command }
 import ./component { Component }
+import ./output { common_quantity }
 import ./supply { Supply }
 import ./switchboard { Group, Switchboard, are_partners, group_of }
 
@@ -21,6 +22,35 @@ pub spec fn is_refused(was: Supply, request: Command) -> Bool {
     :rate_load(id, index, _) =>
       not (0 <= index < was.channels[id].loads.size and was.channels[id].loads[index].burn is none)
     else => false
+  }
+}
+
+pub spec fn reads_load(request: Command) -> Bool {
+  request is :get_rating(_, _) | :get_state(_, _) | :get_peaks(_, _)
+}
+
+// All of the rules below, for a command that wasn't refused. Only an advance moves the time.
+pub spec fn keeps_supply(was: Supply, now: Supply, request: Command) -> Bool {
+  keeps_switchboard(was.board, now.board, request)
+    and joins_at_lowest(was, now, request)
+    and now.time == (if request is :advance(span) { was.time + span } else { was.time })
+    and (every id in 0..channel_count {
+      keeps_loads(was.channels[id], now.channels[id], request, id)
+    })
+    and every id in 0..channel_count {
+      every quantity: Quantity { keeps_control(was, now, request, id, quantity) }
+    }
+}
+
+// A join only lowers a setting as far as a partner's.
+pub spec fn joins_at_lowest(was: Supply, now: Supply, request: Command) -> Bool {
+  if request is :join(group) {
+    common = common_quantity(group.coupling)
+    every id in 0..channel_count {
+      if group.has[id] {
+        now.channels[id].control(common).setting.target >= was.lowest_level(group, common)
+      }
+    }
   }
 }
 
@@ -71,23 +101,24 @@ spec fn keeps_trip(was: Switchboard, now: Switchboard, request: Command, id: Cha
   }
 }
 
-// Only a command that names a channel adds or removes its loads, and only time charges them.
+// A command does just what it says to the loads, and then they're judged. Only time charges them.
 pub spec fn keeps_loads(was: Channel, now: Channel, request: Command, id: ChannelId) -> Bool {
+  span = if request is :advance(asked) { asked } else { 0s }
+  loads_follow(now.loads, commanded_loads(was.loads, request, id), span)
+}
+
+// Only a command that names a channel adds, removes or rates its loads, or clears their peaks.
+pub spec fn commanded_loads(was: [Component], request: Command, id: ChannelId) -> [Component] {
+  opaque
+
   match request {
-    :add_load(named, load) if named == id => identical(now.loads, was.loads + [Component(load)])
-    :remove_load(named, index) if named == id =>
-      0 <= index < was.loads.size and identical(now.loads, was.loads.without(index))
-    :clear_loads(named) if named == id => now.loads.is_empty()
-    :rate_load(named, index, rating) if named == id => now.loads.size == was.loads.size
-      and every at in 0..now.loads.size {
-        identical(now.loads[at].load, was.loads[at].load)
-          and identical(
-            now.loads[at].rating,
-            if at == index { rating } else { was.loads[at].rating },
-          )
-      }
-    :advance(_) => now.has_same_parts(was)
-    else => identical(now.loads, was.loads)
+    :add_load(named, load) if named == id => was + [Component(load)]
+    :remove_load(named, index) if named == id and 0 <= index < was.size => was.without(index)
+    :clear_loads(named) if named == id => []
+    :rate_load(named, index, rating) if named == id and 0 <= index < was.size =>
+      was[..index] + [was[index].with_rating(rating)] + was[index + 1..]
+    :clear_peaks(named) if named == id => was.map(wired => wired.without_peaks())
+    else => was
   }
 }
 
@@ -127,5 +158,39 @@ pub spec fn keeps_control(
       after.setting.time_left == 0s and after.setting.target <= before.setting.level()
     :advance(span) => after.setting.follows(before.setting, span)
     else => identical(after.setting, before.setting)
+  }
+}
+
+// That's already so when the command has been carried out, except that no time has passed yet.
+pub spec fn sets_control(
+  was: Supply,
+  now: Supply,
+  request: Command,
+  id: ChannelId,
+  quantity: Quantity,
+) -> Bool {
+  if request is :advance(_) {
+    identical(now, was)
+  } else {
+    keeps_control(was, now, request, id, quantity)
+  }
+}
+
+pub proof fn outlasts_judging(was: Supply, commanded: Supply, now: Supply, request: Command) {
+  require now.board.group == commanded.board.group
+  require every id in 0..channel_count {
+    every quantity: Quantity { sets_control(was, commanded, request, id, quantity) }
+  }
+
+  require every id in 0..channel_count {
+    if request is :advance(span) {
+      now.channels[id].controls_follow(commanded.channels[id], span)
+    } else {
+      now.channels[id].has_same_controls(commanded.channels[id])
+    }
+  }
+
+  claim every id in 0..channel_count {
+    every quantity: Quantity { keeps_control(was, now, request, id, quantity) }
   }
 }

@@ -28,3 +28,7 @@ pub fn Stress.raise_to(edit self, other: Stress) {
   if other.amps > @amps { @amps = other.amps }
   if other.watts > @watts { @watts = other.watts }
 }
+
+pub spec fn Stress.covers(self, other: Stress) -> Bool {
+  not (other.volts > @volts or other.amps > @amps or other.watts > @watts)
+}

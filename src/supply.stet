@@ -2,10 +2,10 @@
 part advancing, measuring
 
 import ./channel { Channel, ChannelId, Quantity, channel_count }
-import ./component { Component }
+import ./component { Burn, Component, follows_on }
 import ./errors { Code }
 import ./load { Load, total_amps }
-import ./output { Output, common_quantity, is_portion, sum_of }
+import ./output { Output, common_quantity, is_portion, same_point, same_reading, sum_of }
 import ./rating { Rating }
 import ./regulator { Drive, Point, is_regulated }
 import ./setting { Level, Setting, Span }
@@ -105,6 +105,13 @@ pub fn Supply.clear_trips(edit self, id: ChannelId) { @board.clear_trips(id) }
 // The setting that the channels will have in common starts at the lowest of theirs, for safety.
 pub fn Supply.join(edit self, group: Group) {
   spec common = common_quantity(group.coupling)
+  claim @time == (old self).time and if fails { identical(self, old self) }
+  claim if succeeds {
+    @board.group == group
+      and @board.is_on == (old self).board.is_on
+      and @board.trips == (old self).board.trips
+  }
+
   claim if succeeds {
     every id in 0..channel_count {
       was = (old self).channels[id]
@@ -161,9 +168,7 @@ pub fn Supply.remove_load(edit self, id: ChannelId, index: Int) {
 
 pub fn Supply.clear_loads(edit self, id: ChannelId) { @channels[id].loads.clear() }
 
-pub fn Supply.clear_peaks(edit self, id: ChannelId) {
-  for edit wired in @channels[id].loads { wired.clear_peaks() }
-}
+pub fn Supply.clear_peaks(edit self, id: ChannelId) { @channels[id].clear_peaks() }
 
 pub fn Supply.count_burned(self) -> Int {
   @channels.sum(each => each.loads.count(wired => wired.burn is not none))

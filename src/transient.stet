@@ -14,7 +14,10 @@ const tolerance = 1e-5
 // Runs the output until the span is over, it's due to trip, or a load crosses a limit or is due to
 // burn, and returns how long that took. The caller judges the last instant, since trips come first.
 pub fn run_until_event(edit output: Output, span: Span) -> Duration {
-  claim 0s <= result <= span and output.follows(old output, result)
+  claim 0s <= result <= span and output.channels.size == (old output).channels.size
+  claim every at in 0..output.channels.size {
+    output.channels[at].has_endured((old output).channels[at], result)
+  }
 
   var peaks = output.map_loads(wired => wired.peaks)
   elapsed = take_steps(edit output, min(span, output.time_to_burn()), edit peaks)
@@ -24,7 +27,7 @@ pub fn run_until_event(edit output: Output, span: Span) -> Duration {
 
 fn take_steps(edit output: Output, span: Span, edit peaks: [Stress]) -> Duration {
   claim 0s <= result <= span and output.follows(old output, result)
-  claim if span == 0s { identical(output, old output) }
+  claim if result == 0s { identical(output, old output) }
 
   // It only stops early for a fault, or for a load that has crossed a limit.
   claim if result < span { Sample(output).has_event(Sample(old output).thresholds()) }
@@ -125,6 +128,7 @@ fn take_peaks_between(edit peaks: [Stress], start: Sample, end: Sample, length: 
   if length < 2 * tick {
     take_peaks(edit peaks, end)
   } else {
+    // allow(may-not-terminate): each call halves the length, down to a tick.
     take_step_peaks(edit peaks, start, start.after(length / 2), end, length)
   }
 }
@@ -174,7 +178,11 @@ fn Sample.new(take output: Output) -> Sample {
 
 fn Sample.stress(self, at: Int) -> Stress { Stress(@point.volts, @load_amps[at]) }
 
-fn Sample.after(self, step: Duration) -> Sample { Sample(@output.after(step)) }
+fn Sample.after(self, step: Duration) -> Sample {
+  claim result.output.follows(@output, step) and identical(result, Sample(result.output))
+
+  Sample(@output.after(step))
+}
 
 // One limit of a load that can still burn, and which side of it the load began on.
 data Threshold { at: Int, gauge: Gauge, level: F64, was_over: Bool }

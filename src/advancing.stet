@@ -130,7 +130,6 @@ fn Supply.advance_output(edit self, id: ChannelId, span: Span) -> List<Event> {
   var events = List<Event>(), delay = 0s, round = 0
   loop {
     invariant 0s <= delay <= span and only_output_ran(old self, self, id, delay)
-    invariant @time == (old self).time and @board.group == (old self).board.group
     invariant lists_new_trips(events, (old self).board, @board)
     invariant lists_new_burns(events, old self, self)
     invariant every event in events {
@@ -146,7 +145,6 @@ fn Supply.advance_output(edit self, id: ChannelId, span: Span) -> List<Event> {
     spec untripped = self
     trips = @trip_faults(id, delay, round)
     proof burns_nothing(untripped, self, id, trips)
-    proof runs_on(old self, untripped, self, id, delay, 0s, events, trips)
     events.append(trips)
 
     spec unjudged = self

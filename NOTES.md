@@ -69,7 +69,8 @@ None.
   more happens. Burns and trips are queued by time, then in that order across all the outputs, then
   by channel and place.
 - A burned load keeps its place, and the charge and peaks that it had as it burned. A burn itself
-  switches nothing off.
+  switches nothing off. Switching off, even by `*RST`, can burn a load that the output was holding
+  below a battery's voltage.
 - Ratings, peaks, counts and burns belong to the load. They follow it when an earlier one is removed,
   and outlast `*RST`, `*CLS`, clearing a trip, joining and separating.
 - Other clients, and a shutdown, wait while a line runs. An advance of 48 loads can take seconds. A

@@ -25,13 +25,26 @@ This charges a 2 Ah lithium cell for two hours, without the wait:
     > SIM:ADV 3600; MEAS? CH2
     4.2000,0.3679,CV
 
+Give a load a rating, and it burns if the script would have burned it. Here a ramp that begins at
+0 s overheats a quarter-watt resistor:
+
+    > LOAD:RES CH3,100; LOAD:RAT CH3,1,NONE,NONE,0.25; OUTP CH3,ON
+    > VOLT:RAMP CH3,10,10; SIM:ADV 60; MEAS? CH3; LOAD:PEAK? CH3,1; LOAD:BURN?
+    10.0000,0.0000,CV;5.0000,0.0500,0.2500;1
+    > SYST:ERR?
+    401,"Load burned;CH3 load 1 WATTS at 5.000010 s"
+
+Trips come before burns, so protection can save a board. But time is counted in microseconds, and a
+trip that's a microsecond late may burn a very small capacitor: 100 nF charging at 1 A reaches 10 V
+before a level of 5.5 V trips.
+
 All connections share one supply. There's no sign-in, and nothing is saved.
 
 ## Commands
 A line holds commands between semicolons, and they run at one instant. Only queries are answered,
 on one line. A command that's refused gets no reply: it queues an error, and the rest of its line is
 skipped. Write a keyword in full or as just its capitals, in either case. `ch` is `CH1`, `CH2` or
-`CH3`. Numbers are like `4.7e-3`, with no units.
+`CH3`, and `n` is a load's place on its channel, from 1. Numbers are like `4.7e-3`, with no units.
 
 | Command | What it does |
 |-|-|
@@ -53,9 +66,15 @@ skipped. Write a keyword in full or as just its capitals, in either case. `ch` i
 | `LOAD:CAPacitor ch,farads,ohms[,volts]` | It starts at 0 V unless you say |
 | `LOAD:BATTery ch,empty volts,full volts,amp hours,ohms,percent` | Its voltage is a straight line from empty to full |
 | `LOAD? ch`, `LOAD:REMove ch,n`, `LOAD:CLEar ch` | Lists the loads as they are now, or removes the nth or all |
+| `LOAD:RATing ch,n,volts,amps,watts[,seconds[,OPEN or SHORt]]` | Replaces an unburned load's rating. Each limit is up to 1e6, or `NONE`. The load burns once it has been over for those seconds without a break, and then draws nothing or acts as 0.001 ohms. The defaults are 0 and `OPEN` |
+| `LOAD:RATing? ch,n` | Reads it back. A new load gives `NONE,NONE,NONE,0.000000,OPEN` |
+| `LOAD:STATe? ch,n` | `OK`, or the cause and the time, as in `BURNED,AMPS,1.500000` |
+| `LOAD:BURNed?` | Counts the burned loads on all channels, for a script's last check |
+| `LOAD:PEAK? ch,n` | The highest volts, amps and watts that the load has seen, rated or not, until it burned |
+| `LOAD:PEAK:CLEar ch` | Restarts the peaks of the channel's unburned loads from their present readings |
 | `SIMulation:PAUSe ON` or `OFF`, `SIMulation:PAUSe?` | Stops simulated time from following the real clock |
 | `SIMulation:ADVance seconds`, `SIMulation:TIME?` | Lets that much time pass at once, or reads the time |
-| `SYSTem:ERRor?`, `SYSTem:ERRor:COUNt?`, `*CLS` | Takes the oldest error, counts them, or drops them all. Trips are queued too |
+| `SYSTem:ERRor?`, `SYSTem:ERRor:COUNt?`, `*CLS` | Takes the oldest error, counts them, or drops them all. Trips and burns are queued too |
 | `*RST` | Switches off, clears trips, separates and restores the settings. Loads, errors and time stay |
 | `*IDN?`, `*OPC?` | Names the instrument, or answers 1 without waiting for ramps |
 
@@ -72,22 +91,33 @@ src/errors.stet lists the error numbers, and NOTES.md has the finer rules.
   sign. What the loads draw, how far the voltage moves in CC, how a series stack divides a voltage
   above its setting, and writing a number to four places are only tested.
 - After each command and each passage of time, no live channel measures more than 1e-6 over a
-  protection level. A channel only trips when it does. Noticing a peak that comes and goes during
-  one advance, and finding the moment of a trip, are only tested.
+  protection level, whatever has burned. A channel only trips when it does. Noticing a peak that
+  comes and goes during one advance, and finding the moment of a trip, are only tested.
+- After each command and each passage of time, every unburned load's peaks include its readings. It
+  is counting just if those are over its rating, and its time isn't up. Loads are only judged once no
+  trip is due. Finding the peaks, crossings and breaks inside an advance is only tested, and so is
+  the rule that splitting an advance changes nothing.
+- A load only burns while it's over its rating and its count has run out, and the cause is the first
+  limit that it's over. A count never runs faster than the clock, and an unrated load never burns.
+- A burned load never changes until it's removed. What it then draws is only tested.
 - Partners are on or off together. A trip turns them all off, and until it's cleared, neither that
   channel nor any that's joined to it is on. Nothing else switches a channel but `OUTPut` and `*RST`.
 - A channel is never joined or separated while it's on. `*RST` leaves it off and separated.
-- Each refusal and each trip enters the error queue once, behind the errors already there. Trips go
-  in by their times, and those between lines go ahead of the next line's errors. Only
+- Each refusal, trip and burn enters the error queue once, behind the errors already there. Trips
+  and burns go in by their times, and those between lines go ahead of the next line's errors. Only
   `SYSTem:ERRor?`, which takes the oldest, and `*CLS` remove any. A full queue keeps what it has and
-  marks the loss. An error's wording, and the error for a line that's too long, are only tested.
+  marks the loss. An error's wording, the order within one instant, and the error for a line that's
+  too long, are only tested.
 - A command that's refused changes nothing but the error queue, and nothing more of its line is run.
-  One that parses is refused only for a live channel, a trip, a 17th load or a missing one.
-- A command changes only the settings, protection levels and loads that it's meant to. Joined
-  channels have one setting in common, which starts at the lowest of theirs. `*RST` keeps the loads,
-  the errors, the time and the pause. A query changes nothing, apart from `SYSTem:ERRor?`.
+  One that parses is refused only for a live channel, a trip, a 17th load, a missing one, or rating
+  a burned one.
+- A command changes only the settings, protection levels, loads and ratings that it's meant to, and
+  then the loads are judged. Only `LOAD:PEAK:CLEar` lowers a peak. Joined channels have one setting
+  in common, which starts at the lowest of theirs. `*RST` keeps the loads, the errors, the time and
+  the pause. A query changes nothing, apart from `SYSTem:ERRor?`.
 - Real time is simulated once, and time spent paused never is.
-- Time only changes a load's charge, and never its kind, ohms, farads or other ratings.
+- Time only charges a load, raises its peaks, runs its count or burns it. It never changes its kind,
+  ohms, farads or rating.
 - A ramp stays between its ends, keeps time even through a trip, and is exactly on its target once
   its time is up. That it's a straight line is only tested.
 - No argument that the parser accepts is outside the range of its type.
@@ -99,14 +129,14 @@ simulated in spite of that limit, are only tested.
 
 **Only tested:** the above jobs, parsing, the rest of the loop over a line's commands, and the other
 queries' replies. Besides the examples, src/model.tests runs random commands and passages of time on
-a plain model with resistors, capacitors, batteries and ramps, and compares what the queries show.
-Diodes and a battery's ends aren't in that model, and are tested on their own. Other tests cover
-transients against exact answers, clients that race, and the built server with 256 clients and 48
-loads.
+a plain model with resistors, capacitors, batteries, ramps and ratings, and compares what the queries
+show. Diodes and a battery's ends aren't in that model, and are tested on their own. Other tests
+cover transients against exact answers, clients that race, and the built server with 256 clients and
+48 loads that all burn.
 
 ## The source
 `talk` serves a connection, `command` and `arguments` read its text, and `instrument` runs it.
 `rules` says what each command may change. `supply`, with its parts `measuring` and `advancing`,
 holds the `channel`s with their `setting`s, and the `switchboard`. An `output` is one or more
 channels. `regulator` finds its operating point against each `load`, and `transient` runs it
-through time.
+through time. A `component` is a load on the bench, which is judged by its `stress` and its `rating`.

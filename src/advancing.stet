@@ -219,6 +219,15 @@ fn Supply.judge_loads(edit self, id: ChannelId, delay: Duration, round: Int) -> 
     }
   }
 
+  // With no burns in the list, the circuit is as it was.
+  prove every other in 0..channel_count {
+    every at in 0..@channels[other].loads.size {
+      if burns.is_empty() {
+        @channels[other].loads[at].burn == (old self).channels[other].loads[at].burn
+      }
+    }
+  }
+
   prove every other in 0..channel_count {
     if burns.is_empty() and are_partners(@board.group, id, other) { @is_settled(other) }
   } by {

@@ -1,7 +1,12 @@
 # Notes
 
 ## Open questions about the spec
-None.
+- Should a recall change the join of a channel that's on both now and in the setup? That would break
+  rule 3, so it's refused with 201. If the channel is off in either, the recall goes ahead, much as
+  `*RST` switches off and separates.
+- Should a recall switch on a channel that's tripped, or whose partner in the setup is? That would
+  break rule 4, so the whole recall is refused with 202. It could instead recall the rest and leave
+  that output off, but the script would then carry on in a setup that it didn't ask for.
 
 ## Rules that must always hold
 1. An output holds its set voltage unless that would exceed its current limit.
@@ -16,6 +21,8 @@ None.
    the time is split into advances. No other load ever burns.
 9. A burned load stays burned until it's removed, and is reported once.
 10. Once a burn has played out, every output still keeps its current limit and its protection.
+11. Nothing trips, burns or records a peak because of a setup that's only partly recalled.
+12. A saved setup changes only when its slot is saved again.
 
 ## Other rules
 - An output takes current in too, up to the same limit, from a load that's above its set voltage.
@@ -73,6 +80,9 @@ None.
   below a battery's voltage.
 - Ratings, peaks, counts and burns belong to the load. They follow it when an earlier one is removed,
   and outlast `*RST`, `*CLS`, clearing a trip, joining and separating.
+- A trip is no part of a setup. A tripped channel is saved as off, and a recall clears no trip.
+- A recall that could be refused for several reasons gives the first of 203, 201 and 202.
+- A recall is no break for a load that's over its rating both before and after it.
 - Other clients, and a shutdown, wait while a line runs. An advance of 48 loads can take seconds. A
   line that computes for 10 s is undone, and its connection is reset once the replies to its earlier
   lines have been sent. Simulating the silence before a line doesn't count toward that.

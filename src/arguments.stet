@@ -4,6 +4,7 @@ must only panic explicitly
 import ./channel { ChannelId, channel_count, channel_name }
 import ./errors { Code }
 import ./setting { Span }
+import ./supply { Slot }
 
 pub type Arguments { words: List<Str>, read_count: Size = 0 }
 
@@ -70,4 +71,9 @@ pub fn Arguments.index(edit self) -> Int {
   place = @word().to_int() else fail Code.not_a_number
   if place < 1 { fail Code.out_of_range }
   place - 1
+}
+
+pub fn Arguments.slot(edit self) -> Slot {
+  number = @word().to_int() else fail Code.not_a_number
+  Slot.of(number) else fail Code.out_of_range
 }

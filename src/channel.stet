@@ -20,6 +20,13 @@ pub table Quantity | rating: F64 | max_protection: F64 | trip_label: Str | trip_
 
 pub data Control { setting: Setting, protection: Level }
 
+// A control as it's saved, with no ramp.
+pub data Preset { level: Level, protection: Level }
+
+pub fn Control.preset(self) -> Preset {
+  Preset { level: @setting.level(), protection: @protection }
+}
+
 pub data Channel {
   voltage: Control = Control {
     setting: Setting.steady(0.0),

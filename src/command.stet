@@ -7,12 +7,14 @@ import ./errors { Code }
 import ./load { Battery, Load, Ohms, highest_volts }
 import ./rating { Failure, Limit, Rating }
 import ./setting { Level, Span }
+import ./supply { Slot }
 import ./switchboard { Coupling, Group }
 
 pub type Command =
   | identify
   | sync
   | reset
+  | save(Slot)
   | clear_errors
   | next_error
   | count_errors
@@ -52,6 +54,7 @@ table Header       | pattern: Str {
   identify         | "*IDN?"
   sync             | "*OPC?"
   reset            | "*RST"
+  save             | "*SAV"
   clear_errors     | "*CLS"
   next_error       | "SYSTem:ERRor?"
   count_errors     | "SYSTem:ERRor:COUNt?"
@@ -115,6 +118,7 @@ fn read_command(header: Header, edit args: Arguments) -> Command {
     :identify => :identify
     :sync => :sync
     :reset => :reset
+    :save => :save(args.slot())
     :clear_errors => :clear_errors
     :next_error => :next_error
     :count_errors => :count_errors

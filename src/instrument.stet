@@ -206,6 +206,10 @@ fn Instrument.run(edit self, request: Command) -> Text? {
   match request {
     :identify => return "Stet,Bench Power Supply,0,1.0"
     :sync => return "1"
+    :save(slot) => {
+      @supply.save(slot)
+      return none
+    }
     :clear_errors => {
       @errors.clear()
       return none

@@ -141,6 +141,11 @@ test "a bad argument is refused" {
     ("LOAD:RAT CH1,1,1,1,1,SHORT", -104),
     ("LOAD:RAT CH1,1,1,1,1,0,SHO", -224),
     ("LOAD:RAT CH1,1,1,1,1,0,OPEN,1", -108),
+    ("*SAV 10", -222),
+    ("*SAV -1", -222),
+    ("*SAV 1.5", -104),
+    ("*SAV", -109),
+    ("*SAV 1,2", -108),
   )
   var bench = new_bench()
   expect bench.refusal(line) == number
@@ -650,4 +655,14 @@ test "a reset burns a load that only the output was holding down" {
   var bench = bench_after("LOAD:BATT CH1,12,12,1,10,50;LOAD:RES CH1,1e3;VOLT CH1,5;OUTP CH1,ON")
   expect bench.ask("LOAD:RAT CH1,2,6,NONE,NONE;LOAD:BURN?;*RST;LOAD:BURN?") == "0;1"
   expect bench.events() == ["401 CH1 load 2 VOLTS at 0.000000 s"]
+}
+
+test "a save fills its own slot, and changes nothing else" {
+  var bench = bench_after("LOAD:RES CH1,10;LOAD:RAT CH1,1,1,NONE,NONE,9;OUTP CH1,ON")
+  _ = bench.ask("VOLT:RAMP CH1,10,10;SIM:ADV 4;OOPS")
+  before = copy bench.supply
+  slot = each(0..10)
+  expect bench.ask("*SAV {slot};SYST:ERR:COUN?;SIM:TIME?") == "1;4.000000"
+  expect bench.supply.channels == before.channels and bench.supply.board == before.board
+  for at, setup in bench.supply.setups { expect (setup is not none) == (at == slot) }
 }

@@ -1,7 +1,8 @@
 // The supply's three channels, and all that can be done to them.
-part advancing, measuring
+part advancing, measuring, saving
 
-import ./channel { Channel, ChannelId, Quantity, channel_count }
+import arrays
+import ./channel { Channel, ChannelId, Preset, Quantity, channel_count }
 import ./component { Burn, Component, follows_on }
 import ./errors { Code }
 import ./load { Load, total_amps }
@@ -19,6 +20,7 @@ pub type Supply {
   pub readonly channels: [Channel; channel_count] = [Channel {}, Channel {}, Channel {}],
   pub readonly board: Switchboard = Switchboard(),
   pub readonly time: Duration = 0s,  // simulated time since power-up
+  pub readonly setups: [Setup?; slot_count] = [none; slot_count],
 }
   claim every id in 0..channel_count { @channels[id].loads.size <= max_loads }
 

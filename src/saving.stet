@@ -1,0 +1,22 @@
+// Saves the supply's setup in a slot, and recalls it.
+part of supply
+
+pub const slot_count = 10
+
+pub type Slot = Int where 0 <= it < slot_count
+
+pub type Setup {
+  pub readonly group: Group?,
+  pub readonly is_on: [Bool; channel_count],
+  pub readonly voltages: [Preset; channel_count],
+  pub readonly currents: [Preset; channel_count],
+}
+
+pub fn Supply.save(edit self, slot: Slot) {
+  @setups[slot] = Setup {
+    group: @board.group,
+    is_on: @board.is_on,
+    voltages: arrays.map(@channels, each => each.voltage.preset()),
+    currents: arrays.map(@channels, each => each.current.preset()),
+  }
+}

@@ -27,6 +27,10 @@ pub fn Control.preset(self) -> Preset {
   Preset { level: @setting.level(), protection: @protection }
 }
 
+pub fn Preset.control(self) -> Control {
+  Control { setting: Setting.steady(@level), protection: @protection }
+}
+
 pub data Channel {
   voltage: Control = Control {
     setting: Setting.steady(0.0),

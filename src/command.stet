@@ -15,6 +15,7 @@ pub type Command =
   | sync
   | reset
   | save(Slot)
+  | recall(Slot)
   | clear_errors
   | next_error
   | count_errors
@@ -55,6 +56,7 @@ table Header       | pattern: Str {
   sync             | "*OPC?"
   reset            | "*RST"
   save             | "*SAV"
+  recall           | "*RCL"
   clear_errors     | "*CLS"
   next_error       | "SYSTem:ERRor?"
   count_errors     | "SYSTem:ERRor:COUNt?"
@@ -119,6 +121,7 @@ fn read_command(header: Header, edit args: Arguments) -> Command {
     :sync => :sync
     :reset => :reset
     :save => :save(args.slot())
+    :recall => :recall(args.slot())
     :clear_errors => :clear_errors
     :next_error => :next_error
     :count_errors => :count_errors

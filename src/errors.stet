@@ -15,6 +15,7 @@ pub table Code      | number: Int | message: Str {
   load_is_burned    | 103         | "Load is burned"
   channel_is_live   | 201         | "Channel is live"
   still_tripped     | 202         | "Protection is tripped"
+  no_such_setup     | 203         | "No such setup"
   overvoltage       | 301         | "Overvoltage trip"
   overcurrent       | 302         | "Overcurrent trip"
   load_burned       | 401         | "Load burned"

@@ -251,6 +251,7 @@ fn Instrument.run(edit self, request: Command) -> Text? {
     :get_pause => return flag_text(@is_paused)
     :get_time => return seconds_text(@supply.time)
     :reset
+      | :recall(_)
       | :ramp(_, _, _, _)
       | :set_protection(_, _, _)
       | :clear_trips(_)
@@ -314,6 +315,7 @@ fn carry_out(edit supply: Supply, request: Command) {
 
   match request {
     :reset => supply.reset()
+    :recall(slot) => supply.recall(slot)
     :ramp(id, quantity, target, duration) => supply.ramp(id, quantity, target, duration)
     :set_protection(id, quantity, level) => supply.set_protection(id, quantity, level)
     :clear_trips(id) => supply.clear_trips(id)

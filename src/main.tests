@@ -140,3 +140,26 @@ test "a ramp follows the real clock, except while the simulation is paused" with
     expect send("a", "VOLT? CH1\n").starts_with("15.00")
   })
 }
+
+test "a setup outlasts a reset, and another connection can recall it" with scenarios {
+  with_server(() => {
+    _ = send("a", "SIM:PAUS ON;*SAV 0;LOAD:RES CH1,10;VOLT CH1,5;CURR CH1,0.8;VOLT:PROT CH1,6\n")
+    expect send("a", "CURR:PROT CH1,0.9;OUTP CH1,ON;*SAV 1;*RST;*CLS;MEAS? CH1\n")
+      == "0.0000,0.0000,OFF\n"
+    expect send("b", "*RCL 1;MEAS? CH1;CURR? CH1;VOLT:PROT? CH1;CURR:PROT? CH1\n")
+      == "5.0000,0.5000,CV;0.8000;6.0000;0.9000\n"
+    expect send("b", "*RCL 0;OUTP? CH1;VOLT? CH1;LOAD? CH1\n") == "0;0.0000;\"RES 10\"\n"
+    expect send("a", "SYST:ERR:COUN?\n") == "0\n"
+  })
+}
+
+test "clients that save and recall one slot at once only ever see a whole setup" with scenarios {
+  with_server(() => {
+    replies = simulate(only: [], () => tasks.map_index(3, i => {
+      _ = send("client-{i}", "VOLT CH1,{i + 1};CURR CH3,{i + 1};*SAV 7;*RST\n")
+      send("client-{i}", "*RCL 7;VOLT? CH1;CURR? CH3;*RST\n")
+    }))
+
+    expect replies.all(reply => [1, 2, 3].any(level => reply == "{level}.0000;{level}.0000\n"))
+  })
+}

@@ -20,3 +20,13 @@ pub fn Supply.save(edit self, slot: Slot) {
     currents: arrays.map(@channels, each => each.current.preset()),
   }
 }
+
+// Nothing is judged in here, so the loads and the protection only ever see the finished setup.
+pub fn Supply.recall(edit self, slot: Slot) {
+  setup = @setups[slot] else fail Code.no_such_setup
+  @board.restore(setup.group, setup.is_on)
+  for id, edit each in @channels {
+    each.voltage = setup.voltages[id].control()
+    each.current = setup.currents[id].control()
+  }
+}

@@ -144,3 +144,19 @@ pub fn Switchboard.rewire(edit self, group: Group?) {
 
   @group = group
 }
+
+// Replaces the group and every switch at once. A channel that this switches on or off may be joined
+// or separated too, since that can be done while it's off. One that stays on may not.
+pub fn Switchboard.restore(edit self, group: Group?, is_on: [Bool; channel_count]) {
+  for id in 0..channel_count {
+    is_rewired = group_of(group, id) != group_of(@group, id)
+    if is_rewired and @is_on[id] and is_on[id] { fail Code.channel_is_live }
+  }
+
+  var next = Switchboard { group, trips: @trips }
+  for id in 0..channel_count {
+    if is_on[id] { next.switch_on(id) }
+  }
+
+  self = next
+}

@@ -6,6 +6,7 @@ type Id = Int where 0 <= it <= 2
 type Volts = Int where 0 <= it <= 6
 type HalfAmps = Int where 0 <= it <= 3
 type Place = Int where 1 <= it <= 3
+type Slot = Int where 0 <= it <= 1
 type Seconds = Int where 1 <= it <= 3
 type Quarters = Int where 0 <= it <= 4  // of a second
 
@@ -89,6 +90,8 @@ type Action =
   | clear_peaks(Id)
   | pause(Bool)
   | reset
+  | save(Slot)
+  | recall(Slot)
   | misspell
   | read_error
   | clear_errors
@@ -122,12 +125,15 @@ type ModelError =
   | burn(id: Int, place: Int, gauge: Int, time: Duration)
   | overflow
 
+data ModelSetup { channels: List<ModelChannel>, is_series: Bool }
+
 data Model {
   channels: List<ModelChannel>,
   is_series: Bool = true,
   errors: List<ModelError> = [],
   time: Duration = 0s,
   is_paused: Bool = false,
+  setups: Map<Int, ModelSetup> = Map(),
 }
 
 fn Model.report(edit self, take error: ModelError) {
@@ -223,6 +229,8 @@ fn Action.command(self) -> Text {
     :clear_peaks(id) => "LOAD:PEAK:CLE {name(id)}"
     :pause(is_paused) => "SIM:PAUS {flag(is_paused)}"
     :reset => "*RST"
+    :save(slot) => "*SAV {slot}"
+    :recall(slot) => "*RCL {slot}"
     :misspell => "OOPS"
     :read_error => "SYST:ERR?"
     :clear_errors => "*CLS"
@@ -269,6 +277,8 @@ fn Model.apply(edit self, action: Action) {
     }
     :pause(is_paused) => @is_paused = is_paused
     :reset => @channels = @channels.map(each => ModelChannel { loads: each.loads })
+    :save(slot) => @setups[slot] = ModelSetup { channels: @channels, is_series: @is_series }
+    :recall(slot) => @recall(slot)
     :misspell => fail Refused { number: -113 }
     :read_error => if not @errors.is_empty() { @errors.remove(0) }
     :clear_errors => @errors.clear()
@@ -308,6 +318,29 @@ fn Model.rewire(edit self, is_series: Bool, ids: [Int]) {
       }
     }
   }
+}
+
+fn Model.recall(edit self, slot: Slot) {
+  setup = @setups.get(slot) else fail Refused { number: 203 }
+  var next = Model { ..self, channels: setup.channels, is_series: setup.is_series }
+  for id, edit channel in next.channels {
+    channel.volts.time_left = 0s
+    channel.limit.time_left = 0s
+    channel.loads = @channels[id].loads
+    channel.trip = @channels[id].trip
+  }
+
+  live = [0, 1, 2].filter(id => next.channels[id].is_on)
+  if live.any(id => @channels[id].is_on and @join_text(id) != next.join_text(id)) {
+    fail Refused { number: 201 }
+  }
+
+  if live.any(id => @channels[id].trip != "NONE") { fail Refused { number: 202 } }
+  self = next
+}
+
+fn Model.join_text(self, id: Int) -> Text {
+  if @channels[id].is_joined { group_text(@is_series, @partners(id)) } else { "NONE" }
 }
 
 fn Model.excess(self, id: Int) -> Text? {
@@ -633,6 +666,38 @@ test "rated loads burn when the model's do, and in its order" (
   }
 
   rig.pass(8, false)
+  rig.drain_errors()
+}
+
+data Condition { wiring: Wiring?, switched_on: Id?, step: Step }
+
+fn Rig.enter(edit self, condition: Condition) {
+  @run([:switch_off(0), :switch_off(1), :switch_off(2), :separate])
+  @wire(condition.wiring)
+  if condition.switched_on is some(id) { @run([:switch_on(id)]) }
+  @run([condition.step.action])
+  @pass(condition.step.quarters, condition.step.is_real)
+}
+
+test "recalls between two conditions are carried out or refused as the model's are" (
+  conditions: [Condition; 2],
+  rating: ModelRating,
+  steps: Steps,
+) {
+  set_time_limit(120s)
+  var rig = Rig()
+  rig.run([:add_capacitor(0, 2), :ramp_volts(1, 6, 3), :ramp_limit(2, 3, 3)])
+  for slot, condition in conditions {
+    rig.enter(condition)
+    rig.run([:save(slot)])
+  }
+
+  rig.run([:rate(1, 1, rating)])
+  for at, step in steps {
+    rig.run([step.action, :recall(at % 2)])
+    rig.pass(step.quarters, step.is_real)
+  }
+
   rig.drain_errors()
 }
 

@@ -94,7 +94,8 @@ fn Instrument.catch_up(edit self, now: MonotonicTime) {
   claim if not @is_paused { @supply.time == was.time + span }
 
   // Real time keeps the same rules as a command to advance.
-  claim rules.keeps_switchboard(was.board, @supply.board, :advance(0s))
+  claim rules.keeps_switchboard(was, @supply.board, :advance(0s))
+  claim identical(@supply.setups, was.setups)
   claim if not (old self).is_paused {
     every id in 0..channel_count { @supply.channels[id].follows(was.channels[id], span) }
   }
@@ -133,6 +134,7 @@ spec fn keeps_errors(was: Instrument, now: Instrument, request: Command, reply: 
       reply == `0,"No error"` and now.errors.entries.is_empty()
     }
     :clear_errors => now.errors.entries.is_empty()
+    :save(_) => now.errors == was.errors
     else => if reply is none {
       has_queued_events(was.supply, was.errors, now.supply, now.errors, request)
     } else {
@@ -272,12 +274,19 @@ fn Instrument.run(edit self, request: Command) -> Text? {
 
 // Carries out a command that has no reply, and queues the trips and burns that follow.
 fn change_supply(edit supply: Supply, edit errors: ErrorQueue, request: Command) {
+  proved require request is not :save(_)
+
   spec was = old supply
   claim if not rules.reads_load(request) { fails == rules.is_refused(was, request) }
   claim if fails { identical(supply, was) and identical(errors, old errors) }
   claim if succeeds { supply.is_protected() and supply.is_judged() }
   claim if succeeds { rules.keeps_supply(was, supply, request) }
   claim if succeeds { has_queued_events(was, old errors, supply, errors, request) }
+
+  // Nothing is judged on a setup that's only partly recalled.
+  claim before advance(judged, _, _) {
+    if request is :recall(slot) { judged.matches_slot(slot) }
+  }
 
   carry_out(edit supply, request)
   spec commanded = supply
@@ -291,8 +300,8 @@ fn carry_out(edit supply: Supply, request: Command) {
   spec was = old supply
   claim if not rules.reads_load(request) { fails == rules.is_refused(was, request) }
   claim if fails { identical(supply, was) }
-  claim supply.time == was.time
-  claim if succeeds { rules.keeps_switchboard(was.board, supply.board, request) }
+  claim supply.time == was.time and identical(supply.setups, was.setups)
+  claim if succeeds { rules.keeps_switchboard(was, supply.board, request) }
   claim if succeeds { rules.joins_at_lowest(was, supply, request) }
   claim every id in 0..channel_count {
     if was.board.trips[id] is none { supply.board.trips[id] is none }

@@ -3,7 +3,7 @@ import ./channel { Channel, ChannelId, Quantity, channel_count, loads_follow }
 import ./command { Command }
 import ./component { Component }
 import ./output { common_quantity }
-import ./supply { Supply }
+import ./supply { Setup, Supply, slot_count }
 import ./switchboard { Group, Switchboard, are_partners, group_of }
 
 // These are the only reasons to refuse a command that's well formed.
@@ -14,6 +14,14 @@ pub spec fn is_refused(was: Supply, request: Command) -> Bool {
     }
     :join(group) => has_live_member(was.board, group) or has_live_member(was.board, was.board.group)
     :separate => has_live_member(was.board, was.board.group)
+    :recall(slot) => {
+      setup = was.setups[slot] else return true
+      any id in 0..channel_count {
+        is_rewired = group_of(setup.group, id) != group_of(was.board.group, id)
+        setup.is_on[id]
+          and (was.board.trips[id] is not none or (is_rewired and was.board.is_on[id]))
+      }
+    }
     :add_load(id, _) => was.channels[id].loads.size == 16
     :remove_load(id, index)
       | :get_rating(id, index)
@@ -31,7 +39,8 @@ pub spec fn reads_load(request: Command) -> Bool {
 
 // All of the rules below, for a command that wasn't refused. Only an advance moves the time.
 pub spec fn keeps_supply(was: Supply, now: Supply, request: Command) -> Bool {
-  keeps_switchboard(was.board, now.board, request)
+  keeps_switchboard(was, now.board, request)
+    and keeps_setups(was, now, request)
     and joins_at_lowest(was, now, request)
     and now.time == (if request is :advance(span) { was.time + span } else { was.time })
     and (every id in 0..channel_count {
@@ -39,6 +48,17 @@ pub spec fn keeps_supply(was: Supply, now: Supply, request: Command) -> Bool {
     })
     and every id in 0..channel_count {
       every quantity: Quantity { keeps_control(was, now, request, id, quantity) }
+    }
+}
+
+// A slot only changes when it's saved, and a save changes nothing else.
+pub spec fn keeps_setups(was: Supply, now: Supply, request: Command) -> Bool {
+  :save(slot) = request else return identical(now.setups, was.setups)
+  now.matches_slot(slot)
+    and identical(now.channels, was.channels)
+    and identical(now.board, was.board)
+    and every other in 0..slot_count {
+      if other != slot { identical(now.setups[other], was.setups[other]) }
     }
 }
 
@@ -58,32 +78,39 @@ spec fn has_live_member(board: Switchboard, group: Group?) -> Bool {
   any id in 0..channel_count { board.is_on[id] and group_of(group, id) is not none }
 }
 
-pub spec fn keeps_switchboard(was: Switchboard, now: Switchboard, request: Command) -> Bool {
+pub spec fn keeps_switchboard(was: Supply, now: Switchboard, request: Command) -> Bool {
   keeps_group(was, now, request) and every id in 0..channel_count {
-    keeps_switch(was, now, request, id) and keeps_trip(was, now, request, id)
+    keeps_switch(was, now, request, id) and keeps_trip(was.board, now, request, id)
   }
 }
 
-// Only a reset separates a channel that was live, and it switches everything off.
-spec fn keeps_group(was: Switchboard, now: Switchboard, request: Command) -> Bool {
+// A channel is only joined or separated while it's off. A reset or a recall may switch it off
+// first, or a recall may switch it on afterwards, but never both.
+spec fn keeps_group(was: Supply, now: Switchboard, request: Command) -> Bool {
   (every id in 0..channel_count {
-    if now.is_on[id] or (was.is_on[id] and request is not :reset) {
-      group_of(now.group, id) == group_of(was.group, id)
+    is_live = match request {
+      :reset => now.is_on[id]
+      :recall(_) => now.is_on[id] and was.board.is_on[id]
+      else => now.is_on[id] or was.board.is_on[id]
     }
+
+    if is_live { group_of(now.group, id) == group_of(was.board.group, id) }
   })
     and match request {
       :join(group) => now.group == group
       :separate | :reset => now.group is none
-      else => now.group == was.group
+      :recall(slot) => was.setups[slot] is some(setup) and now.group == setup.group
+      else => now.group == was.board.group
     }
 }
 
 // A channel is on just if it was last switched on, and neither it nor a partner has tripped since.
-spec fn keeps_switch(was: Switchboard, now: Switchboard, request: Command, id: ChannelId) -> Bool {
+spec fn keeps_switch(was: Supply, now: Switchboard, request: Command, id: ChannelId) -> Bool {
   is_wanted = match request {
-    :switch(named, is_on) if are_partners(was.group, named, id) => is_on
+    :switch(named, is_on) if are_partners(was.board.group, named, id) => is_on
     :reset => false
-    else => was.is_on[id]
+    :recall(slot) => was.setups[slot] is some(setup) and setup.is_on[id]
+    else => was.board.is_on[id]
   }
 
   now.is_on[id]
@@ -136,6 +163,13 @@ pub spec fn keeps_control(
     return after.setting.target == level
       and after.setting.time_left == 0s
       and after.protection == protection
+  }
+
+  if request is :recall(slot) {
+    return was.setups[slot] is some(setup)
+      and after.setting.target == setup.preset(id, quantity).level
+      and after.setting.time_left == 0s
+      and after.protection == setup.preset(id, quantity).protection
   }
 
   protection = match request {

@@ -11,7 +11,7 @@ import ./rating { Rating }
 import ./regulator { Drive, Point, is_regulated }
 import ./setting { Level, Setting, Span }
 import ./stress { Gauge }
-import ./switchboard { Group, Switchboard, are_partners, group_of }
+import ./switchboard { Group, Switchboard, are_partners, are_switched_together, group_of }
 import ./transient
 
 const max_loads = 16  // for each channel

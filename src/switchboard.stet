@@ -32,14 +32,19 @@ pub type Switchboard {
   }
 
   // Partners are on together or off together.
-  claim every a in 0..channel_count {
-    every b in 0..channel_count {
-      if are_partners(@group, a, b) { @is_on[a] == @is_on[b] }
+  claim are_switched_together(@group, @is_on)
+
+  // A channel that stays live through a change isn't joined or separated by it.
+  claim every method {
+    every id in 0..channel_count {
+      if (old self).is_on[id] and @is_on[id] {
+        group_of(@group, id) == group_of((old self).group, id)
+      }
     }
   }
 
-  // A channel that's live before or after a change isn't joined or separated by it.
-  claim every method {
+  // Nor is one that's live before or after it, unless the change switches and rewires at once.
+  claim every method except [restore] {
     every id in 0..channel_count {
       if (old self).is_on[id] or @is_on[id] {
         group_of(@group, id) == group_of((old self).group, id)
@@ -65,6 +70,14 @@ pub fn are_partners(group: Group?, a: ChannelId, b: ChannelId) -> Bool {
   claim result == (a == b or (group_of(group, a) is not none and group_of(group, b) is not none))
 
   a == b or (group is some(joined) and joined.has[a] and joined.has[b])
+}
+
+pub spec fn are_switched_together(group: Group?, is_on: [Bool; channel_count]) -> Bool {
+  every a in 0..channel_count {
+    every b in 0..channel_count {
+      if are_partners(group, a, b) { is_on[a] == is_on[b] }
+    }
+  }
 }
 
 // Returns the channels that make up this channel's output, in order, including itself.
@@ -148,6 +161,12 @@ pub fn Switchboard.rewire(edit self, group: Group?) {
 // Replaces the group and every switch at once. A channel that this switches on or off may be joined
 // or separated too, since that can be done while it's off. One that stays on may not.
 pub fn Switchboard.restore(edit self, group: Group?, is_on: [Bool; channel_count]) {
+  proved require are_switched_together(group, is_on)
+
+  claim fails == (old self).refuses(group, is_on)
+  claim @trips == (old self).trips
+  claim if fails { self == old self } else { @group == group and @is_on == is_on }
+
   for id in 0..channel_count {
     is_rewired = group_of(group, id) != group_of(@group, id)
     if is_rewired and @is_on[id] and is_on[id] { fail Code.channel_is_live }
@@ -159,4 +178,11 @@ pub fn Switchboard.restore(edit self, group: Group?, is_on: [Bool; channel_count
   }
 
   self = next
+}
+
+pub spec fn Switchboard.refuses(self, group: Group?, is_on: [Bool; channel_count]) -> Bool {
+  any id in 0..channel_count {
+    is_rewired = group_of(group, id) != group_of(@group, id)
+    is_on[id] and (@trips[id] is not none or (is_rewired and @is_on[id]))
+  }
 }

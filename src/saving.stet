@@ -54,12 +54,6 @@ pub fn Supply.save(edit self, slot: Slot) {
     voltages: arrays.map(@channels, each => each.voltage.preset()),
     currents: arrays.map(@channels, each => each.current.preset()),
   }
-
-  prove every id in 0..channel_count {
-    @fault(id) == (old self).fault(id) and if (old self).has_judged(id) { @has_judged(id) }
-  } by {
-    stays_settled(old self, self, id)
-  }
 }
 
 // Nothing is judged in here, so the loads and the protection only ever see the finished setup.

@@ -19,6 +19,7 @@ fn main() {
   check_real_clock(edit script)
   check_many_clients(edit script, port)
   check_largest_circuit(edit script)
+  check_most_recalls(edit script)
   check_most_burns(edit script)
   check_cpu_limit(edit script, port)
 
@@ -81,6 +82,16 @@ fn check_largest_circuit(edit script: listener.Connection) {
   replies = ask(edit script, "LOAD? CH1;".repeat(102).pad_end(1024))
   if replies.count("BATT") != 4 * 102 { panic("some loads weren't listed") }
   check_reply(edit script, "SYST:ERR?", `0,"No error"`)
+}
+
+// Every slot is saved, and the longest line recalls them in turn onto the largest circuit.
+fn check_most_recalls(edit script: listener.Connection) {
+  script.send("*SAV 0;OUTP CH1,ON\n")
+  for slot in 1..10 { script.send("VOLT CH2,{slot};*SAV {slot}\n") }
+
+  recalls = List.filled_by(144, at => "*RCL {at % 10};").join("")
+  check_reply(edit script, "{recalls}VOLT? CH2".pad_end(1024), "3.0000")
+  check_reply(edit script, "*RCL 0;VOLT? CH2;OUTP? CH2;SYST:ERR?", `30.0000;0;0,"No error"`)
 }
 
 // Every load of the largest circuit is rated, and a slow ramp burns them one by one.

@@ -38,7 +38,8 @@ Trips come before burns, so protection can save a board. But time is counted in 
 trip that's a microsecond late may burn a very small capacitor: 100 nF charging at 1 A reaches 10 V
 before a level of 5.5 V trips.
 
-All connections share one supply. There's no sign-in, and nothing is saved.
+All connections share one supply and its saved setups. There's no sign-in, and nothing outlasts the
+server.
 
 ## Commands
 A line holds commands between semicolons, and they run at one instant. Only queries are answered,
@@ -75,7 +76,9 @@ skipped. Write a keyword in full or as just its capitals, in either case. `ch` i
 | `SIMulation:PAUSe ON` or `OFF`, `SIMulation:PAUSe?` | Stops simulated time from following the real clock |
 | `SIMulation:ADVance seconds`, `SIMulation:TIME?` | Lets that much time pass at once, or reads the time |
 | `SYSTem:ERRor?`, `SYSTem:ERRor:COUNt?`, `*CLS` | Takes the oldest error, counts them, or drops them all. Trips and burns are queued too |
-| `*RST` | Switches off, clears trips, separates and restores the settings. Loads, errors and time stay |
+| `*RST` | Switches off, clears trips, separates and restores the settings. Loads, saved setups, errors and time stay |
+| `*SAV slot` | Stores the setup in a slot from 0 to 9: the join, and each channel's voltage, current limit, protection levels and switch. A ramp is saved at the level that it has reached, and carries on |
+| `*RCL slot` | Puts that setup back all at once, and stops every ramp. Loads, trips, errors and time stay. It's refused if the slot was never saved (203), if it would change the join of a channel that stays on (201), or if it would switch on a tripped one (202) |
 | `*IDN?`, `*OPC?` | Names the instrument, or answers 1 without waiting for ramps |
 
 src/errors.stet lists the error numbers, and NOTES.md has the finer rules.
@@ -101,20 +104,27 @@ src/errors.stet lists the error numbers, and NOTES.md has the finer rules.
   limit that it's over. A count never runs faster than the clock, and an unrated load never burns.
 - A burned load never changes until it's removed. What it then draws is only tested.
 - Partners are on or off together. A trip turns them all off, and until it's cleared, neither that
-  channel nor any that's joined to it is on. Nothing else switches a channel but `OUTPut` and `*RST`.
-- A channel is never joined or separated while it's on. `*RST` leaves it off and separated.
+  channel nor any that's joined to it is on. Nothing else switches a channel but `OUTPut`, `*RST`
+  and `*RCL`.
+- A channel that's on before and after a command keeps its join. Only `*RST` and `*RCL` may change
+  its join as they switch it off, and only `*RCL` as it switches it on. `*RST` leaves it off and
+  separated.
+- `*SAV` stores the present setup in its slot and changes nothing else. Nothing else changes a slot.
+- `*RCL` restores all of its slot's setup, stops every ramp and clears no trip. Nothing trips, burns
+  or records a peak until the whole setup is in place. Which error a refused recall gives is only
+  tested.
 - Each refusal, trip and burn enters the error queue once, behind the errors already there. Trips
   and burns go in by their times, and those between lines go ahead of the next line's errors. Only
   `SYSTem:ERRor?`, which takes the oldest, and `*CLS` remove any. A full queue keeps what it has and
   marks the loss. An error's wording, the order within one instant, and the error for a line that's
   too long, are only tested.
 - A command that's refused changes nothing but the error queue, and nothing more of its line is run.
-  One that parses is refused only for a live channel, a trip, a 17th load, a missing one, or rating
-  a burned one.
+  One that parses is refused only for a live channel, a trip, a 17th load, a missing one, rating a
+  burned one, or recalling an empty slot.
 - A command changes only the settings, protection levels, loads and ratings that it's meant to, and
   then the loads are judged. Only `LOAD:PEAK:CLEar` lowers a peak. Joined channels have one setting
-  in common, which starts at the lowest of theirs. `*RST` keeps the loads, the errors, the time and
-  the pause. A query changes nothing, apart from `SYSTem:ERRor?`.
+  in common, which `JOIN` starts at the lowest of theirs. `*RST` keeps the loads, the errors, the
+  time and the pause. A query changes nothing, apart from `SYSTem:ERRor?`.
 - Real time is simulated once, and time spent paused never is.
 - Time only charges a load, raises its peaks, runs its count or burns it. It never changes its kind,
   ohms, farads or rating.
@@ -129,14 +139,15 @@ simulated in spite of that limit, are only tested.
 
 **Only tested:** the above jobs, parsing, the rest of the loop over a line's commands, and the other
 queries' replies. Besides the examples, src/model.tests runs random commands and passages of time on
-a plain model with resistors, capacitors, batteries, ramps and ratings, and compares what the queries
-show. Diodes and a battery's ends aren't in that model, and are tested on their own. Other tests
-cover transients against exact answers, clients that race, and the built server with 256 clients and
-48 loads that all burn.
+a plain model with resistors, capacitors, batteries, ramps, ratings and setups, and compares what
+the queries show. Diodes and a battery's ends aren't in that model, and are tested on their own.
+Other tests cover transients against exact answers, clients that race, and the built server with 256
+clients and 48 loads that all burn.
 
 ## The source
 `talk` serves a connection, `command` and `arguments` read its text, and `instrument` runs it.
-`rules` says what each command may change. `supply`, with its parts `measuring` and `advancing`,
-holds the `channel`s with their `setting`s, and the `switchboard`. An `output` is one or more
-channels. `regulator` finds its operating point against each `load`, and `transient` runs it
-through time. A `component` is a load on the bench, which is judged by its `stress` and its `rating`.
+`rules` says what each command may change. `supply`, with its parts `measuring`, `advancing` and
+`saving`, holds the `channel`s with their `setting`s, the `switchboard` and the saved setups. An
+`output` is one or more channels. `regulator` finds its operating point against each `load`, and
+`transient` runs it through time. A `component` is a load on the bench, which is judged by its
+`stress` and its `rating`.

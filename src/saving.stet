@@ -51,9 +51,17 @@ pub fn Supply.save(edit self, slot: Slot) {
   @setups[slot] = Setup {
     group: @board.group,
     is_on: @board.is_on,
-    voltages: arrays.map(@channels, each => each.voltage.preset()),
-    currents: arrays.map(@channels, each => each.current.preset()),
+    voltages: @presets(:voltage),
+    currents: @presets(:current),
   }
+}
+
+fn Supply.presets(self, quantity: Quantity) -> [Preset; channel_count] {
+  [
+    @channels[0].control(quantity).preset(),
+    @channels[1].control(quantity).preset(),
+    @channels[2].control(quantity).preset(),
+  ]
 }
 
 // Nothing is judged in here, so the loads and the protection only ever see the finished setup.

@@ -1,7 +1,6 @@
 // The supply's three channels, and all that can be done to them.
 part advancing, measuring, saving
 
-import arrays
 import ./channel { Channel, ChannelId, Preset, Quantity, channel_count }
 import ./component { Burn, Component, follows_on }
 import ./errors { Code }

@@ -106,6 +106,9 @@ fn Instrument.catch_up(edit self, now: MonotonicTime) {
 
 fn advance(edit supply: Supply, edit errors: ErrorQueue, span: Span) {
   claim supply.is_protected() and supply.is_judged()
+  claim every id in 0..channel_count {
+    supply.channels[id].controls_follow((old supply).channels[id], span)
+  }
 
   // Each trip and each burn enters the queue once, in the order of time, and nothing else does.
   claim last Supply.advance returned events
@@ -324,7 +327,14 @@ fn carry_out(edit supply: Supply, request: Command) {
 
   match request {
     :reset => supply.reset()
-    :recall(slot) => supply.recall(slot)
+    :recall(slot) => {
+      supply.recall(slot)
+
+      // This spares the prover its longer search.
+      prove every id in 0..channel_count {
+        every quantity: Quantity { rules.sets_control(was, supply, request, id, quantity) }
+      }
+    }
     :ramp(id, quantity, target, duration) => supply.ramp(id, quantity, target, duration)
     :set_protection(id, quantity, level) => supply.set_protection(id, quantity, level)
     :clear_trips(id) => supply.clear_trips(id)
@@ -338,6 +348,9 @@ fn carry_out(edit supply: Supply, request: Command) {
     :clear_peaks(id) => supply.clear_peaks(id)
     else => {}
   }
+
+  // Taking one command at a time spares the prover its longer search.
+  prove rules.reads_load(request) or not rules.is_refused(was, request) by { cases request }
 }
 
 fn Instrument.point_text(self, id: ChannelId, point: Point) -> Text {

@@ -70,6 +70,14 @@ pub fn Supply.recall(edit self, slot: Slot) {
     == (@setups[slot] is some(saved) and not (old self).board.refuses(saved.group, saved.is_on))
   claim if fails { identical(self, old self) } else { @matches_slot(slot) }
 
+  // Every ramp stops, at the saved level.
+  claim if succeeds and @setups[slot] is some(saved) {
+    every id in 0..channel_count {
+      identical(@channels[id].voltage, saved.voltages[id].control())
+        and identical(@channels[id].current, saved.currents[id].control())
+    }
+  }
+
   // It leaves no mark on the loads, and neither makes a trip nor clears one.
   claim @board.trips == (old self).board.trips
   claim every id in 0..channel_count {

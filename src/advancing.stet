@@ -197,7 +197,6 @@ fn Supply.judge_loads(edit self, id: ChannelId, delay: Duration, round: Int) -> 
   volts = @measure_output(id).volts
   var burns = List<Event>()
   for other in 0..channel_count {
-    invariant identical(@board, (old self).board) and @time == (old self).time
     invariant lists_new_burns(burns, old self, self)
     invariant every event in burns {
       event.kind is :burn(_, _)

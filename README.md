@@ -84,65 +84,83 @@ skipped. Write a keyword in full or as just its capitals, in either case. `ch` i
 src/errors.stet lists the error numbers, and NOTES.md has the finer rules.
 
 ## How sure is it?
-**Proved,** for any command once it's been parsed, provided that it finishes without a panic:
+**Proved,** for any command once it's been parsed, provided that it finishes without a panic.
+
+Outputs:
 - A live output is CV, at exactly its set voltage, if its loads would draw no more than its limit
   there, or a picovolt away. Otherwise it's CC, at exactly the limit, in the direction that they
   draw. In series the channels' voltages add, and in parallel their limits do.
-- `MEASure?` shows the channel's own reading: exactly its own set voltage in CV, exactly its own
-  limit in CC, never more than that limit, and no current while it's off. It never gives current
-  above its set voltage, or takes it in below. A joined channel shows its share, with the output's
-  sign. What the loads draw, how far the voltage moves in CC, how a series stack divides a voltage
-  above its setting, and writing a number to four places are only tested.
-- After each command and each passage of time, no live channel measures more than 1e-6 over a
-  protection level, whatever has burned. A channel only trips when it does. Noticing a peak that
-  comes and goes during one advance, and finding the moment of a trip, are only tested.
-- After each command and each passage of time, every unburned load's peaks include its readings. It
-  is counting just if those are over its rating, and its time isn't up. Loads are only judged once no
-  trip is due. Finding the peaks, crossings and breaks inside an advance is only tested, and so is
-  the rule that splitting an advance changes nothing.
+- `MEASure?` shows the channel's own reading: exactly its set voltage in CV, exactly its limit in CC,
+  never more than that limit, and no current while it's off. A channel never gives current above its
+  set voltage, or takes it in below. A joined channel shows its share.
+- Partners are on or off together. Only `OUTPut`, `*RST`, `*RCL` and trips switch a channel.
+- A channel's join only changes while it's off. `*RST` and `*RCL` may switch it off and then change
+  its join, or `*RCL` may change its join and then switch it on.
+- Joined channels have one setting in common, which `JOIN` starts at the lowest of theirs.
+- A ramp stays between its ends, keeps time even through a trip, and is exactly on its target once
+  its time is up. That it's a straight line is only tested.
+
+Trips and burns:
+- At the end of each command and each passage of time, no live channel measures more than 1e-6 over
+  a protection level. A channel only trips when it does.
+- A trip turns off the channel and its partners. Until it's cleared, neither that channel nor any
+  that's joined to it is on.
+- At the end of each command and each passage of time, an unburned load is counting toward a burn
+  exactly when it's over its rating, and none is overdue. Trips come before burns.
 - A load only burns while it's over its rating and its count has run out, and the cause is the first
   limit that it's over. A count never runs faster than the clock, and an unrated load never burns.
-- A burned load never changes until it's removed. What it then draws is only tested.
-- Partners are on or off together. A trip turns them all off, and until it's cleared, neither that
-  channel nor any that's joined to it is on. Nothing else switches a channel but `OUTPut`, `*RST`
-  and `*RCL`.
-- A channel that's on before and after a command keeps its join. Only `*RST` and `*RCL` may change
-  its join as they switch it off, and only `*RCL` as it switches it on. `*RST` leaves it off and
-  separated.
+  That a load which stays over its rating burns on time is only tested.
+- An unburned load's peaks are at least its present readings, and only `LOAD:PEAK:CLEar` lowers them.
+  That they're no higher than it really reached is only tested.
+- A burned load never changes until it's removed.
+
+Setups:
 - `*SAV` stores the present setup in its slot and changes nothing else. Nothing else changes a slot.
 - `*RCL` restores all of its slot's setup, stops every ramp and clears no trip. Nothing trips, burns
-  or records a peak until the whole setup is in place. Which error a refused recall gives is only
-  tested.
-- Each refusal, trip and burn enters the error queue once, behind the errors already there. Trips
-  and burns go in by their times, and those between lines go ahead of the next line's errors. Only
-  `SYSTem:ERRor?`, which takes the oldest, and `*CLS` remove any. A full queue keeps what it has and
-  marks the loss. An error's wording, the order within one instant, and the error for a line that's
-  too long, are only tested.
+  or records a peak until the whole setup is in place.
+
+Errors:
+- Each refusal, trip and burn enters the error queue once, behind the errors already there, unless
+  the queue is full. A full queue keeps what it has and marks the loss. Only `SYSTem:ERRor?`, which
+  takes the oldest, and `*CLS` remove any.
+- Trips and burns are queued by their times, and those between lines go ahead of the next line's
+  errors. The order within one instant is only tested.
 - A command that's refused changes nothing but the error queue, and nothing more of its line is run.
   One that parses is refused only for a live channel, a trip, a 17th load, a missing one, rating a
   burned one, or recalling an empty slot.
-- A command changes only the settings, protection levels, loads and ratings that it's meant to, and
-  then the loads are judged. Only `LOAD:PEAK:CLEar` lowers a peak. Joined channels have one setting
-  in common, which `JOIN` starts at the lowest of theirs. `*RST` keeps the loads, the errors, the
-  time and the pause. A query changes nothing, apart from `SYSTem:ERRor?`.
-- Real time is simulated once, and time spent paused never is.
+
+Commands and time:
+- A command changes only the settings, protection levels, loads and ratings that it's meant to,
+  though a trip or a burn may follow. A query changes nothing, apart from `SYSTem:ERRor?`.
+- `*RST` leaves every channel off and separated, and keeps the loads, errors, time and pause.
 - Time only charges a load, raises its peaks, runs its count or burns it. It never changes its kind,
   ohms, farads or rating.
-- A ramp stays between its ends, keeps time even through a trip, and is exactly on its target once
-  its time is up. That it's a straight line is only tested.
-- No argument that the parser accepts is outside the range of its type.
+- When the supply catches up with the real clock, it simulates exactly the time that it's behind, or
+  none if it's paused. Keeping track of that clock between lines is only tested.
+- A number is only accepted if it's within its argument's range. That those are the right ranges,
+  such as up to 30 V and 3 A, is only tested.
 
 **Checked at run time:** the other ranges and indexes, such as those in the simulation's arithmetic.
 A failure would undo the line and end its connection. Nothing proves that a simulation ends, so a
 line has a CPU limit. That a stopped line loses no earlier reply, and that a long silence is
 simulated in spite of that limit, are only tested.
 
-**Only tested:** the above jobs, parsing, the rest of the loop over a line's commands, and the other
-queries' replies. Besides the examples, src/model.tests runs random commands and passages of time on
-a plain model with resistors, capacitors, batteries, ramps, ratings and setups, and compares what
-the queries show. Diodes and a battery's ends aren't in that model, and are tested on their own.
-Other tests cover transients against exact answers, clients that race, and the built server with 256
-clients and 48 loads that all burn.
+**Only tested,** besides the parts named above:
+- What happens in the middle of an advance: noticing a peak that comes and goes, and finding the
+  moment at which a level or a rating is crossed. Splitting an advance can move that moment a little.
+  One long advance can also miss a peak altogether, with its trip or burn (bug 1 in REVIEWS.md).
+- What each load draws, burned or not, how it charges, how far the voltage moves in CC, and how a
+  series stack divides a voltage above its setting.
+- Which error any refused command gives, each error's number and wording, and the error for a line
+  that's too long.
+- Parsing, running a line's commands in turn, writing a number to four places, and the replies to
+  queries other than measurements and `SYSTem:ERRor?`, such as `OUTPut?` and `LOAD:BURNed?`.
+
+Besides the examples, src/model.tests runs random commands and passages of time on a plain model
+with resistors, capacitors, batteries, ramps, ratings and setups, and compares what the queries
+show. Diodes and a battery's ends aren't in that model, and are tested on their own. Other tests
+cover transients against exact answers, clients that race, and the built server with 256 clients and
+48 loads that all burn.
 
 ## The source
 `talk` serves a connection, `command` and `arguments` read its text, and `instrument` runs it.

@@ -66,3 +66,48 @@ Each was seen, and could hurt a user, but may be what you want.
 6. **A full queue loses a trip.** After 256 unread errors, a trip shows there only as -350.
 7. **Leaked connections cut off a script that's sleeping.** With 128 open files allowed, 80 newcomers
    evicted a client that had been silent for 6 s. Its output stayed on.
+
+## 2027-01-07, a second review, of 0e2be81
+No new bug was found. Bug 1 above is still there, and its first line still gives no trip.
+
+### What was tried
+All of it ran on the built server, over sockets, and aimed at what the first review left out.
+- About 28,000 advances against a separately written integrator, with diodes, batteries past both
+  ends, ramps, and outputs that are off. Readings, charges and peaks agreed within 0.003, or 0.3%
+  for a large peak. The exceptions were item 13 below, and two sharp peaks where a finer calculation
+  showed that the program was right.
+- False alarms: 128,000 capacitors charged to exactly their rating or protection level, or with
+  neither, and 4,000 ramps that draw exactly a current level or 1% under it. None tripped or burned,
+  and no capacitor's peak passed the set voltage.
+- 40,000 circuits, each run on one channel, in series and in parallel, with its loads shuffled
+  between the channels. The totals and peaks agreed.
+- 114,000 circuits of up to 16 loads, with values at the ends of their ranges, looking for a stall
+  or a panic. No advance took over 2 s.
+- The real clock: eight clients polling a charging capacitor while the server was frozen for 3 s,
+  and a burn and a trip during 75 s of silence. The times and readings were right.
+- The wire: 300,000 lines at once, 100 MB of replies to a slow reader, a half-closed connection, a
+  reply just ahead of an overlong line, lines at the limit with CRLF, and an HTTP request, which is
+  dropped without running its body.
+
+### For the owner to decide
+These carry on from the list above. Each follows README.md or NOTES.md, but could hurt a user.
+8. **A worse mistake can pass where a smaller one burns.** After `LOAD:RES CH1,100;`
+   `LOAD:RAT CH1,1,3.6,NONE,NONE;VOLT:PROT CH1,12;OUTP CH1,ON`, `VOLT CH1,11` burns the 3.6 V part.
+   `VOLT CH1,24` only trips, and leaves `LOAD:BURN?` at 0 and the peak at 0 V, because trips come
+   first. A real output would pass 3.6 V on its way to 12 V, as a ramp of 1 ms does here, which burns
+   it. So protection that's set far too high seems to have saved the board.
+9. **A script that's sent without reading the replies can lose its end.** Send `OUTP CH1,ON`, 1,000
+   lines of `MEAS? CH1` and `OUTP CH1,OFF`, which is 10 KB, and close. The output stayed on every
+   time, with no error queued. With 500 lines it went off every time.
+10. **A refusal skips a switch-off later in its line.** `VOLT CH2,31;OUTP CH1,OFF;OUTP? CH1` queues
+    -222, leaves CH1 live, and sends no reply, so the script waits for one.
+11. **A second client can take a script's errors.** If a monitor asks `SYST:ERR?` after a trip, the
+    script's own check gives `0,"No error"`.
+12. **An output that's on at 0 V drains a battery with no warning.** `LOAD:BATT CH1,3,4.2,2,0.1,50;`
+    `OUTP CH1,ON;SIM:ADV 7200` leaves the cell at 0 V, with no error. `LOAD?` shows -1 percent, which
+    `LOAD:BATT` doesn't accept. Ratings are only upper limits, so none can say that it ran too low.
+13. **With a limit of 0 A, a lone diode's voltage jumps.** After `LOAD:DIOD CH1,12,1;CURR CH1,0;`
+    `OUTP CH1,ON`, a setting of 10.9 V measures `10.9000,0.0000,CV`, and 11.1 V measures
+    `0.0000,0.0000,CC`. So a ramp down from 12 V records a peak of 11 V, and a steady 12 V gives none.
+14. **Microamps are simulated, but can't be read.** After `CURR CH1,0.00002`, `CURR? CH1` gives
+    `0.0000`, and so does any measured current under 50 microamps, such as a sleeping board's.

@@ -446,15 +446,11 @@ test "peaks outlast a reset, and are cleared to the present readings, one channe
     == "2.0000,0.2000,0.4000;6.0000,0.3000,1.8000"
 }
 
-test "a peak leaves out what a trip cut off, and includes the microsecond before" {
+test "a peak goes as far as the protection level, and leaves out what the trip cut off" {
   var bench = bench_after("LOAD:RES CH1,100;VOLT:PROT CH1,5.5;VOLT CH1,5;OUTP CH1,ON")
-  (change, peaks) = each(
-    ("VOLT CH1,12", "5.0000,0.0500,0.2500"),
-    ("VOLT:RAMP CH1,15,1e-4", "5.5000,0.0550,0.3025"),
-    ("VOLT:RAMP CH1,15,0.01", "5.5000,0.0550,0.3025"),
-    ("VOLT:RAMP CH1,14,100", "5.5000,0.0550,0.3025"),
-  )
-  expect bench.ask("{change};SIM:ADV 1e6;OUTP? CH1;LOAD:PEAK? CH1,1") == "0;{peaks}"
+  change =
+    each("VOLT CH1,12", "VOLT:RAMP CH1,15,1e-4", "VOLT:RAMP CH1,15,0.01", "VOLT:RAMP CH1,14,100")
+  expect bench.ask("{change};SIM:ADV 1e6;OUTP? CH1;LOAD:PEAK? CH1,1") == "0;5.5000,0.0550,0.3025"
 }
 
 test "a peak in watts is found where the volts and amps are both straight lines" {
@@ -508,9 +504,10 @@ test "a count belongs to its load, and nothing else restarts it" {
 }
 
 test "protection saves the board" {
-  var bench = bench_after("LOAD:RES CH1,100;LOAD:RAT CH1,1,6,NONE,NONE;VOLT:PROT CH1,5.5")
+  rating = each(6.0, 5.5)
+  var bench = bench_after("LOAD:RES CH1,100;LOAD:RAT CH1,1,{rating},NONE,NONE;VOLT:PROT CH1,5.5")
   expect bench.ask("VOLT CH1,5;OUTP CH1,ON;VOLT CH1,12;LOAD:STAT? CH1,1;LOAD:PEAK? CH1,1")
-    == "OK;5.0000,0.0500,0.2500"
+    == "OK;5.5000,0.0550,0.3025"
   expect bench.events() == ["301 CH1 at 0.000000 s"]
 }
 
@@ -716,11 +713,13 @@ test "the wrong setup for the board burns it" {
   expect bench.events() == ["401 CH1 load 1 VOLTS at 0.000000 s"]
 }
 
-test "a recalled protection level trips the recalled partners, and saves the board" {
+test "a recalled protection level trips the recalled partners, and stops the board there" {
   var bench = bench_after("JOIN SER,CH1,CH2;VOLT CH1,12;CURR:PROT CH2,0.1;OUTP CH1,ON;*SAV 4;*RST")
-  _ = bench.ask("LOAD:RES CH1,100;LOAD:RAT CH1,1,3.6,NONE,NONE")
-  expect bench.ask("*RCL 4;OUTP? CH1;LOAD:PEAK? CH1,1") == "0;0.0000,0.0000,0.0000"
-  expect bench.events() == ["302 CH2 at 0.000000 s"]
+  (rating, burns) = each((10.0, 0), (3.6, 1))
+  _ = bench.ask("LOAD:RES CH1,100;LOAD:RAT CH1,1,{rating},NONE,NONE")
+  expect bench.ask("*RCL 4;OUTP? CH1;LOAD:PEAK? CH1,1") == "0;10.0000,0.1000,1.0000"
+  expect bench.events().join(";")
+    == "302 CH2 at 0.000000 s" + ";401 CH1 load 1 VOLTS at 0.000000 s".repeat(burns)
   expect bench.ask("LOAD:CLE CH1;OUTP:PROT:CLE CH1;*RCL 4;MEAS? CH1") == "12.0000,0.0000,CV"
 }
 
@@ -764,4 +763,40 @@ test "a recall never lets go of a load that only the output is holding down" {
   expect bench.ask("LOAD:RAT CH1,2,6,NONE,NONE;*SAV 1;VOLT CH1,4;*RCL 1;LOAD:PEAK? CH1,2")
     == "5.0000,0.0050,0.0250"
   expect bench.events().is_empty()
+}
+
+test "protection that's set too high doesn't save a part, unless the part can wait" {
+  (seconds, burns) = each((0.0, 1), (0.001, 0))
+  var bench = bench_after("LOAD:RES CH1,100;LOAD:RAT CH1,1,3.6,NONE,NONE,{seconds}")
+  expect bench.ask("VOLT:PROT CH1,12;OUTP CH1,ON;VOLT CH1,24;MEAS? CH1;LOAD:BURN?;LOAD:PEAK? CH1,1")
+    == "0.0000,0.0000,OFF;{burns};12.0000,0.1200,1.4400"
+  _ = bench.ask("SIM:ADV 1")
+  expect bench.events().join(";")
+    == "301 CH1 at 0.000000 s" + ";401 CH1 load 1 VOLTS at 0.000000 s".repeat(burns)
+}
+
+test "current protection lets an LED go as far as its level" {
+  var bench = bench_after("LOAD:DIOD CH3,2,10;LOAD:RAT CH3,1,NONE,0.03,NONE;CURR:PROT CH3,0.5")
+  expect bench.ask("VOLT CH3,12;OUTP CH3,ON;LOAD:PEAK? CH3,1") == "7.0000,0.5000,3.5000"
+  expect bench.events() == ["302 CH3 at 0.000000 s", "401 CH3 load 1 AMPS at 0.000000 s"]
+}
+
+test "a stack rises until one of its channels is at its level" {
+  var bench = bench_after("LOAD:RES CH1,100;LOAD:RAT CH1,1,15,NONE,NONE;JOIN SER,CH1,CH2")
+  expect bench.ask("VOLT CH1,20;VOLT CH2,10;VOLT:PROT CH1,12;OUTP CH1,ON;LOAD:PEAK? CH1,1")
+    == "18.0000,0.1800,3.2400"
+  expect bench.events() == ["301 CH1 at 0.000000 s", "401 CH1 load 1 VOLTS at 0.000000 s"]
+}
+
+test "a trip adds nothing to a load that holds itself past the level" {
+  var bench = bench_after("LOAD:CAP CH1,1,0.01,12;LOAD:RAT CH1,1,NONE,1,NONE;VOLT CH1,12")
+  expect bench.ask("OUTP CH1,ON;VOLT:PROT CH1,5;LOAD:STAT? CH1,1;LOAD:PEAK? CH1,1")
+    == "OK;12.0000,0.0000,0.0000"
+  expect bench.events() == ["301 CH1 at 0.000000 s"]
+}
+
+test "a battery is pulled down as far as the current protection lets it" {
+  var bench = bench_after("LOAD:BATT CH2,12,12,1,1,50;CURR CH2,3;CURR:PROT CH2,1")
+  expect bench.ask("OUTP CH2,ON;LOAD:PEAK? CH2,1") == "12.0000,1.0000,11.0000"
+  expect bench.events() == ["302 CH2 at 0.000000 s"]
 }

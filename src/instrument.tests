@@ -1,3 +1,5 @@
+import ./stress { Stress }
+
 fn new_bench() -> Instrument { Instrument(Clock.monotonic()) }
 
 // Returns the reply to a line, or "" if it has none. No real time passes.
@@ -799,4 +801,52 @@ test "a battery is pulled down as far as the current protection lets it" {
   var bench = bench_after("LOAD:BATT CH2,12,12,1,1,50;CURR CH2,3;CURR:PROT CH2,1")
   expect bench.ask("OUTP CH2,ON;LOAD:PEAK? CH2,1") == "12.0000,1.0000,11.0000"
   expect bench.events() == ["302 CH2 at 0.000000 s"]
+}
+
+type Volts = Int where 0 <= it <= 30
+type Tenths = Int where 0 <= it <= 30  // of an amp
+type Part = resistor | diode(Volts) | capacitor(Volts) | battery(Volts)
+type Parts = List<Part> where 1 <= it.size <= 3
+
+fn Part.command(self) -> Text {
+  match self {
+    :resistor => "LOAD:RES CH1,20"
+    :diode(knee) => "LOAD:DIOD CH1,{knee + 1},5"
+    :capacitor(volts) => "LOAD:CAP CH1,1,10,{volts}"
+    :battery(volts) => "LOAD:BATT CH1,{volts},{volts},1,4,50"
+  }
+}
+
+// What switching on at one setting did: whether it tripped, and each load's highest readings.
+data Outcome { set_volts: F64, has_tripped: Bool, peaks: List<Stress> }
+
+test "a mistake that trips is never kinder to a load than a smaller one that doesn't" (
+  parts: Parts,
+  max_volts: Volts,
+  max_amps: Tenths,
+) {
+  (wiring, stacked) = each(("SEP", 1.0), ("JOIN PAR,CH1,CH2", 1.0), ("JOIN SER,CH1,CH2", 2.0))
+  var ready = bench_after("{wiring};CURR CH1,3;{parts.map(part => part.command()).join(";")}")
+  _ = ready.ask("LOAD:PEAK:CLE CH1;VOLT:PROT CH1,{max_volts};CURR:PROT CH1,{max_amps}e-1")
+  (resting, highest) = (ready.supply.measure_output(0).volts, F64(max_volts) * stacked)
+  outcomes = List.filled_by(31, volts => {
+    var bench = copy ready
+    has_tripped = bench.ask("VOLT CH1,{volts};VOLT CH2,{volts};OUTP CH1,ON;OUTP? CH1") == "0"
+    peaks = bench.supply.channels[0].loads.map(wired => wired.peaks)
+    Outcome { set_volts: F64(volts) * stacked, has_tripped, peaks }
+  })
+
+  for worse in outcomes.filter(outcome => outcome.has_tripped) {
+    // Protection does save a load from what lies beyond its level.
+    expect worse.peaks.all(peak => peak.volts <= max(resting, highest) + 1e-9)
+    if resting > highest { continue }
+
+    (low, high) = (min(resting, worse.set_volts), max(resting, worse.set_volts))
+    for smaller in outcomes.filter(each => not each.has_tripped and low <= each.set_volts <= high) {
+      for at, peak in smaller.peaks {
+        expect worse.peaks[at].volts >= peak.volts - 1e-6
+        expect worse.peaks[at].amps >= peak.amps - 1e-6
+      }
+    }
+  }
 }

@@ -149,7 +149,7 @@ fn Model.partners(self, id: Int) -> List<Int> {
 }
 
 // A whole output: what it's set to, the current that its loads want there, and where it settles.
-data Whole { set_volts: F64, limit: F64, wanted: F64, volts: F64, amps: F64 }
+data Whole { set_volts: F64, limit: F64, wanted: F64, volts: F64, amps: F64, siemens: F64 }
 
 fn Model.whole(self, id: Int) -> Whole {
   var set_volts = 0.0, limit = 0.0, siemens = 0.0, short_circuit_amps = 0.0
@@ -167,7 +167,7 @@ fn Model.whole(self, id: Int) -> Whole {
   wanted = set_volts * siemens - short_circuit_amps
   amps = wanted.clamp(-limit, limit)
   volts = if amps == wanted { set_volts } else { (amps + short_circuit_amps) / siemens }
-  Whole { set_volts, limit, wanted, volts, amps }
+  Whole { set_volts, limit, wanted, volts, amps, siemens }
 }
 
 // Returns the channel's own volts and amps.
@@ -350,18 +350,61 @@ fn Model.excess(self, id: Int) -> Text? {
   if amps.abs() > @channels[id].max_amps + 1e-6 { "OCP" } else { none }
 }
 
-fn Model.protect(edit self) {
+// Returns the whole output's voltage at which this channel would pass its voltage level.
+fn Model.highest_volts(self, id: Int) -> F64 {
+  own = @channels[id]
+  if not @is_series { return own.max_volts }
+  if own.max_volts < own.volts.level {
+    return own.max_volts / own.volts.level * @whole(id).set_volts
+  }
+
+  @partners(id).sum(other => max(@channels[other].volts.level, own.max_volts))
+}
+
+// Returns how far the protection lets the loads of a tripping output go from their own voltage.
+fn Model.volts_at_trip(self, id: Int) -> F64? {
+  whole = @whole(id)
+  if whole.siemens == 0.0 { return none }  // It has no load that's left to judge.
+  start = whole.volts - whole.amps / whole.siemens
+  var volts = whole.volts
+  for other in @partners(id) {
+    channel = @channels[other]
+    if start > @highest_volts(other) + 1e-6 { return none }
+    volts = min(volts, @highest_volts(other))
+
+    amps = @reading(other).1.abs()
+    if amps > channel.max_amps {
+      reach = (whole.volts - start).abs() * channel.max_amps / amps
+      volts = volts.clamp(start - reach, start + reach)
+    }
+  }
+
+  volts
+}
+
+// Trips every channel that's over a level, and returns the voltage that each one's loads got to.
+fn Model.protect(edit self) -> List<F64?> {
+  reached = [0, 1, 2].map(id => if @partners(id).any(other => @excess(other) is not none) {
+    @volts_at_trip(id)
+  } else {
+    none
+  })
+
   for id, excess in [0, 1, 2].map(each => @excess(each)) {
     @channels[id].trip = excess else continue
     @report(:trip(if @channels[id].trip == "OVP" { 301 } else { 302 }, id, @time))
     for other in @partners(id) { @channels[other].is_on = false }
   }
+
+  reached
 }
 
-// Judges every load on the bench at once, and returns whether any has burned.
-fn Model.judge(edit self) -> Bool {
-  var burns = List<ModelError>()
-  for id, volts in [0, 1, 2].map(each => @whole(each).volts) {
+// Judges the loads of each channel that's given a voltage, and returns the channel, the place and
+// the gauge of those that have burned.
+fn Model.judge(edit self, voltages: [F64?]) -> List<(Int, Int, Int)> {
+  var burns = List<(Int, Int, Int)>()
+  for id, given in voltages {
+    volts = given else continue
     for at, edit load in @channels[id].loads {
       if load.burn is not none { continue }
       for gauge, reading in load.readings(volts) {
@@ -371,18 +414,29 @@ fn Model.judge(edit self) -> Bool {
       load.over_since = if load.cause(volts) is none { none } else { load.over_since else @time }
       if load.is_due(@time) and load.cause(volts) is some(gauge) {
         load.burn = (gauge, @time)
-        burns.push(:burn(id, at + 1, gauge, @time))
+        burns.push((id, at + 1, gauge))
       }
     }
   }
 
-  for burn in burns { @report(burn) }
-  not burns.is_empty()
+  burns
 }
 
+// Plays out an instant in rounds, each of which burns an output's loads once at most.
 fn Model.settle(edit self) {
-  @protect()
-  while @judge() { @protect() }
+  loop {
+    reached = @protect()
+    at_levels = @judge(reached)
+    left = [0, 1, 2].map(id => if at_levels.any(burn => @partners(id).has(burn.0)) {
+      none
+    } else {
+      some(@whole(id).volts)
+    })
+
+    burns = at_levels + @judge(left)
+    if burns.is_empty() { return }
+    for (id, place, gauge) in burns.sorted() { @report(:burn(id, place, gauge, @time)) }
+  }
 }
 
 // Returns whether the channel would trip, change its mode, or burn or count a load differently.
@@ -666,6 +720,31 @@ test "rated loads burn when the model's do, and in its order" (
   }
 
   rig.pass(8, false)
+  rig.drain_errors()
+}
+
+data Mistake { volts: Volts, limit: HalfAmps, max_volts: Volts, max_amps: HalfAmps }
+
+test "outputs that trip at one instant do the same harm as the model's, and in its order" (
+  wiring: Wiring?,
+  held: [Volts; 3],
+  ratings: [ModelRating; 6],
+  mistakes: [Mistake; 3],
+) {
+  set_time_limit(120s)
+  var rig = Rig()
+  rig.run([:clear_loads(0), :clear_loads(1), :clear_loads(2)])
+  if wiring is some(group) { rig.run([:join(group.is_series, group.left_out)]) }
+  for id, each in mistakes {
+    rig.run([:set_volts(id, each.volts), :set_limit(id, each.limit)])
+    rig.run([:protect_volts(id, each.max_volts), :protect_amps(id, each.max_amps)])
+  }
+
+  rig.run([:switch_on(0), :switch_on(1), :switch_on(2), :save(0), :reset])
+  rig.run([:add_capacitor(0, held[0]), :add_battery(1, held[1]), :add_capacitor(2, held[2])])
+  rig.run([:add_resistor(0), :add_resistor(1), :add_resistor(2)])
+  for at, rating in ratings { rig.run([:rate(at / 2, at % 2 + 1, rating)]) }
+  rig.run([:recall(0)])
   rig.drain_errors()
 }
 

@@ -7,6 +7,10 @@
 - Should a recall switch on a channel that's tripped, or whose partner in the setup is? That would
   break rule 4, so the whole recall is refused with 202. It could instead recall the rest and leave
   that output off, but the script would then carry on in a setup that it didn't ask for.
+- Does a level stop the loads of a tripping output if they start on it, but don't pass it? The ticket
+  says to stop where a channel first reads a level, but then a level of 0 A would save a 5 V diode
+  from 12 V, though 10.9 V burns it. That would break rule 13, so they go on until a level would be
+  passed. Likewise, a level of 12 V doesn't stop a 12 V battery from being pulled down.
 
 ## Rules that must always hold
 1. An output holds its set voltage unless that would exceed its current limit.
@@ -23,6 +27,7 @@
 10. Once a burn has played out, every output still keeps its current limit and its protection.
 11. Nothing trips, burns or records a peak because of a setup that's only partly recalled.
 12. A saved setup changes only when its slot is saved again.
+13. Protection saves a load only from what lies beyond its level.
 
 ## Other rules
 - An output takes current in too, up to the same limit, from a load that's above its set voltage.
@@ -71,10 +76,14 @@
   over may change. The cause is the first of volts, amps and watts that's over as it burns.
 - A new rating restarts the count, even if it's the same one. So does any break, even one that takes
   no time, between two commands or two rounds of burns.
-- At any instant, trips come first. Loads are judged, and peaks taken, on what's left, whether the
-  output is on or off. Then all loads that are due burn together, and that repeats until nothing
-  more happens. Burns and trips are queued by time, then in that order across all the outputs, then
-  by channel and place.
+- When an output trips, its loads move from the voltage that they'd have with it off toward the one
+  that trips it, with nothing charging, until one of its channels is at a protection level. They're
+  judged there, and their peaks taken, and then the output is off. That takes no time, so a rating's
+  seconds can still save a load. If they start past a level, nothing is added.
+- At any instant, trips come first. Loads are judged, and peaks taken, at the level if their output
+  has just tripped, and then on what's left, whether it's on or off. An output's loads that are due
+  burn together, which ends its round, and rounds repeat until nothing more happens. Trips and burns
+  are queued by time, then by round across all the outputs, trips first, then by channel and place.
 - A burned load keeps its place, and the charge and peaks that it had as it burned. A burn itself
   switches nothing off. Switching off, even by `*RST`, can burn a load that the output was holding
   below a battery's voltage.

@@ -34,7 +34,8 @@ Give a load a rating, and it burns if the script would have burned it. Here a ra
     > SYST:ERR?
     401,"Load burned;CH3 load 1 WATTS at 5.000010 s"
 
-Trips come before burns, so protection can save a board. But time is counted in microseconds, and a
+Protection saves a board only from what lies beyond its level. When an output trips, its loads have
+gone as far as that level, so protection at 12 V doesn't save a 3.6 V part. Time is counted in microseconds, and a
 trip that's a microsecond late may burn a very small capacitor: 100 nF charging at 1 A reaches 10 V
 before a level of 5.5 V trips.
 

@@ -148,11 +148,14 @@ fn Supply.advance_output(edit self, id: ChannelId, span: Span) -> List<Event> {
     events.append(trips)
 
     spec unjudged = self
-    burns = @judge_loads(id, delay, round)
+    reached = if trips.is_empty() { none } else { @volts_at_trip(id) }
+    burns = @judge_loads(id, reached, delay, round)
     proof runs_on(old self, unjudged, self, id, delay, 0s, events, burns)
     if not burns.is_empty() {
       events.append(burns)
       round += 1
+    } else if reached is not none {
+      continue  // The loads have yet to be judged with the output off.
     } else if delay < span {
       spec judged = self
       elapsed = @run_output(id, span - delay)
@@ -165,10 +168,19 @@ fn Supply.advance_output(edit self, id: ChannelId, span: Span) -> List<Event> {
   }
 }
 
-// Judges all of the output's loads at one voltage, so that those that are due burn together.
-fn Supply.judge_loads(edit self, id: ChannelId, delay: Duration, round: Int) -> List<Event> {
+// Judges all of the output's loads at one voltage, so that those that are due burn together. That's
+// the one that they reached as the output tripped, if it's given, and otherwise the present one.
+fn Supply.judge_loads(
+  edit self,
+  id: ChannelId,
+  reached: F64?,
+  delay: Duration,
+  round: Int,
+) -> List<Event> {
   // Trips come first.
   proved require @has_no_fault(id) or not @board.is_on[id]
+  proved require reached is none
+    or (not @board.is_on[id] and identical(reached, @volts_at_trip(id)))
 
   claim identical(@board, (old self).board) and @time == (old self).time
   claim only_output_ran(old self, self, id, 0s) and lists_new_burns(result, old self, self)
@@ -176,25 +188,25 @@ fn Supply.judge_loads(edit self, id: ChannelId, delay: Duration, round: Int) -> 
     event.kind is :burn(_, _) and event.delay == delay and are_partners(@board.group, id, event.id)
   }
 
-  // A load burns if it's over its rating at its output's voltage and its time is up, and for no
+  // A load burns if it's over its rating at that voltage and its time is up, and for no
   // other reason.
   claim every other in 0..channel_count {
     if are_partners(@board.group, id, other) {
       @channels[other].is_judgment_of(
         (old self).channels[other],
-        (old self).measure_output(id).volts,
+        reached else (old self).measure_output(id).volts,
         @time + delay,
       )
     }
   }
 
-  claim if result.is_empty() {
+  claim if result.is_empty() and reached is none {
     every other in 0..channel_count {
       if are_partners(@board.group, id, other) { @is_settled(other) }
     }
   }
 
-  volts = @measure_output(id).volts
+  volts = reached else @measure_output(id).volts
   var burns = List<Event>()
   for other in 0..channel_count {
     invariant lists_new_burns(burns, old self, self)
@@ -228,7 +240,9 @@ fn Supply.judge_loads(edit self, id: ChannelId, delay: Duration, round: Int) -> 
   }
 
   prove every other in 0..channel_count {
-    if burns.is_empty() and are_partners(@board.group, id, other) { @is_settled(other) }
+    if burns.is_empty() and reached is none and are_partners(@board.group, id, other) {
+      @is_settled(other)
+    }
   } by {
     settles(old self, self, id, other, @time + delay)
   }

@@ -125,11 +125,11 @@ pub spec fn Channel.has_only_changed_setting(self, was: Channel, quantity: Quant
 }
 
 // Rounding mustn't trip an output that sits exactly at its protection level.
-const trip_margin = 1e-6
+pub const trip_margin = 1e-6
 
 // Returns the protection that these readings trip, if any.
-pub fn Channel.fault(self, volts: F64, amps: F64) -> Quantity? {
-  if volts > @voltage.protection + trip_margin { return :voltage }
-  if amps.abs() > @current.protection + trip_margin { return :current }
+pub fn Channel.fault(self, volts: F64, amps: F64, margin: F64 = trip_margin) -> Quantity? {
+  if volts > @voltage.protection + margin { return :voltage }
+  if amps.abs() > @current.protection + margin { return :current }
   none
 }

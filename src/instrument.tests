@@ -803,6 +803,25 @@ test "a battery is pulled down as far as the current protection lets it" {
   expect bench.events() == ["302 CH2 at 0.000000 s"]
 }
 
+test "a level that the loads start on, and never pass, doesn't stop them short" {
+  (setup, peaks) = each(
+    ("LOAD:BATT CH1,12,12,1,1,50;VOLT:PROT CH1,12;CURR:PROT CH1,0.5", "12.0000,0.5000,5.7500"),
+    ("LOAD:DIOD CH1,12,1;CURR:PROT CH1,0;VOLT CH1,12", "11.0000,0.0000,0.0000"),
+  )
+  var bench = bench_after(setup)
+  expect bench.ask("OUTP CH1,ON;OUTP:PROT:TRIP? CH1;LOAD:PEAK? CH1,1") == "OCP;{peaks}"
+}
+
+test "loads burn at the level first, and then with the output off" {
+  var bench = bench_after("VOLT CH1,5;OUTP CH1,ON;LOAD:RES CH1,1e3;LOAD:BATT CH1,12,12,1,10,50")
+  _ = bench.ask("LOAD:RES CH1,10;LOAD:RAT CH1,1,7,NONE,NONE;LOAD:RAT CH1,2,NONE,0.75,NONE")
+  _ = bench.ask("LOAD:RAT CH1,3,5.5,NONE,NONE;VOLT:PROT CH1,6.5;VOLT CH1,12")
+  expect bench.ask("LOAD:PEAK? CH1,3") == "6.5000,0.6500,4.2250"
+  expect bench.events() == ["301 CH1", "401 CH1 load 3 VOLTS", "401 CH1 load 1 VOLTS"].map(
+    event => "{event} at 0.000000 s"
+  )
+}
+
 type Volts = Int where 0 <= it <= 30
 type Tenths = Int where 0 <= it <= 30  // of an amp
 type Part = resistor | diode(Volts) | capacitor(Volts) | battery(Volts)

@@ -1,7 +1,7 @@
 // An output is a lone channel, or joined channels that work as one against all of their loads.
-import ./channel { Channel, Quantity, channel_count }
+import ./channel { Channel, Quantity, channel_count, trip_margin }
 import ./component { Component }
-import ./load { Load }
+import ./load { Load, total_amps }
 import ./regulator { Drive, Point, operating_point }
 import ./setting { Level, Span }
 import ./stress { Stress }
@@ -188,11 +188,40 @@ pub proof fn same_reading(a: Output, b: Output, own_a: Channel, own_b: Channel, 
 }
 
 // Returns whether any channel would trip at this point. Only a live output can trip.
-pub fn Output.has_fault(self, whole: Point) -> Bool {
+pub fn Output.has_fault(self, whole: Point, margin: F64 = trip_margin) -> Bool {
   @is_on and @channels.any(channel => {
     own = @reading(channel, whole)
-    channel.fault(own.volts, own.amps) is not none
+    channel.fault(own.volts, own.amps, margin) is not none
   })
+}
+
+// Returns how far the protection lets the loads go, from the voltage that they'd have with the
+// output off toward the one that trips it. It's none if they start past a level.
+pub fn Output.volts_at_trip(self) -> F64? {
+  spec start = Output { ..self, is_on: false }.point().volts
+  claim (result is none) == @has_fault(@point_at(start))
+
+  // Protection saves a load from all that lies beyond its level.
+  claim if result is some(volts) {
+    identical(volts, start) or not @has_fault(@point_at(volts), 0.0)
+  }
+
+  var near = Output { ..self, is_on: false }.point().volts, far = @point().volts
+  if @has_fault(@point_at(near)) { return none }
+
+  // No reading that rises on the way falls again. Halving down to neighboring floats lands on the
+  // level itself, so a peak is rounded just as it would be with the output set there.
+  loop {
+    invariant identical(near, start) or not @has_fault(@point_at(near), 0.0)
+
+    middle = (near + far) / 2.0
+    if middle == near or middle == far { return near }
+    if @has_fault(@point_at(middle), 0.0) { far = middle } else { near = middle }
+  }
+}
+
+fn Output.point_at(self, volts: F64) -> Point {
+  Point { mode: :constant_voltage, volts, amps: total_amps(@loads(), volts) }
 }
 
 pub spec fn Output.follows(self, was: Output, span: Duration) -> Bool {

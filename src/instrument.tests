@@ -869,3 +869,21 @@ test "a mistake that trips is never kinder to a load than a smaller one that doe
     }
   }
 }
+
+test "one advance of any length finds an overvoltage that only microamps feed" {
+  // The rail rises until the limit can take in 8.7 microamps. It's over 3.6 V for 132 ms.
+  var ready = bench_after("LOAD:CAP CH1,100e-9,0.1,3.3;LOAD:BATT CH1,12,12,1,1e6,50;VOLT CH1,3.3")
+  _ = ready.ask("CURR CH1,0;OUTP CH1,ON;CURR:RAMP CH1,0.01,100")
+  advance = "SIM:ADV {each(0.5, 1.0, 2.0, 10.0, 100.0, 1e6)}"
+
+  var protected = copy ready, rated = copy ready
+  expect protected.ask("VOLT:PROT CH1,3.6;{advance};OUTP:PROT:TRIP? CH1") == "OVP"
+  [trip] = protected.events() else panic("there should be one error")
+  expect trip.strip_prefix("301 CH1 at ")?.trim_suffix(" s").to_float() is some(time)
+    and time.is_near(0.0036, 1e-4)
+
+  expect rated.ask("LOAD:RAT CH1,1,3.6,NONE,NONE;{advance};LOAD:BURN?;SYST:ERR:COUN?") == "1;1"
+  expect rated.has_burned("VOLTS", 0.0036)
+
+  expect ready.ask("{advance};LOAD:PEAK? CH1,1") == "5.7406,0.0000,0.0000"
+}

@@ -887,3 +887,60 @@ test "one advance of any length finds an overvoltage that only microamps feed" {
 
   expect ready.ask("{advance};LOAD:PEAK? CH1,1") == "5.7406,0.0000,0.0000"
 }
+
+// A 3.3 V rail with a small capacitor, and one weak load that pulls it up or down.
+type Leak = battery | capacitor | resistor | diode
+type OhmsDecade = Int where 6 <= it <= 9
+type Millis = Int where 1 <= it <= 100
+data Rail { leak: Leak, decade: OhmsDecade, time_constant: Millis, rise_time: Millis }
+
+// Its limit ramps up from 0, and takes the rise time to pass what 10 V would drive through the
+// leak.
+fn Rail.bench(self) -> Instrument {
+  ohms = 10.0.powi(@decade)
+  leak = match @leak {
+    :battery => "BATT CH1,12,12,1,{ohms},50"
+    :capacitor => "CAP CH1,1,{ohms},12"
+    :resistor => "RES CH1,{ohms}"
+    :diode => "DIOD CH1,3.3,{ohms}"
+  }
+
+  (farads, amps) = (F64(@time_constant) / 1e3 / ohms, 1e6 / ohms / F64(@rise_time))
+  bench_after(
+    "LOAD:CAP CH1,{max(farads, 1e-12)},0.1,3.3;LOAD:{leak};CURR CH1,0;CURR:RAMP CH1,{amps},100"
+  )
+}
+
+// Takes every trip and burn, and returns what each was and when.
+fn Instrument.timed_events(edit self) -> List<(Text, F64)> {
+  @events().map(event => {
+    (what, time) = event.cut_text(" at ")
+    (copy what, time?.trim_suffix(" s").to_float() else panic("{event} has no time"))
+  })
+}
+
+test "one advance trips, burns and peaks as many do, however small the currents" (rail: Rail) {
+  set_time_limit(120s)
+  setting = each("VOLT CH1,3.3", "VOLT CH1,30", "VOLT CH1,3.3;VOLT:RAMP CH1,30,10")
+  watch = each(
+    "VOLT:PROT CH1,3.6",
+    "LOAD:RAT CH1,1,3.6,NONE,NONE",
+    "LOAD:RAT CH1,1,3.29,NONE,NONE,5",
+    "LOAD:PEAK:CLE CH1",
+  )
+  var whole = rail.bench()
+  _ = whole.ask("{setting};OUTP CH1,ON;{watch}")
+
+  // Each of these is about as long as all before it, so one is on the scale of any transient.
+  var split = copy whole
+  for doublings in 0..25 { _ = split.ask("SIM:ADV {2.pow(doublings)}e-6") }
+  _ = whole.ask("SIM:ADV {split.ask("SIM:TIME?")}")
+
+  (found, wanted) = (whole.timed_events(), split.timed_events())
+  expect found.map(event => event.0) == wanted.map(event => event.0)
+  for at, (_, time) in found { expect time.is_near(wanted[at].1, 1e-4) }
+  if wanted.is_empty() {
+    expect whole.supply.find_load(0, 0).peaks.volts
+      .is_near(split.supply.find_load(0, 0).peaks.volts, 1e-3)
+  }
+}

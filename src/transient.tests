@@ -73,9 +73,11 @@ type Decade = Int where -3 <= it <= 0
 type SpanDecade = Int where 1 <= it <= 6
 data Scales { ohms: Decade, amps: Decade, time_constant: Decade, span: SpanDecade }
 
-test "a peak trips just if it's over the level, at any scale" (scales: Scales, ratio: Small) {
-  (ohms, amps) = (10.0.powi(scales.ohms), 10.0.powi(scales.amps))
-  (farads, slower) = (10.0.powi(scales.time_constant) / ohms, F64(ratio + 1))
+// Returns whether a current that has this peak trips this level. It's the difference of two decays,
+// so it starts and ends at 0.
+fn trips_on_peak(scales: Scales, slower: F64, peak: F64, level: F64) -> Bool {
+  (ohms, amps) = (10.0.powi(scales.ohms), peak / peak_per_amp(slower))
+  farads = 10.0.powi(scales.time_constant) / ohms
   ramps = Ramps { from_volts: 5, to_volts: 5, from_amps: 3, to_amps: 3, seconds: 1 }
   var output = live_output(ramps, [])
   _ = run_until_event(edit output, 1s)  // The ramps end, or they'd keep the steps short.
@@ -84,15 +86,32 @@ test "a peak trips just if it's over the level, at any scale" (scales: Scales, r
     Component(:capacitor(farads * slower, ohms, 5.0 - amps * ohms)),
   ]
 
-  // The current is the difference of two decays, so it starts and ends at 0.
-  peak = amps * (1.0 - 1.0 / slower) * slower.pow(-1.0 / (slower - 1.0))
+  output.channels[0].current.protection = level
+  span = 10.pow(scales.span) * 1s
+  run_until_event(edit output, span) < span
+}
+
+fn peak_per_amp(slower: F64) -> F64 { (1.0 - 1.0 / slower) * slower.pow(-1.0 / (slower - 1.0)) }
+
+test "a peak trips just if it's over the level, at any scale" (scales: Scales, ratio: Small) {
+  slower = F64(ratio + 1)
+  peak = 10.0.powi(scales.amps) * peak_per_amp(slower)
 
   // A millisecond is only a thousand ticks, so a peak that quick is less exact.
   margin = if scales.time_constant == -3 { 5e-5 } else { 1e-5 }
   level = peak + each(-margin, margin)
-  output.channels[0].current.protection = level
-  span = 10.pow(scales.span) * 1s
-  expect (run_until_event(edit output, span) < span) == (peak > level)
+  expect trips_on_peak(scales, slower, peak, level) == (peak > level)
+}
+
+type Microamps = Int where 3 <= it <= 20
+
+test "a peak of microamps trips just if it's over the level" (
+  scales: Scales,
+  ratio: Small,
+  microamps: Microamps,
+) {
+  (peak, level) = (F64(microamps) * 1e-6, F64(microamps - each(3, 0)) * 1e-6)
+  expect trips_on_peak(scales, F64(ratio + 1), peak, level) == (peak > level)
 }
 
 type Loads = List<Load> where it.size <= 3

@@ -18,7 +18,7 @@
 3. Channels can't be joined or separated while live.
 4. A trip on one channel turns off its partners. Until it's cleared, nothing joined to it is on.
 5. An output that's over a protection level for a microsecond trips, whether or not anyone is
-   measuring it.
+   measuring it, and however the time is split into advances.
 6. Errors are read back once each, oldest first.
 7. A command that's refused changes nothing but the error queue.
 8. A load that's over its rating for its time burns, whether or not anyone is measuring, and however
@@ -62,8 +62,7 @@
   at once, it's an overvoltage. Trips in the same microsecond are queued in the order of their
   channels.
 - A peak shorter than a microsecond may not trip, burn or be recorded, unless it's there at the
-  instant of a command. A trip can be up to a microsecond late, so 100 nF charging at 1 A is left at
-  10 V by a level of 5.5 V, and burns if it's rated for less.
+  instant of a command. Nor may one that passes a level or a rating by just a few millionths.
 - There's one joined group at most, and a new join replaces it. The setting that its channels share
   starts at the lowest of theirs, which stops any ramp of it. They keep it when they're separated.
 - Joined channels divide the other quantity in proportion to their settings. In series, any voltage

@@ -35,9 +35,14 @@ Give a load a rating, and it burns if the script would have burned it. Here a ra
     401,"Load burned;CH3 load 1 WATTS at 5.000010 s"
 
 Protection saves a board only from what lies beyond its level. When an output trips, its loads have
-gone as far as that level, so protection at 12 V doesn't save a 3.6 V part. Time is counted in microseconds, and a
-trip that's a microsecond late may burn a very small capacitor: 100 nF charging at 1 A reaches 10 V
-before a level of 5.5 V trips.
+gone as far as that level, so protection at 12 V doesn't save a 3.6 V part.
+
+Time is counted in microseconds, and the simulation has these limits:
+- A trip can be a microsecond late, and its overshoot reaches every load on the rail. 100 nF
+  charging at 1 A gets to 10 V before a level of 5.5 V trips, and so does whatever is beside it.
+- A break that's shorter than a microsecond may not restart a load's count toward a burn.
+- The time at which a slowly approached level or rating is crossed is approximate, in spite of its
+  six places, and can move a little with how the time is split into advances.
 
 All connections share one supply and its saved setups. There's no sign-in, and nothing outlasts the
 server.
@@ -148,8 +153,8 @@ simulated in spite of that limit, are only tested.
 
 **Only tested,** besides the parts named above:
 - What happens in the middle of an advance: noticing a peak that comes and goes, and finding the
-  moment at which a level or a rating is crossed. Splitting an advance can move that moment a little.
-  One long advance can also miss a peak altogether, with its trip or burn (bug 1 in REVIEWS.md).
+  moment at which a level or a rating is crossed. One long advance is compared with many short
+  ones, at currents down to nanoamps.
 - What each load draws, burned or not, how it charges, how far the voltage moves in CC, and how a
   series stack divides a voltage above its setting.
 - Which error any refused command gives, each error's number and wording, and the error for a line

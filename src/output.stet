@@ -253,11 +253,7 @@ pub fn Output.after(self, step: Span) -> Output {
 fn Output.after_euler_step(self, step: Span) -> Output {
   claim result.follows(self, step)
 
-  var next = copy self
-  for edit channel in next.channels {
-    for quantity in Quantity.all { channel.control(quantity).setting.advance(step) }
-  }
-
+  var next = @with_ramps_advanced(step)
   seconds = step.float_seconds()
   volts = operating_point(next.drive(), next.loads(), seconds).volts
   for edit channel in next.channels {
@@ -265,4 +261,27 @@ fn Output.after_euler_step(self, step: Span) -> Output {
   }
 
   next
+}
+
+fn Output.with_ramps_advanced(self, step: Span) -> Output {
+  claim result.follows(self, step)
+
+  var next = copy self
+  for edit channel in next.channels {
+    for quantity in Quantity.all { channel.control(quantity).setting.advance(step) }
+  }
+
+  next
+}
+
+// Returns how many more amps than the limit it would take to keep to the set voltage for this step.
+pub fn Output.shortfall(self, step: Span) -> F64 {
+  drive = @with_ramps_advanced(step).drive()
+  total_amps(@loads(), drive.volts, step.float_seconds()).abs() - drive.limit
+}
+
+// Returns how many more amps the loads draw at the end of this step, for each volt above these.
+pub fn Output.conductance(self, volts: F64, step: Span) -> F64 {
+  (loads, seconds, nudge) = (@loads(), step.float_seconds(), 1e-5)
+  (total_amps(loads, volts + nudge, seconds) - total_amps(loads, volts, seconds)) / nudge
 }

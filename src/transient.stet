@@ -1,7 +1,7 @@
 // Runs an output through time, in steps that are long where it's steady and short where it isn't.
-import ./channel { Quantity }
+import ./channel { Quantity, trip_margin }
 import ./output { Output }
-import ./regulator { Point }
+import ./regulator { Point, tie_margin }
 import ./setting { Span }
 import ./stress { Gauge, Stress }
 
@@ -52,10 +52,7 @@ fn take_steps(edit output: Output, span: Span, edit peaks: [Stress]) -> Duration
     half = length / 2
     middle = start.after(half)
     end = middle.after(half)
-    error = max(
-      max(bend(start, middle, end), skipped_amps(start, middle, end)),
-      bend_near_limits(start, middle, end, thresholds),
-    )
+    error = step_error(start, middle, end, length, thresholds)
     if error > tolerance {
       step = half
     } else if middle.has_event(thresholds) {
@@ -207,6 +204,24 @@ fn Sample.has_event(self, thresholds: [Threshold]) -> Bool {
   @output.has_fault(@point) or thresholds.any(each => (@height_above(each) > 0.0) != each.was_over)
 }
 
+// Returns how badly a step follows the output, on the scale where `tolerance` is allowed.
+fn step_error(
+  start: Sample,
+  middle: Sample,
+  end: Sample,
+  length: Span,
+  thresholds: [Threshold],
+) -> F64 {
+  skipped = skipped_amps(start, middle, end)
+  max(
+    max(bend(start, middle, end), skipped),
+    max(
+      bend_near_limits(start, middle, end, thresholds, skipped),
+      unseen_drift(start, middle, end, length, skipped),
+    ),
+  )
+}
+
 // Returns the numbers that a step has to follow. Protection goes by each channel's own reading. The
 // loads count too, since their currents may cancel at the terminals.
 fn Sample.traces(self) -> List<F64> {
@@ -245,21 +260,65 @@ fn skipped_amps(start: Sample, middle: Sample, end: Sample) -> F64 {
   worst
 }
 
-// In volts, amps or watts. It's as fine as the margin on a rating.
+// In volts, amps or watts. It's as fine as the margin on a rating or a protection level.
 const tolerance_at_limit = 1e-6
 
-// A rated reading may bend by half of its distance from the limit, so that neither a peak nor a
-// break can hide in a step. That includes a current that turns round, which bends sharply at 0.
-// Returns the worst bend, on the scale where `tolerance` is allowed.
-fn bend_near_limits(start: Sample, middle: Sample, end: Sample, thresholds: [Threshold]) -> F64 {
+// Returns how far each reading that's watched is above the point at which it would burn or trip.
+fn Sample.heights(self, thresholds: [Threshold]) -> List<F64> {
+  var heights = thresholds.map(each => @height_above(each))
+  if not @output.is_on { return heights }
+  for channel in @output.channels {
+    own = @output.reading(channel, @point)
+    heights.push(own.volts - channel.voltage.protection - trip_margin)
+    heights.push(own.amps.abs() - channel.current.protection - trip_margin)
+  }
+
+  heights
+}
+
+// A watched reading may bend by half of its distance from its limit or level, so that neither a
+// peak nor a break can hide in a step. That includes a current that turns round, which bends
+// sharply at 0, and a skipped current that another load's cancels at the samples. Returns the worst
+// bend, on the scale where `tolerance` is allowed.
+fn bend_near_limits(
+  start: Sample,
+  middle: Sample,
+  end: Sample,
+  thresholds: [Threshold],
+  skipped: F64,
+) -> F64 {
+  (firsts, lasts) = (start.heights(thresholds), end.heights(thresholds))
   var worst = 0.0
-  for each in thresholds {
-    (first, between, last) =
-      (start.height_above(each), middle.height_above(each), end.height_above(each))
+  for at, between in middle.heights(thresholds) {
+    (first, last) = (firsts[at], lasts[at])
     distance = min(between.abs(), min(first.abs(), last.abs()))
     allowed = max(distance / 2.0, tolerance_at_limit)
-    worst = max(worst, (between - (first + last) / 2.0).abs() / allowed)
+    worst = max(worst, max((between - (first + last) / 2.0).abs(), 2.0 * skipped) / allowed)
   }
 
   worst * tolerance
+}
+
+// No current is too small to matter in CC, since microamps move a small capacitor by volts. So this
+// returns how many volts the loads could be moved by a current that the step doesn't see.
+fn unseen_drift(start: Sample, middle: Sample, end: Sample, length: Span, skipped: F64) -> F64 {
+  if not start.output.is_on { return 0.0 }
+  (first, between, last) =
+    (start.output.shortfall(tick), middle.output.shortfall(tick), end.output.shortfall(tick))
+  spread = 2.0 * (between - (first + last) / 2.0).abs()
+  stays_in_cc = min(first, last) - spread > 0.0
+
+  // A step goes by the settings at its end, so it's blind to a spell in CC that's over by then.
+  (amps, measured_over) = if stays_in_cc {
+    (skipped, 0s)
+  } else {
+    (max(first, last) + spread, tick)
+  }
+
+  if amps <= 0.0 { return 0.0 }
+
+  // Rounding is let off, or an output that sits exactly at its limit would never take a long step.
+  volts = start.point.volts
+  if amps <= tie_margin * start.output.conductance(volts, measured_over) { return 0.0 }
+  amps / start.output.conductance(volts, length)
 }

@@ -69,7 +69,8 @@ test "a connection that's closed, or silent for two days, leaves the outputs on"
   })
 }
 
-test "a line that's never finished isn't run, and has a minute to arrive" with scenarios {
+test "a line that's never finished isn't run, has a minute to arrive, and is reported"
+    with scenarios {
   with_server(() => {
     _ = send("a", "OUTP CH1,ON")
     close("a")
@@ -78,7 +79,19 @@ test "a line that's never finished isn't run, and has a minute to arrive" with s
     expect not write_bytes("b", "", 1s).is_closed()
     wait(10s)
     expect write_bytes("b", "", 1s).is_closed()
-    expect send("c", "OUTP? CH1;OUTP? CH2;SYST:ERR:COUN?\n") == "0;0;0\n"
+    expect send("c", "OUTP? CH1;OUTP? CH2;SYST:ERR:COUN?\n") == "0;0;2\n"
+    expect send("c", "SYST:ERR?;SYST:ERR?\n") == "{lost};{lost}\n"
+  })
+}
+
+const lost = `-360,"Communication error"`
+
+test "a last switch-off with no newline leaves an error" with scenarios {
+  with_server(() => {
+    _ = send("a", "OUTP CH1,ON\nOUTP CH1,OFF")
+    close("a")
+    wait(1s)
+    expect send("b", "OUTP? CH1;SYST:ERR?;SYST:ERR?\n") == "1;{lost};0,\"No error\"\n"
   })
 }
 

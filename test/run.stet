@@ -18,6 +18,7 @@ fn main() {
   var script = listener.wrap_outgoing(socket.id(), 30s)
   check_real_clock(edit script)
   check_many_clients(edit script, port)
+  check_unread_replies(edit script, port)
   check_largest_circuit(edit script)
   check_most_recalls(edit script)
   check_most_burns(edit script)
@@ -62,6 +63,29 @@ fn check_many_clients(edit script: listener.Connection, port: net.Port) {
   for number in 0..count {
     if not replies.has("-113,\"Undefined header;E{number}\"") { panic("error {number} was lost") }
   }
+}
+
+const lost = `-360,"Communication error"`
+
+// A script that closes without reading its replies is either run to its end, or leaves an error.
+fn check_unread_replies(edit script: listener.Connection, port: net.Port) {
+  lines = "OUTP CH1,ON\n" + "MEAS? CH1\n".repeat(1000) + "OUTP CH1,OFF\n"
+  hasty = net.connect("127.0.0.1", port)
+  hasty.add(lines.bytes)
+  Net.close(hasty)
+  _ = tasks.sleep(1s)
+  reply = ask(edit script, "OUTP? CH1;SYST:ERR:COUN?;SYST:ERR?")
+  if not ["1;1;{lost}", "0;1;{lost}", "0;0;0,\"No error\""].has(reply) {
+    panic("a script that didn't read its replies left {reply}")
+  }
+
+  patient = net.connect("127.0.0.1", port)
+  patient.add(lines.bytes)
+  var reader = listener.wrap_outgoing(patient.id(), 30s)
+  for _ in 0..1000 { _ = reader.read_line(100) }
+  Net.close(patient)
+  _ = tasks.sleep(1s)
+  check_reply(edit script, "OUTP? CH1;SYST:ERR?", `0;0,"No error"`)
 }
 
 // Three channels in series, with every load that fits, and time constants that span many decades.
@@ -112,7 +136,7 @@ fn check_most_burns(edit script: listener.Connection) {
   check_reply(edit script, "OUTP CH1,OFF;SYST:ERR?", `0,"No error"`)
 }
 
-// A line that computes for too long is undone, and takes nothing else with it.
+// A line that computes for too long is undone and reported, and takes nothing else with it.
 fn check_cpu_limit(edit script: listener.Connection, port: net.Port) {
   script.send("LOAD:CLE CH1;LOAD:CLE CH2;LOAD:CLE CH3;LOAD:RES CH1,30\n")
   for number in 1..48 {
@@ -133,4 +157,5 @@ fn check_cpu_limit(edit script: listener.Connection, port: net.Port) {
 
   check_reply(edit script, state, before)
   check_reply(edit script, "SYST:ERR?", `-113,"Undefined header;SECOND"`)
+  check_reply(edit script, "SYST:ERR?;SYST:ERR?", "{lost};0,\"No error\"")
 }

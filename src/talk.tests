@@ -1,5 +1,5 @@
 import sim
-import server/scenarios { wait, write_bytes }
+import server/scenarios { close, wait, write_bytes }
 
 // No line is known to panic or to run out of memory, so the faulty server has one that does each.
 // The hurried one gives a line so little CPU time that a few loads are too much for it.
@@ -94,6 +94,63 @@ test "all of a silence is simulated, however long it is and wherever the work fa
         .starts_with(`2;301,"Overvoltage trip;CH2 at 3480.`)
       expect ask("b", "SIM:TIME?").trim().to_float() is some(time)
         and time.is_near(silence.float_seconds(), 2.0)
+    },
+  )
+}
+
+// Each line but an overlong one moves the time on by a second, so the time counts those that ran.
+type Line = silent | query | too_slow | too_long
+type Lines = List<Line> where it.size <= 4
+type Ending = closes | falls_silent | stops_reading
+
+fn Line.text(self) -> Text {
+  match self {
+    :silent => "SIM:ADV 1\n"
+    :query => "SIM:ADV 1;*OPC?\n"
+    :too_slow => "SIM:ADV 1e6\n"
+    :too_long => "X".repeat(2000) + "\n"
+  }
+}
+
+test "every line is run, or else one error says so, however the connection ends" (
+  lines: Lines,
+  is_unfinished: Bool,
+  ending: Ending,
+) with scenarios {
+  set_time_limit(120s)
+  sim.allow_panics(1)
+  scenarios.run(
+    () => serve(:hurried),
+    () => {
+      add_batteries(0.1)
+      start = ask("setup", "SIM:PAUS ON;SIM:TIME?").trim().to_float() else panic("it's a number")
+      script = lines.map(line => line.text()).join("")
+      _ = write_bytes("a", script + if is_unfinished { "SIM:ADV 1" } else { "" }, 1s)
+
+      stop = lines.find_where(line => line is :too_slow | :too_long)
+      match ending {
+        :closes => close("a")
+        :falls_silent => wait(49h, jumps: 3)
+        :stops_reading => if stop is none {
+          // This ends any unfinished line as an advance of no time, and asks for more than fits.
+          rest = if is_unfinished { "e-9\n" } else { "" }
+          _ = write_bytes("a", rest + "LOAD? CH1\n".repeat(1000), 0s)
+          wait(5m, jumps: 10)
+        }
+      }
+
+      wait(1s)
+      error = if stop is some(at) and lines[at] is :too_long {
+        `1;-363,"Input buffer overrun"`
+      } else if stop is not none or is_unfinished or ending is :stops_reading {
+        `1;-360,"Communication error"`
+      } else {
+        `0;0,"No error"`
+      }
+
+      expect ask("b", "SYST:ERR:COUN?;SYST:ERR?") == "{error}\n"
+      expect ask("b", "SIM:TIME?").trim().to_float() is some(time)
+        and time.is_near(start + F64(stop else lines.size), 1e-3)
     },
   )
 }

@@ -11,6 +11,11 @@
   says to stop where a channel first reads a level, but then a level of 0 A would save a 5 V diode
   from 12 V, though 10.9 V burns it. That would break rule 13, so they go on until a level would be
   passed. Likewise, a level of 12 V doesn't stop a 12 V battery from being pulled down.
+- Should a client that resets its connection queue -360, even if it has read every reply? A reset
+  discards what the client has yet to transmit, and the supply can't tell whether that was anything.
+  So by rule 14 it does. An ordinary close doesn't.
+- Should a web page's request queue -360? It doesn't, since it isn't a script's command, and any page
+  could then fill the queue.
 
 ## Rules that must always hold
 1. An output holds its set voltage unless that would exceed its current limit.
@@ -28,6 +33,8 @@
 11. Nothing trips, burns or records a peak because of a setup that's only partly recalled.
 12. A saved setup changes only when its slot is saved again.
 13. Protection saves a load only from what lies beyond its level.
+14. A command that reaches the supply is run, or the error queue shows that something was refused or
+    lost.
 
 ## Other rules
 - An output takes current in too, up to the same limit, from a load that's above its set voltage.
@@ -38,11 +45,14 @@
   has no center tap.
 - When the connections run out, a new client evicts one that has been silent for 5 s. How many fit
   depends on the limit on open files.
-- A line may have 1,024 bytes. A longer one queues error -363 and closes the connection.
+- A line may have 1,024 bytes. A longer one queues just error -363, and closes the connection.
 - A connection is closed after 48 hours of silence, or a minute in the middle of a line. Closing one
-  leaves the outputs as they are. A line with no newline isn't run, and queues no error.
+  leaves the outputs as they are. A line with no newline isn't run.
+- A connection queues one -360 if it ends with a line unfinished or undone, or if it breaks, as when
+  it's reset or its client reads nothing for a minute. A client that ends every line and reads every
+  reply causes no error, whether it closes or is closed for its silence.
 - Lines that arrive together may be answered together, once the last has run. If a client closes
-  without reading its replies, its later lines may not be run.
+  without reading its replies, its later lines may not be run. It may queue -360 even if they were.
 - Each command after a semicolon is spelled from its start, where SCPI would carry on from the last.
 - The queue holds 256 errors. Then one -350 stands for all those that were lost.
 - A channel takes 16 loads. Ohms are from 0.001 to 1e9, farads from 1e-12 to 1e4, amp hours from

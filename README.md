@@ -47,6 +47,10 @@ Time is counted in microseconds, and the simulation has these limits:
 All connections share one supply and its saved setups. There's no sign-in, and nothing outlasts the
 server.
 
+End every line with a newline. Before you close the connection, send `*OPC?` and wait for its reply,
+after reading any earlier ones. Otherwise the end of your script may not be run. If a connection
+ends with lines that may have been lost, the queue gets `-360,"Communication error"`.
+
 ## Commands
 A line holds commands between semicolons, and they run at one instant. Only queries are answered,
 on one line. A command that's refused gets no reply: it queues an error, and the rest of its line is
@@ -157,8 +161,8 @@ simulated in spite of that limit, are only tested.
   ones, at currents down to nanoamps.
 - What each load draws, burned or not, how it charges, how far the voltage moves in CC, and how a
   series stack divides a voltage above its setting.
-- Which error any refused command gives, each error's number and wording, and the error for a line
-  that's too long.
+- Which error any refused command gives, each error's number and wording, and the errors for a
+  line that's too long or is lost with its connection.
 - Parsing, running a line's commands in turn, writing a number to four places, and the replies to
   queries other than measurements and `SYSTem:ERRor?`, such as `OUTPut?` and `LOAD:BURNed?`.
 

@@ -9,6 +9,7 @@ pub table Code      | number: Int | message: Str {
   out_of_range      | -222        | "Data out of range"
   illegal_value     | -224        | "Illegal parameter value"
   queue_overflow    | -350        | "Queue overflow"
+  lines_lost        | -360        | "Communication error"
   line_too_long     | -363        | "Input buffer overrun"
   too_many_loads    | 101         | "Too many loads"
   no_such_load      | 102         | "No such load"

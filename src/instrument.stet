@@ -68,9 +68,10 @@ fn Instrument.run_text(edit self, text: Str) -> Text? {
   }
 }
 
-pub fn Instrument.report_long_line(edit self, now: MonotonicTime) {
+// Queues an error about a connection, behind any trips and burns that came before it.
+pub fn Instrument.report(edit self, code: Code, now: MonotonicTime) {
   @catch_up(now)
-  @errors.push(Entry { code: :line_too_long })
+  @errors.push(Entry { code })
 }
 
 // Simulates at most this much of the real time that has passed, and returns whether that was all.

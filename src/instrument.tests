@@ -305,7 +305,12 @@ test "trips are queued in the order that they happened, ahead of a later error" 
   var bench = bench_after("VOLT:PROT CH1,8;VOLT:RAMP CH1,9,9;OUTP CH1,ON")
   _ = bench.ask("VOLT:PROT CH3,2;VOLT:RAMP CH3,9,9;OUTP CH3,ON")
   later = bench.last_seen + 1m
-  if each(true, false) { bench.report_long_line(later) } else { _ = bench.run_line("OOPS", later) }
+  if each(true, false) {
+    bench.report(:line_too_long, later)
+  } else {
+    _ = bench.run_line("OOPS", later)
+  }
+
   expect bench.ask("SYST:ERR?").starts_with(`301,"Overvoltage trip;CH3 at 2.0000`)
   expect bench.ask("SYST:ERR?").starts_with(`301,"Overvoltage trip;CH1 at 8.0000`)
   expect bench.ask("SYST:ERR?").starts_with("-")

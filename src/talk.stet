@@ -2,6 +2,7 @@
 import shared_state { SharedState }
 import tasks
 import server/listener
+import ./errors { Code }
 import ./instrument { Instrument }
 
 pub shared port Bench = SharedState<Instrument>
@@ -20,14 +21,35 @@ pub const options: listener.Options = listener.Options {
 }
 
 pub fn handle_connection(edit connection: listener.Connection, cpu_limit: Duration = 10s) {
-  loop {
-    connection.mark_idle()  // A shutdown doesn't wait for a connection that is between requests.
-    line = connection.read_line(max_line_size) catch :too_long {
-      // The client may be speaking some other protocol, so nothing more of its input is run.
-      use_bench(edit connection, cpu_limit, bench => bench.report_long_line(Clock.monotonic()))
-      fail listener.EndReason.too_long
+  run_lines(edit connection, cpu_limit) catch reason {
+    if error_at_end(reason, connection.buffered()) is some(code) {
+      use_bench(edit connection, cpu_limit, bench => bench.report(code, Clock.monotonic()))
     }
 
+    fail reason
+  }
+}
+
+// Returns the error that a connection leaves when it ends with this input not yet run.
+fn error_at_end(reason: listener.EndReason, unread: [u8]) -> Code? {
+  match reason {
+    :too_long => :line_too_long
+
+    // A reset can discard lines that the client has sent, even before they arrive.
+    :aborted | :stopped(_) => :lines_lost
+
+    // A whole line is only left behind by a web page, which the listener turns away.
+    :closed if unread.has('\n') => none
+    :closed | :idle | :full | :draining => if unread.is_empty() { none } else { :lines_lost }
+  }
+}
+
+fn run_lines(edit connection: listener.Connection, cpu_limit: Duration) {
+  loop {
+    connection.mark_idle()  // A shutdown doesn't wait for a connection that is between requests.
+
+    // A line that's too long ends the connection, since the client may speak some other protocol.
+    line = connection.read_line(max_line_size)
     reply = use_bench(
       edit connection,
       cpu_limit,

@@ -2,19 +2,21 @@ import sim
 import server/scenarios { close, wait, write_bytes }
 
 // No line is known to panic or to run out of memory, so the faulty server has one that does each.
-// The hurried one gives a line so little CPU time that a few loads are too much for it.
-type Server = faulty | hurried
+// The hurried one gives a line so little CPU time that a few loads are too much for it. The
+// crowded one has room for a single client.
+type Server = faulty | hurried | crowded
 
 fn serve(server: Server) -> u8 {
   with Bench = shared_state.new(Instrument(Clock.monotonic())) {
     _ = listener.serve(
       "127.0.0.1",
       8090,
-      options,
+      if server is :crowded { listener.Options { ..options, max_connections: 1 } } else { options },
       _ => {},
       connection => match server {
         :faulty => echo(edit connection)
         :hurried => handle_connection(edit connection, 50ms)
+        :crowded => handle_connection(edit connection)
       },
       (_, _) => {},
     )
@@ -151,6 +153,34 @@ test "every line is run, or else one error says so, however the connection ends"
       expect ask("b", "SYST:ERR:COUN?;SYST:ERR?") == "{error}\n"
       expect ask("b", "SIM:TIME?").trim().to_float() is some(time)
         and time.is_near(start + F64(stop else lines.size), 1e-3)
+    },
+  )
+}
+
+test "a client that's turned away leaves an error, if it sent anything" with scenarios {
+  (script, errors) = each(("OUTP CH1,OFF\nOUTP CH2,OFF\n", 1), ("", 0))
+  scenarios.run(
+    () => serve(:crowded),
+    () => {
+      expect ask("a", "OUTP CH1,ON;*OPC?") == "1\n"
+      expect write_bytes("b", script, 1s).is_closed()
+      wait(1s)
+      expect ask("a", "OUTP? CH1;SYST:ERR:COUN?") == "1;{errors}\n"
+    },
+  )
+}
+
+test "a client that's evicted leaves one error, if it was in the middle of a line" with scenarios {
+  (rest, errors) = each(("OUTP CH1,", 1), ("", 0))
+  scenarios.run(
+    () => serve(:crowded),
+    () => {
+      expect write_bytes("a", "*OPC?\n{rest}", 1s).bytes() == "1\n".bytes
+      wait(10s)
+      _ = write_bytes("b", "", 100ms)
+      expect write_bytes("a", "ON\n".repeat(errors), 1s).is_closed()
+      wait(1s)
+      expect ask("b", "OUTP? CH1;SYST:ERR:COUN?") == "0;{errors}\n"
     },
   )
 }

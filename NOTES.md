@@ -44,7 +44,8 @@
 - Every load on any of the joined channels is wired across the whole joined output. A series stack
   has no center tap.
 - When the connections run out, a new client evicts one that has been silent for 5 s. How many fit
-  depends on the limit on open files.
+  depends on the limit on open files. If none has, the new client is turned away, and queues -360 if
+  it sends anything within half a second. In a flood of them, some are reset with no error.
 - A line may have 1,024 bytes. A longer one queues just error -363, and closes the connection.
 - A connection is closed after 48 hours of silence, or a minute in the middle of a line. Closing one
   leaves the outputs as they are. A line with no newline isn't run.

@@ -10,8 +10,8 @@ import server/listener
 import ./instrument { Instrument }
 import ./talk { Bench }
 
-// One function runs the instrument, and decides what happens if that's stopped.
-claim never uses Bench except [talk.use_bench]
+// Only these two functions run the instrument, and they decide what happens if that's stopped.
+claim never uses Bench except [talk.use_bench, talk.queue_error]
 
 data Options is cli.Cli {
   listen: net.Address,  // where clients connect
@@ -27,7 +27,7 @@ fn main() {
       talk.options,
       port => Console.line("listening on {address.line_with_port(port)}"),
       connection => talk.handle_connection(edit connection),
-      (_, _) => {},  // An instrument only speaks when it's asked, so there's no goodbye.
+      talk.handle_end,
     )
     if not has_listened { tasks.quit(1) }
   }

@@ -1,4 +1,5 @@
 // Handles one connection: it reads each line, runs it on the instrument, and sends any reply.
+import net
 import shared_state { SharedState }
 import tasks
 import server/listener
@@ -8,6 +9,7 @@ import ./instrument { Instrument }
 pub shared port Bench = SharedState<Instrument>
 
 const max_line_size = 1024
+const line_cpu_limit = 10s
 
 pub const options: listener.Options = listener.Options {
   // A script may sleep through a long ramp or an overnight charge.
@@ -20,13 +22,26 @@ pub const options: listener.Options = listener.Options {
   limits: tasks.Limits { cpu: :per_slice(20s), memory: 16 << 20 },
 }
 
-pub fn handle_connection(edit connection: listener.Connection, cpu_limit: Duration = 10s) {
+pub fn handle_connection(
+  edit connection: listener.Connection,
+  cpu_limit: Duration = line_cpu_limit,
+) {
   run_lines(edit connection, cpu_limit) catch reason {
-    if error_at_end(reason, connection.buffered()) is some(code) {
-      use_bench(edit connection, cpu_limit, bench => bench.report(code, Clock.monotonic()))
-    }
+    if error_at_end(reason, connection.buffered()) is some(code) { queue_error(code, cpu_limit) }
 
-    fail reason
+    // An evicted client has now been dealt with, so `handle_end` mustn't take it for a new one.
+    fail if reason is :full { listener.EndReason.idle } else { reason }
+  }
+}
+
+// A client that's turned away never gets to `handle_connection`, so all that it has sent is lost.
+// It's told nothing, since an instrument only speaks when it's asked.
+pub fn handle_end(socket: net.Conn, reason: listener.EndReason) {
+  if reason is not :full { return }
+  Net.shutdown(socket)
+  var input = List<u8>()
+  if tasks.limit_waits(500ms, () => Net.read(socket, edit input, 1)) is :ok(_) {
+    queue_error(:lines_lost, line_cpu_limit)
   }
 }
 
@@ -72,6 +87,15 @@ fn use_bench<R: Copy + Owned>(
   } catch tasks.StopReport(report) {
     connection.flush()
     fail listener.EndReason.stopped(report.reason)
+  }
+}
+
+fn queue_error(code: Code, cpu_limit: Duration) {
+  {
+    catch_up(cpu_limit)
+    change_bench(cpu_limit, bench => bench.report(code, Clock.monotonic()))
+  } catch tasks.StopReport(stop) {
+    Log.line("couldn't queue error {code.number}: {stop}")
   }
 }
 

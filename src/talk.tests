@@ -18,7 +18,7 @@ fn serve(server: Server) -> u8 {
         :hurried => handle_connection(edit connection, 50ms)
         :crowded => handle_connection(edit connection)
       },
-      (_, _) => {},
+      handle_end,
     )
   }
 

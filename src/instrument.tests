@@ -949,3 +949,11 @@ test "one advance trips, burns and peaks as many do, however small the currents"
       .is_near(split.supply.find_load(0, 0).peaks.volts, 1e-3)
   }
 }
+
+test "a live diode with a limit of 0 sits at the highest voltage at which it draws nothing" {
+  var bench = bench_after("LOAD:DIOD CH1,12,1;CURR CH1,0;VOLT CH1,12;OUTP CH1,ON")
+  expect bench.ask("MEAS? CH1;OUTP CH1,OFF;MEAS? CH1;LOAD:PEAK? CH1,1")
+    == "11.0000,0.0000,CC;0.0000,0.0000,OFF;11.0000,0.0000,0.0000"
+  expect bench.ask("LOAD:RAT CH1,1,5,NONE,NONE;OUTP CH1,ON;LOAD:BURN?") == "1"
+  expect bench.events() == ["401 CH1 load 1 VOLTS at 0.000000 s"]
+}

@@ -1,4 +1,4 @@
-import ./load { Ohms }
+import ./load { LoadVolts, Ohms }
 
 type SetVolts = F64 where 0.0 <= it <= 90.0
 type SetAmps = F64 where 0.0 <= it <= 9.0
@@ -35,4 +35,23 @@ test "the loads draw the current that the output reports" (
 ) {
   point = operating_point(Drive { volts, limit }, loads)
   expect total_amps(loads, point.volts).is_near(point.amps, 1e-7)
+}
+
+type Diodes = List<(LoadVolts, Ohms)> where it.size <= 3
+type Others = List<Load> where it.size <= 2
+
+test "no voltage that's nearer the setting keeps to the limit" (
+  volts: SetVolts,
+  amps: SetAmps,
+  diodes: Diodes,
+  others: Others,
+) {
+  // Only diodes by themselves draw the same current over a range, and that current is 0.
+  limit = each(0.0, amps)
+  loads = diodes.map(((knee, ohms)) => Load.diode(knee, ohms)) + others[..each(0, others.size)]
+  point = operating_point(Drive { volts, limit }, loads)
+  if point.volts != volts {
+    nearer = point.volts + (volts - point.volts).clamp(-1e-6, 1e-6)
+    expect total_amps(loads, nearer).abs() > limit
+  }
 }

@@ -60,6 +60,8 @@
   0.001 to 1e4, a load's volts up to 100, and a diode's knee at least 0.1 V.
 - Loads that draw exactly the limit leave an output in CV. So that rounding can't change that, it's
   only CC if its voltage would have to move by more than a picovolt.
+- Where several voltages keep to the limit, a live output takes the one nearest its setting. So a
+  12 V diode under a limit of 0 A sits at 11 V, if it's set that high, and at 0 V once it's off.
 - A ramp or an advance takes up to 1e6 s. Time is counted in microseconds, so a transient that's
   over in a few milliseconds or less is only approximate. `SIM:TIME?` stops at about 36,000 years,
   though the simulation goes on.

@@ -79,7 +79,7 @@ fn volts_for(loads: [Load], seconds: F64, amps: F64, from: F64, to: F64) -> F64 
   claim from <= result <= to
 
   var low = Trial { volts: from, excess: total_amps(loads, from, seconds) - amps }
-  if low.excess >= 0.0 { return from }
+  if low.excess > 0.0 { return from }
   var high = Trial { volts: to, excess: total_amps(loads, to, seconds) - amps }
   var previous = low, latest = high, earlier_move = F64.infinity()
   while high.volts - low.volts > 2.0 * precision and high.excess > 0.0 {
@@ -98,7 +98,9 @@ fn volts_for(loads: [Load], seconds: F64, amps: F64, from: F64, to: F64) -> F64 
     earlier_move = last_move
     previous = latest
     latest = Trial { volts, excess: total_amps(loads, volts, seconds) - amps }
-    if latest.excess < 0.0 { low = latest } else { high = latest }
+
+    // Diodes draw nothing from 0 V to near their knees. The top of that is nearest the setting.
+    if latest.excess < 0.0 or latest.excess == low.excess { low = latest } else { high = latest }
   }
 
   if -low.excess < high.excess { low.volts } else { high.volts }

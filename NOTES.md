@@ -1,21 +1,15 @@
 # Notes
 
 ## Open questions about the spec
-- Should a recall change the join of a channel that's on both now and in the setup? That would break
-  rule 3, so it's refused with 201. If the channel is off in either, the recall goes ahead, much as
-  `*RST` switches off and separates.
-- Should a recall switch on a channel that's tripped, or whose partner in the setup is? That would
-  break rule 4, so the whole recall is refused with 202. It could instead recall the rest and leave
-  that output off, but the script would then carry on in a setup that it didn't ask for.
-- Does a level stop the loads of a tripping output if they start on it, but don't pass it? The ticket
-  says to stop where a channel first reads a level, but then a level of 0 A would save a 5 V diode
-  from 12 V, though 10.9 V burns it. That would break rule 13, so they go on until a level would be
-  passed. Likewise, a level of 12 V doesn't stop a 12 V battery from being pulled down.
+- Does a level stop the loads of a tripping output if they start on it, but don't pass it? The
+  ticket says to stop where a channel first reads a level, but then a level of 0 A would save a 5 V
+  diode from 12 V, though 10.9 V burns it. That would break rule 13, so they go on until a level
+  would be passed. Likewise, a level of 12 V doesn't stop a 12 V battery from being pulled down.
 - Should a client that resets its connection queue -360, even if it has read every reply? A reset
   discards what the client has yet to transmit, and the supply can't tell whether that was anything.
   So by rule 14 it does. An ordinary close doesn't.
-- Should a web page's request queue -360? It doesn't, since it isn't a script's command, and any page
-  could then fill the queue.
+- Should a web page's request queue -360? It doesn't, since it isn't a script's command, and any
+  page could then fill the queue.
 
 ## Rules that must always hold
 1. An output holds its set voltage unless that would exceed its current limit.
@@ -102,6 +96,10 @@
 - Ratings, peaks, counts and burns belong to the load. They follow it when an earlier one is removed,
   and outlast `*RST`, `*CLS`, clearing a trip, joining and separating.
 - A trip is no part of a setup. A tripped channel is saved as off, and a recall clears no trip.
+- A recall that would change the join of a channel that's on both now and in the setup is refused
+  with 201. If the channel is off in either, the recall goes ahead.
+- A recall that would switch on a channel that's tripped, or whose partner in the setup is, is
+  refused as a whole with 202.
 - A recall that could be refused for several reasons gives the first of 203, 201 and 202.
 - A recall is no break for a load that's over its rating both before and after it.
 - Other clients, and a shutdown, wait while a line runs. An advance of 48 loads can take seconds. A

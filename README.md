@@ -117,6 +117,9 @@ Trips and burns:
   that's joined to it is on.
 - At the end of each command and each passage of time, an unburned load is counting toward a burn
   exactly when it's over its rating, and none is overdue. Trips come before burns.
+- When a trip takes loads toward a protection level, they're judged at a voltage that puts no
+  channel more than 1e-6 over one. That every trip takes them all the way to its level is only
+  tested.
 - A load only burns while it's over its rating and its count has run out, and the cause is the first
   limit that it's over. A count never runs faster than the clock, and an unrated load never burns.
   That a load which stays over its rating burns on time is only tested.
@@ -159,8 +162,8 @@ simulated in spite of that limit, are only tested.
 - What happens in the middle of an advance: noticing a peak that comes and goes, and finding the
   moment at which a level or a rating is crossed. One long advance is compared with many short
   ones, at currents down to nanoamps.
-- What each load draws, burned or not, how it charges, how far the voltage moves in CC, and how a
-  series stack divides a voltage above its setting.
+- What each load draws, burned or not, how it charges, how far the voltage moves in CC, which
+  voltage it takes when several would do, and how a series stack divides one above its setting.
 - Which error any refused command gives, each error's number and wording, and the errors for a
   line that's too long or is lost with its connection.
 - Parsing, running a line's commands in turn, writing a number to four places, and the replies to
@@ -169,8 +172,8 @@ simulated in spite of that limit, are only tested.
 Besides the examples, src/model.tests runs random commands and passages of time on a plain model
 with resistors, capacitors, batteries, ramps, ratings and setups, and compares what the queries
 show. Diodes and a battery's ends aren't in that model, and are tested on their own. Other tests
-cover transients against exact answers, clients that race, and the built server with 256 clients and
-48 loads that all burn.
+cover transients against exact answers, clients that race, connections that end in different ways,
+and the built server with 256 clients and 48 loads that all burn.
 
 ## The source
 `talk` serves a connection, `command` and `arguments` read its text, and `instrument` runs it.

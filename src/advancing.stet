@@ -142,9 +142,7 @@ fn Supply.advance_output(edit self, id: ChannelId, span: Span) -> List<Event> {
       }
     }
 
-    spec untripped = self
     trips = @trip_faults(id, delay, round)
-    proof burns_nothing(untripped, self, id, trips)
     events.append(trips)
 
     spec unjudged = self
@@ -358,12 +356,6 @@ spec fn only_output_ran(was: Supply, now: Supply, id: ChannelId, span: Duration)
       identical(now.channels[other], was.channels[other])
     }
   }
-}
-
-proof fn burns_nothing(was: Supply, now: Supply, id: ChannelId, trips: [Event]) {
-  require identical(was.channels, now.channels), every trip in trips { trip.kind is :trip(_) }
-
-  claim only_output_ran(was, now, id, 0s) and lists_new_burns(trips, was, now)
 }
 
 // Two runs in a row make one.

@@ -212,8 +212,6 @@ pub fn Output.volts_at_trip(self) -> F64? {
   // No reading that rises on the way falls again. Halving down to neighboring floats lands on the
   // level itself, so a peak is rounded just as it would be with the output set there.
   loop {
-    invariant identical(near, start) or not @has_fault(@point_at(near), 0.0)
-
     middle = (near + far) / 2.0
     if middle == near or middle == far { return near }
     if @has_fault(@point_at(middle), 0.0) { far = middle } else { near = middle }

@@ -893,6 +893,26 @@ test "one advance of any length finds an overvoltage that only microamps feed" {
   expect ready.ask("{advance};LOAD:PEAK? CH1,1") == "5.7406,0.0000,0.0000"
 }
 
+test "one advance finds an overvoltage that nanoamps feed, behind a milliohm" {
+  var bench = bench_after("LOAD:CAP CH1,1e-11,0.001,2;LOAD:BATT CH1,4,4,1,1e9,50;VOLT CH1,2")
+  _ = bench.ask("CURR CH1,0;OUTP CH1,ON;CURR:RAMP CH1,1e-6,1e6;VOLT:PROT CH1,2.5")
+  expect bench.ask("SIM:ADV 1e6;OUTP:PROT:TRIP? CH1") == "OVP"
+}
+
+// These would run out of time if they were taken in short steps.
+test "an output that sits at its limit, or ramps beside it, still takes long steps" {
+  (capacitor, drive) = each(
+    ("1e-8,0.001,30", "CURR CH1,2.999999999997e-8"),
+    ("1e-7,0.1,0", "CURR CH1,3e-8"),
+    ("1e-5,0.001,30", "CURR CH1,2.5e-8;VOLT:RAMP CH1,0,1e6"),
+  )
+  var bench = bench_after("LOAD:CAP CH1,{capacitor};".repeat(15) + "LOAD:RES CH1,1e9;VOLT CH1,30")
+  for _ in 0..20 {
+    var fresh = copy bench
+    expect fresh.ask("{drive};OUTP CH1,ON;SIM:ADV 1e6;MEAS:VOLT? CH1") == fresh.ask("VOLT? CH1")
+  }
+}
+
 // A 3.3 V rail with a small capacitor, and one weak load that pulls it up or down.
 type Leak = battery | capacitor | resistor | diode
 type OhmsDecade = Int where 6 <= it <= 9

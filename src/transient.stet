@@ -1,7 +1,7 @@
 // Runs an output through time, in steps that are long where it's steady and short where it isn't.
 import ./channel { Quantity, trip_margin }
 import ./output { Output }
-import ./regulator { Point, tie_margin }
+import ./regulator { Point }
 import ./setting { Span }
 import ./stress { Gauge, Stress }
 
@@ -299,26 +299,32 @@ fn bend_near_limits(
   worst * tolerance
 }
 
-// No current is too small to matter in CC, since microamps move a small capacitor by volts. So this
-// returns how many volts the loads could be moved by a current that the step doesn't see.
+// A step goes by the settings at its end, so it's blind to a spell in CC before then. This returns
+// how many volts such a spell could move the loads. No current is too small to count, since
+// microamps move a small capacitor by volts.
 fn unseen_drift(start: Sample, middle: Sample, end: Sample, length: Span, skipped: F64) -> F64 {
   if not start.output.is_on { return 0.0 }
-  (first, between, last) =
-    (start.output.shortfall(tick), middle.output.shortfall(tick), end.output.shortfall(tick))
-  spread = 2.0 * (between - (first + last) / 2.0).abs()
-  stays_in_cc = min(first, last) - spread > 0.0
+  spare = min(start.spare_amps(), min(middle.spare_amps(), end.spare_amps()))
+  var amps = if spare < 4.0 * skipped { start.unless_rounding(skipped, 0s) } else { 0.0 }
 
-  // A step goes by the settings at its end, so it's blind to a spell in CC that's over by then.
-  (amps, measured_over) = if stays_in_cc {
-    (skipped, 0s)
-  } else {
-    (max(first, last) + spread, tick)
+  // Nanoamps are lost in the rounding across a capacitor's milliohms, but show over a tick.
+  if middle.point.mode is :constant_voltage {
+    amps = max(amps, start.unless_rounding(start.output.shortfall(tick), tick))
   }
 
-  if amps <= 0.0 { return 0.0 }
+  if amps > 0.0 { amps / start.output.conductance(start.point.volts, length) } else { 0.0 }
+}
 
-  // Rounding is let off, or an output that sits exactly at its limit would never take a long step.
-  volts = start.point.volts
-  if amps <= tie_margin * start.output.conductance(volts, measured_over) { return 0.0 }
-  amps / start.output.conductance(volts, length)
+fn Sample.spare_amps(self) -> F64 { @output.setting(:current) - @point.amps.abs() }
+
+// If rounding counted, an output that sits exactly at its limit would never take a long step.
+const rounding_volts = 4e-12
+
+// Returns a current that was measured over this span, or 0 if it's no more than rounding.
+fn Sample.unless_rounding(self, amps: F64, span: Span) -> F64 {
+  if amps > 0.0 and amps > rounding_volts * @output.conductance(@point.volts, span) {
+    amps
+  } else {
+    0.0
+  }
 }

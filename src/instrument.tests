@@ -24,6 +24,15 @@ test "a line's replies are joined, and it stops at its first error" {
   expect bench.ask("SYST:ERR:COUN?") == "1"
 }
 
+test "a command is spelled from its start, and seconds go to the nearest microsecond" {
+  var bench = new_bench()
+  expect bench.ask("VOLT:PROT CH1,5;PROT? CH1") == ""
+  expect bench.ask("SYST:ERR?;VOLT:PROT? CH1") == `-113,"Undefined header;PROT? CH1";5.0000`
+  expect bench.ask("VOLT:RAMP CH1,4,4e-7;VOLT? CH1;VOLT:RAMP CH1,2,6e-7;VOLT? CH1;VOLT:RAMP? CH1")
+    == "4.0000;4.0000;0.000001"
+  expect bench.events().is_empty()
+}
+
 test "an error quotes the command safely" {
   var bench = new_bench()
   _ = bench.ask("\"é\"\rX")
@@ -231,6 +240,14 @@ test "channels can't be joined or separated while live" {
   expect bench.ask("*RST;JOIN?;OUTP? CH2;OUTP? CH3") == "NONE;0;0"
 }
 
+test "a new join replaces the old one, whose channels keep the setting that they shared" {
+  var bench = bench_after("VOLT CH1,12;VOLT CH2,5;VOLT CH3,9;CURR CH3,0.4;JOIN PAR,CH1,CH2")
+  expect bench.ask("JOIN SER,CH2,CH3;JOIN?;VOLT? CH1;CURR? CH1;CURR? CH2")
+    == "SER,CH2,CH3;5.0000;1.0000;0.4000"
+  expect bench.ask("OUTP CH2,ON;OUTP? CH1;MEAS:TOT? CH3") == "0;14.0000,0.0000,CV"
+  expect bench.events().is_empty()
+}
+
 test "a trip is reported, and holds the output off until it's cleared" {
   var bench =
     bench_after("LOAD:RES CH1,10;VOLT CH1,3;VOLT:PROT CH1,6;CURR:PROT CH1,0.3;OUTP CH1,ON")
@@ -263,6 +280,16 @@ test "joining a tripped channel doesn't get it switched on" {
   var bench = bench_after("VOLT CH1,5;OUTP CH1,ON")
   _ = bench.ask("VOLT:PROT CH1,4;*CLS;JOIN SER,CH1,CH2")
   expect bench.refusal("OUTP CH2,ON") == 202
+}
+
+test "one channel's share trips a parallel pair, and the trip stays with that channel" {
+  var bench = bench_after("JOIN PAR,CH1,CH2;CURR CH1,3;LOAD:RES CH1,4;CURR:PROT CH2,0.5")
+  expect bench.ask("VOLT CH1,12;OUTP CH1,ON;LOAD:PEAK? CH1,1") == "8.0000,2.0000,16.0000"
+  expect bench.ask("OUTP:PROT:TRIP? CH1;OUTP:PROT:TRIP? CH2") == "NONE;OCP"
+  expect bench.events() == ["302 CH2 at 0.000000 s"]
+  expect bench.ask("SEP;OUTP CH1,ON;MEAS? CH1;VOLT? CH2") == "12.0000,3.0000,CV;12.0000"
+  expect bench.refusal("OUTP CH2,ON") == 202
+  expect bench.events().is_empty()
 }
 
 test "a ramp carries an output across its current limit, until a setting replaces it" {
@@ -759,6 +786,17 @@ test "a recall clears no trip, and can't switch on a tripped channel or its part
   expect bench.ask("*RCL 3;OUTP? CH1;OUTP? CH2;OUTP:PROT:TRIP? CH2") == "1;0;OVP"
 }
 
+test "a recall with two reasons to be refused gives the live channel ahead of the trip" {
+  var bench = bench_after("JOIN SER,CH1,CH2;OUTP CH1,ON;*SAV 1;*RST;OUTP CH1,ON")
+  _ = bench.ask("VOLT CH2,5;VOLT:PROT CH2,4;OUTP CH2,ON")
+  expect bench.events() == ["301 CH2 at 0.000000 s"]
+  expect bench.refusal("*RCL 1") == 201
+  _ = bench.ask("OUTP CH1,OFF;*RCL 1")
+  expect bench.events() == ["202 *RCL 1"]
+  expect bench.ask("OUTP:PROT:CLE CH2;*RCL 1;JOIN?;OUTP? CH2") == "SER,CH1,CH2;1"
+  expect bench.events().is_empty()
+}
+
 test "a recall doesn't restart the count of a load that stays over its rating" {
   var bench = bench_after("LOAD:RES CH1,10;LOAD:RAT CH1,1,4,NONE,NONE,3;VOLT CH1,5;OUTP CH1,ON")
   _ = bench.ask("*SAV 1;VOLT CH1,6;SIM:ADV 2;*RCL 1;SIM:ADV 2")
@@ -786,6 +824,13 @@ test "current protection lets an LED go as far as its level" {
   var bench = bench_after("LOAD:DIOD CH3,2,10;LOAD:RAT CH3,1,NONE,0.03,NONE;CURR:PROT CH3,0.5")
   expect bench.ask("VOLT CH3,12;OUTP CH3,ON;LOAD:PEAK? CH3,1") == "7.0000,0.5000,3.5000"
   expect bench.events() == ["302 CH3 at 0.000000 s", "401 CH3 load 1 AMPS at 0.000000 s"]
+}
+
+test "passing both levels at once is an overvoltage, and the load stops at the nearer one" {
+  var bench = bench_after("LOAD:RES CH1,10;CURR CH1,3;VOLT:PROT CH1,12;CURR:PROT CH1,0.5")
+  expect bench.ask("VOLT CH1,20;OUTP CH1,ON;OUTP:PROT:TRIP? CH1;LOAD:PEAK? CH1,1")
+    == "OVP;5.0000,0.5000,2.5000"
+  expect bench.events() == ["301 CH1 at 0.000000 s"]
 }
 
 test "a stack rises until one of its channels is at its level" {
@@ -976,4 +1021,11 @@ test "a live diode with a limit of 0 sits at the highest voltage at which it dra
     == "11.0000,0.0000,CC;0.0000,0.0000,OFF;11.0000,0.0000,0.0000"
   expect bench.ask("LOAD:RAT CH1,1,5,NONE,NONE;OUTP CH1,ON;LOAD:BURN?") == "1"
   expect bench.events() == ["401 CH1 load 1 VOLTS at 0.000000 s"]
+}
+
+test "a stack with a limit of 0 stops a volt below the lower of two diodes" {
+  var bench = bench_after("JOIN SER,CH1,CH2;LOAD:DIOD CH1,20,1;LOAD:DIOD CH2,13,1;CURR CH1,0")
+  expect bench.ask("VOLT CH1,20;VOLT CH2,10;OUTP CH1,ON;MEAS:TOT? CH1;MEAS? CH1;MEAS? CH2")
+    == "12.0000,0.0000,CC;8.0000,0.0000,CC;4.0000,0.0000,CC"
+  expect bench.events().is_empty()
 }

@@ -95,6 +95,20 @@ test "a last switch-off with no newline leaves an error" with scenarios {
   })
 }
 
+test "a lost line is queued behind a trip that nobody saw" with scenarios {
+  with_server(() => {
+    start = send("a", "SIM:PAUS ON;SIM:TIME?\n").trim().to_float() else panic("it's a number")
+    _ = write_bytes("a", "VOLT:PROT CH1,5;OUTP CH1,ON;VOLT:RAMP CH1,10,0.2;SIM:PAUS OFF\n", 0s)
+    _ = send("b", "*CLS")
+    close("b")
+    wait(1s)
+    time = send("a", "SYST:ERR?\n").trim_prefix(`301,"Overvoltage trip;CH1 at `)
+    expect time.trim_suffix(" s\"\n").to_float() is some(seconds)
+      and seconds.is_near(start + 0.1, 1e-4)
+    expect send("a", "SYST:ERR?;SYST:ERR?\n") == "{lost};0,\"No error\"\n"
+  })
+}
+
 test "no client's command runs in the middle of another's line" with scenarios {
   with_server(() => {
     replies = simulate(

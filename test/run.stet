@@ -19,6 +19,7 @@ fn main() {
   check_real_clock(edit script)
   check_many_clients(edit script, port)
   check_unread_replies(edit script, port)
+  check_half_close(edit script, port)
   check_largest_circuit(edit script)
   check_most_recalls(edit script)
   check_most_burns(edit script)
@@ -86,6 +87,20 @@ fn check_unread_replies(edit script: listener.Connection, port: net.Port) {
   Net.close(patient)
   _ = tasks.sleep(1s)
   check_reply(edit script, "OUTP? CH1;SYST:ERR?", `0;0,"No error"`)
+}
+
+// A client that shuts down only its sending side still gets its replies, and leaves no error.
+fn check_half_close(edit script: listener.Connection, port: net.Port) {
+  socket = net.connect("127.0.0.1", port)
+  socket.add("VOLT CH1,5\nVOLT? CH1\n*OPC?\n".bytes)
+  Net.shutdown(socket)
+  var reader = listener.wrap_outgoing(socket.id(), 30s)
+  for wanted in ["5.0000", "1", "the end"] {
+    reply = reader.read_line(100).utf8_lossy() catch :closed { "the end" }
+    if reply != wanted { panic("a half-closed client got {reply}, and not {wanted}") }
+  }
+
+  check_reply(edit script, "*RST;SYST:ERR?", `0,"No error"`)
 }
 
 // Three channels in series, with every load that fits, and time constants that span many decades.

@@ -127,9 +127,14 @@ pub spec fn Channel.has_only_changed_setting(self, was: Channel, quantity: Quant
 // Rounding mustn't trip an output that sits exactly at its protection level.
 pub const trip_margin = 1e-6
 
+// Returns the highest reading that doesn't trip.
+pub fn Channel.threshold(self, quantity: Quantity, margin: F64 = trip_margin) -> F64 {
+  @control(quantity).protection + margin
+}
+
 // Returns the protection that these readings trip, if any.
 pub fn Channel.fault(self, volts: F64, amps: F64, margin: F64 = trip_margin) -> Quantity? {
-  if volts > @voltage.protection + margin { return :voltage }
-  if amps.abs() > @current.protection + margin { return :current }
+  if volts > @threshold(:voltage, margin) { return :voltage }
+  if amps.abs() > @threshold(:current, margin) { return :current }
   none
 }

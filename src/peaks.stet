@@ -32,7 +32,7 @@ fn take_step_peaks(
 ) {
   take_peaks(edit peaks, middle)
   take_peaks(edit peaks, end)
-  if may_hide_peak(peaks, start, middle, end) {
+  if may_hide_peak(peaks, Step { start, middle, end }) {
     take_peaks_between(edit peaks, start, middle, length / 2)
     take_peaks_between(edit peaks, middle, end, length - length / 2)
   }
@@ -40,15 +40,15 @@ fn take_step_peaks(
 
 // A reading that bulges upward passes its ends by twice the bulge at most. If it's smooth, it can't
 // turn back until the bulge is a quarter of its rise. But it can turn sharply between CV and CC.
-fn may_hide_peak(peaks: [Stress], start: Sample, middle: Sample, end: Sample) -> Bool {
-  has_corner = start.point.mode != middle.point.mode or middle.point.mode != end.point.mode
+fn may_hide_peak(peaks: [Stress], step: Step) -> Bool {
+  mode = step.middle.point.mode
+  has_corner = step.start.point.mode != mode or step.end.point.mode != mode
   for at, peak in peaks {
-    (before, between, after) = (start.stress(at), middle.stress(at), end.stress(at))
     for gauge in Gauge.all {
-      (first, last) = (before.on(gauge), after.on(gauge))
-      bulge = between.on(gauge) - (first + last) / 2.0
-      may_turn = has_corner or bulge > (last - first).abs() / 8.0
-      if may_turn and max(first, last) + 2.0 * bulge > peak.on(gauge) + tolerance { return true }
+      trace = step.trace(sample => sample.stress(at).on(gauge))
+      may_turn = has_corner or trace.bulge() > trace.change() / 8.0
+      highest = max(trace.start, trace.end) + 2.0 * trace.bulge()
+      if may_turn and highest > peak.on(gauge) + tolerance { return true }
     }
   }
 

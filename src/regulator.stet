@@ -33,7 +33,7 @@ pub spec fn is_regulated(point: Point, drive: Drive, loads: [Load], seconds: F64
 
 // In volts. Rounding mustn't put loads that draw exactly the limit over it, as it puts 1.1 V across
 // 10 ohms over 0.11 A. A margin in amps would let a limit of 0 charge a small capacitor.
-const tie_margin = 1e-12
+pub const tie_margin = 1e-12
 
 // Returns the point at the end of a step of this many seconds, or else at this instant.
 pub fn operating_point(drive: Drive, loads: [Load], seconds: F64 = 0.0) -> Point {

@@ -1,9 +1,9 @@
 // Runs an output through time, in steps that are long where it's steady and short where it isn't.
 part peaks, sample, step_error
 
-import ./channel { Quantity, trip_margin }
+import ./channel { Quantity }
 import ./output { Output }
-import ./regulator { Point }
+import ./regulator { Point, tie_margin }
 import ./setting { Span }
 import ./stress { Gauge, Stress }
 
@@ -50,8 +50,8 @@ fn take_steps(edit output: Output, span: Span, edit peaks: [Stress]) -> Duration
     half = length / 2
     middle = start.after(half)
     end = middle.after(half)
-    error = step_error(start, middle, end, length, thresholds)
-    if error > tolerance {
+    error = Step { start, middle, end }.error(length, thresholds)
+    if error > 1.0 {
       step = half
     } else if middle.has_event(thresholds) {
       wait = time_to_event(start, half, thresholds)
@@ -69,8 +69,8 @@ fn take_steps(edit output: Output, span: Span, edit peaks: [Stress]) -> Duration
       start = end
       elapsed += 2 * half
 
-      // The error grows with the square of the length.
-      if error < tolerance / 4.0 { step = max(step, 2 * length) }
+      // The error grows with the square of the length, so this leaves room to double it.
+      if error < 0.25 { step = max(step, 2 * length) }
     }
   }
 

@@ -1,49 +1,39 @@
 // Finds the highest readings that each load sees during a run, even between its samples.
 part of transient
 
-fn take_peaks(edit peaks: [Stress], sample: Sample) {
-  for at, edit peak in peaks { peak.raise_to(sample.stress(at)) }
+// The highest readings so far, in the order of `Output.map_loads`.
+type Peaks { highest: List<Stress> }
+
+fn Peaks.record(edit self, sample: Sample) {
+  for at, edit peak in @highest { peak.raise_to(sample.stress(at)) }
 }
 
-// Takes the peaks of a step up to the tick before its end.
-fn take_peaks_before(edit peaks: [Stress], start: Sample, length: Duration) {
-  if length > tick {
-    take_peaks_between(edit peaks, start, start.after(length - tick), length - tick)
+// Records a step whose start has been recorded, and looks closer wherever a higher peak could lie
+// between its samples. It doesn't shorten the steps themselves, so it changes no measurement.
+fn Peaks.search(edit self, step: Step, length: Duration) {
+  @record(step.middle)
+  @record(step.end)
+  if @may_be_passed_in(step) {
+    @fill_gap(step.start, step.middle, length / 2)
+    @fill_gap(step.middle, step.end, length - length / 2)
   }
 }
 
-fn take_peaks_between(edit peaks: [Stress], start: Sample, end: Sample, length: Duration) {
-  if length < 2 * tick {
-    take_peaks(edit peaks, end)
-  } else {
-    // allow(may-not-terminate): each call halves the length, down to a tick.
-    take_step_peaks(edit peaks, start, start.after(length / 2), end, length)
-  }
-}
+// Does the same for two samples that have none between them yet.
+fn Peaks.fill_gap(edit self, start: Sample, end: Sample, length: Duration) {
+  if length < 2 * tick { return @record(end) }
+  middle = start.after(length / 2)
 
-// Looks closer wherever a higher peak could lie between the samples. It doesn't shorten the steps
-// themselves, so that taking peaks changes no measurement.
-fn take_step_peaks(
-  edit peaks: [Stress],
-  start: Sample,
-  middle: Sample,
-  end: Sample,
-  length: Duration,
-) {
-  take_peaks(edit peaks, middle)
-  take_peaks(edit peaks, end)
-  if may_hide_peak(peaks, Step { start, middle, end }) {
-    take_peaks_between(edit peaks, start, middle, length / 2)
-    take_peaks_between(edit peaks, middle, end, length - length / 2)
-  }
+  // allow(may-not-terminate): each call halves the length, down to a tick.
+  @search(Step { start, middle, end }, length)
 }
 
 // A reading that bulges upward passes its ends by twice the bulge at most. If it's smooth, it can't
 // turn back until the bulge is a quarter of its rise. But it can turn sharply between CV and CC.
-fn may_hide_peak(peaks: [Stress], step: Step) -> Bool {
+fn Peaks.may_be_passed_in(self, step: Step) -> Bool {
   mode = step.middle.point.mode
   has_corner = step.start.point.mode != mode or step.end.point.mode != mode
-  for at, peak in peaks {
+  for at, peak in @highest {
     for gauge in Gauge.all {
       trace = step.trace(sample => sample.stress(at).on(gauge))
       may_turn = has_corner or trace.bulge() > trace.change() / 8.0

@@ -17,13 +17,13 @@ pub fn run_until_event(edit output: Output, span: Span) -> Duration {
     output.channels[at].has_endured((old output).channels[at], result)
   }
 
-  var peaks = output.map_loads(wired => wired.peaks)
+  var peaks = Peaks { highest: output.map_loads(wired => wired.peaks) }
   elapsed = take_steps(edit output, min(span, output.time_to_burn()), edit peaks)
-  output.endure(elapsed, peaks)
+  output.endure(elapsed, peaks.highest)
   elapsed
 }
 
-fn take_steps(edit output: Output, span: Span, edit peaks: [Stress]) -> Duration {
+fn take_steps(edit output: Output, span: Span, edit peaks: Peaks) -> Duration {
   claim 0s <= result <= span and output.follows(old output, result)
   claim if result == 0s { identical(output, old output) }
 
@@ -38,7 +38,7 @@ fn take_steps(edit output: Output, span: Span, edit peaks: [Stress]) -> Duration
     // So an event that ends the loop is one that the output really has.
     invariant identical(start, Sample(start.output))
 
-    take_peaks(edit peaks, start)
+    peaks.record(start)
     length = min(step, min(span - elapsed, longest_step(start.output)))
     if length < 2 * tick {
       start = start.after(tick)
@@ -54,18 +54,16 @@ fn take_steps(edit output: Output, span: Span, edit peaks: [Stress]) -> Duration
     if error > 1.0 {
       step = half
     } else if middle.has_event(thresholds) {
-      wait = time_to_event(start, half, thresholds)
-      take_peaks_before(edit peaks, start, wait)
+      wait = approach_event(start, half, thresholds, edit peaks)
       start = start.after(wait)
       elapsed += wait
     } else if end.has_event(thresholds) {
-      wait = time_to_event(middle, half, thresholds)
-      take_peaks_between(edit peaks, start, middle, half)
-      take_peaks_before(edit peaks, middle, wait)
+      peaks.fill_gap(start, middle, half)
+      wait = approach_event(middle, half, thresholds, edit peaks)
       start = middle.after(wait)
       elapsed += half + wait
     } else {
-      take_step_peaks(edit peaks, start, middle, end, 2 * half)
+      peaks.search(Step { start, middle, end }, 2 * half)
       start = end
       elapsed += 2 * half
 
@@ -76,6 +74,19 @@ fn take_steps(edit output: Output, span: Span, edit peaks: [Stress]) -> Duration
 
   output = start.output
   elapsed
+}
+
+// Returns how long it is until the event, and records the peaks up to the tick before it. A trip
+// may keep the loads from ever seeing the event's own readings.
+fn approach_event(
+  start: Sample,
+  step: Duration,
+  thresholds: [Threshold],
+  edit peaks: Peaks,
+) -> Duration {
+  wait = time_to_event(start, step, thresholds)
+  if wait > tick { peaks.fill_gap(start, start.after(wait - tick), wait - tick) }
+  wait
 }
 
 // Finds the moment of an event to the tick, given a step that ends after it. Every trial begins at

@@ -10,44 +10,54 @@ import ./setting { Level, Span }
 import ./supply { Slot }
 import ./switchboard { Coupling, Group }
 
+// Only a change can trip an output or burn a load. The others leave the circuit alone, so nothing
+// has to be judged after them.
 pub type Command =
-  | identify
-  | sync
-  | reset
+  | change(Change)
+  | query(Query)
   | save(Slot)
-  | recall(Slot)
-  | clear_errors
+  | pause(Bool)
   | next_error
-  | count_errors
+  | clear_errors
+
+// Acts on the channels or their loads, and has no reply.
+pub type Change =
+  | reset
+  | recall(Slot)
   | ramp(ChannelId, Quantity, Level, Span)
-  | get_ramp(ChannelId, Quantity)
-  | get(ChannelId, Quantity)
   | set_protection(ChannelId, Quantity, Level)
-  | get_protection(ChannelId, Quantity)
-  | get_trip(ChannelId)
   | clear_trips(ChannelId)
   | switch(ChannelId, Bool)
+  | join(Group)
+  | separate
+  | add_load(ChannelId, Load)
+  | remove_load(ChannelId, index: Int)
+  | clear_loads(ChannelId)
+  | rate_load(ChannelId, index: Int, Rating)
+  | clear_peaks(ChannelId)
+  | advance(Span)
+
+// Has a reply, and changes nothing.
+pub type Query =
+  | identify
+  | sync
+  | count_errors
+  | get_ramp(ChannelId, Quantity)
+  | get(ChannelId, Quantity)
+  | get_protection(ChannelId, Quantity)
+  | get_trip(ChannelId)
   | get_switch(ChannelId)
   | get_mode(ChannelId)
   | measure(ChannelId, Quantity)
   | measure_all(ChannelId)
   | measure_output(ChannelId)
-  | join(Group)
-  | separate
   | get_group
-  | add_load(ChannelId, Load)
-  | remove_load(ChannelId, index: Int)
-  | clear_loads(ChannelId)
   | list_loads(ChannelId)
-  | rate_load(ChannelId, index: Int, Rating)
   | get_rating(ChannelId, index: Int)
   | get_state(ChannelId, index: Int)
   | count_burned
   | get_peaks(ChannelId, index: Int)
-  | clear_peaks(ChannelId)
-  | pause(Bool)
   | get_pause
-  | advance(Span)
   | get_time
 
 // A keyword may be written in full, or as just its capitals.
@@ -117,68 +127,67 @@ pub fn parse(text: Str) -> Command {
 
 fn read_command(header: Header, edit args: Arguments) -> Command {
   match header {
-    :identify => :identify
-    :sync => :sync
-    :reset => :reset
+    :identify => :query(:identify)
+    :sync => :query(:sync)
+    :reset => :change(:reset)
     :save => :save(args.slot())
-    :recall => :recall(args.slot())
+    :recall => :change(:recall(args.slot()))
     :clear_errors => :clear_errors
     :next_error => :next_error
-    :count_errors => :count_errors
-    :set_voltage => read_set(edit args, :voltage)
-    :get_voltage => :get(args.channel(), :voltage)
-    :set_current => read_set(edit args, :current)
-    :get_current => :get(args.channel(), :current)
-    :ramp_voltage => read_ramp(edit args, :voltage)
-    :get_voltage_ramp => :get_ramp(args.channel(), :voltage)
-    :ramp_current => read_ramp(edit args, :current)
-    :get_current_ramp => :get_ramp(args.channel(), :current)
-    :set_overvoltage => read_protection(edit args, :voltage)
-    :get_overvoltage => :get_protection(args.channel(), :voltage)
-    :set_overcurrent => read_protection(edit args, :current)
-    :get_overcurrent => :get_protection(args.channel(), :current)
-    :get_trip => :get_trip(args.channel())
-    :clear_trips => :clear_trips(args.channel())
-    :switch => :switch(args.channel(), args.is_on())
-    :get_switch => :get_switch(args.channel())
-    :get_mode => :get_mode(args.channel())
-    :measure_voltage => :measure(args.channel(), :voltage)
-    :measure_current => :measure(args.channel(), :current)
-    :measure_all => :measure_all(args.channel())
-    :measure_output => :measure_output(args.channel())
-    :join => :join(read_group(edit args))
-    :separate => :separate
-    :get_group => :get_group
-    :add_resistor => :add_load(args.channel(), :resistor(read_ohms(edit args)))
-    :add_diode =>
-      :add_load(args.channel(), :diode(args.number(0.1, highest_volts), read_ohms(edit args)))
-    :add_capacitor => :add_load(args.channel(), read_capacitor(edit args))
-    :add_battery => :add_load(args.channel(), read_battery(edit args))
-    :remove_load => :remove_load(args.channel(), args.index())
-    :clear_loads => :clear_loads(args.channel())
-    :list_loads => :list_loads(args.channel())
-    :rate_load => :rate_load(args.channel(), args.index(), read_rating(edit args))
-    :get_rating => :get_rating(args.channel(), args.index())
-    :get_state => :get_state(args.channel(), args.index())
-    :count_burned => :count_burned
-    :get_peaks => :get_peaks(args.channel(), args.index())
-    :clear_peaks => :clear_peaks(args.channel())
+    :count_errors => :query(:count_errors)
+    :set_voltage => :change(read_set(edit args, :voltage))
+    :get_voltage => :query(:get(args.channel(), :voltage))
+    :set_current => :change(read_set(edit args, :current))
+    :get_current => :query(:get(args.channel(), :current))
+    :ramp_voltage => :change(read_ramp(edit args, :voltage))
+    :get_voltage_ramp => :query(:get_ramp(args.channel(), :voltage))
+    :ramp_current => :change(read_ramp(edit args, :current))
+    :get_current_ramp => :query(:get_ramp(args.channel(), :current))
+    :set_overvoltage => :change(read_protection(edit args, :voltage))
+    :get_overvoltage => :query(:get_protection(args.channel(), :voltage))
+    :set_overcurrent => :change(read_protection(edit args, :current))
+    :get_overcurrent => :query(:get_protection(args.channel(), :current))
+    :get_trip => :query(:get_trip(args.channel()))
+    :clear_trips => :change(:clear_trips(args.channel()))
+    :switch => :change(:switch(args.channel(), args.is_on()))
+    :get_switch => :query(:get_switch(args.channel()))
+    :get_mode => :query(:get_mode(args.channel()))
+    :measure_voltage => :query(:measure(args.channel(), :voltage))
+    :measure_current => :query(:measure(args.channel(), :current))
+    :measure_all => :query(:measure_all(args.channel()))
+    :measure_output => :query(:measure_output(args.channel()))
+    :join => :change(:join(read_group(edit args)))
+    :separate => :change(:separate)
+    :get_group => :query(:get_group)
+    :add_resistor => :change(:add_load(args.channel(), :resistor(read_ohms(edit args))))
+    :add_diode => :change(:add_load(args.channel(), read_diode(edit args)))
+    :add_capacitor => :change(:add_load(args.channel(), read_capacitor(edit args)))
+    :add_battery => :change(:add_load(args.channel(), read_battery(edit args)))
+    :remove_load => :change(:remove_load(args.channel(), args.index()))
+    :clear_loads => :change(:clear_loads(args.channel()))
+    :list_loads => :query(:list_loads(args.channel()))
+    :rate_load => :change(:rate_load(args.channel(), args.index(), read_rating(edit args)))
+    :get_rating => :query(:get_rating(args.channel(), args.index()))
+    :get_state => :query(:get_state(args.channel(), args.index()))
+    :count_burned => :query(:count_burned)
+    :get_peaks => :query(:get_peaks(args.channel(), args.index()))
+    :clear_peaks => :change(:clear_peaks(args.channel()))
     :pause => :pause(args.is_on())
-    :get_pause => :get_pause
-    :advance => :advance(args.duration())
-    :get_time => :get_time
+    :get_pause => :query(:get_pause)
+    :advance => :change(:advance(args.duration()))
+    :get_time => :query(:get_time)
   }
 }
 
-fn read_set(edit args: Arguments, quantity: Quantity) -> Command {
+fn read_set(edit args: Arguments, quantity: Quantity) -> Change {
   :ramp(args.channel(), quantity, args.number(0.0, quantity.rating), 0s)
 }
 
-fn read_ramp(edit args: Arguments, quantity: Quantity) -> Command {
+fn read_ramp(edit args: Arguments, quantity: Quantity) -> Change {
   :ramp(args.channel(), quantity, args.number(0.0, quantity.rating), args.duration())
 }
 
-fn read_protection(edit args: Arguments, quantity: Quantity) -> Command {
+fn read_protection(edit args: Arguments, quantity: Quantity) -> Change {
   :set_protection(args.channel(), quantity, args.number(0.0, quantity.max_protection))
 }
 
@@ -200,6 +209,10 @@ fn read_group(edit args: Arguments) -> Group {
   }
 
   group
+}
+
+fn read_diode(edit args: Arguments) -> Load {
+  :diode(args.number(0.1, highest_volts), read_ohms(edit args))
 }
 
 fn read_capacitor(edit args: Arguments) -> Load {

@@ -1,6 +1,6 @@
 // The instrument as a script sees it: it runs lines of commands, and words the replies.
 import ./channel { ChannelId, Quantity, channel_count, channel_name }
-import ./command { Command }
+import ./command { Change, Command, Query }
 import ./errors { Code, Entry, ErrorQueue, queued }
 import ./load { Load }
 import ./rating { Rating }
@@ -138,12 +138,9 @@ spec fn keeps_errors(was: Instrument, now: Instrument, request: Command, reply: 
       reply == `0,"No error"` and now.errors.entries.is_empty()
     }
     :clear_errors => now.errors.entries.is_empty()
-    :save(_) => now.errors == was.errors
-    else => if reply is none {
-      has_queued_events(was.supply, was.errors, now.supply, now.errors, request)
-    } else {
-      identical(now, was)
-    }
+    :change(change) => has_queued_events(was.supply, was.errors, now.supply, now.errors, change)
+    :query(_) => identical(now, was)
+    :save(_) | :pause(_) => now.errors == was.errors
   }
 }
 
@@ -154,7 +151,7 @@ spec fn has_queued_events(
   held: ErrorQueue,
   now: Supply,
   errors: ErrorQueue,
-  request: Command,
+  change: Change,
 ) -> Bool {
   last Supply.advance returned events
     and errors.entries == queued(held.entries, events.map(event => event_entry(event, was.time)))
@@ -163,7 +160,7 @@ spec fn has_queued_events(
       events.count(event => event.is_trip_of(id)) == if is_new { 1 } else { 0 }
     }
     and every id in 0..channel_count {
-      loads = rules.commanded_loads(was.channels[id].loads, request, id)
+      loads = rules.commanded_loads(was.channels[id].loads, change, id)
       counts_new_burns(events, id, loads, now.channels[id].loads)
     }
 }
@@ -195,118 +192,50 @@ fn Instrument.run(edit self, request: Command) -> Text? {
   claim if succeeds { keeps_errors(old self, self, request, result) }
   claim if succeeds { rules.keeps_supply(was, @supply, request) }
 
-  // A reset leaves the errors, though switching off can burn a load.
-  claim if request is :reset { (old self).errors.entries.is_prefix_of(@errors.entries) }
   claim @is_paused == if request is :pause(is_paused) { is_paused } else { (old self).is_paused }
-
-  // A measurement shows the asked channel's own reading, or its whole output's.
-  claim match request {
-    :measure_all(id) => succeeds and result == @point_text(id, @supply.measure(id))
-    :measure_output(id) => succeeds and result == @point_text(id, @supply.measure_output(id))
-    :measure(id, :voltage) => succeeds and result == number_text(@supply.measure(id).volts)
-    :measure(id, :current) => succeeds and result == number_text(@supply.measure(id).amps)
-    :get_mode(id) => succeeds and result == @mode_text(id, @supply.measure(id))
-    else => true
-  }
+  claim if succeeds and request is :query(query) { shows_measurement(self, query, result) }
 
   match request {
-    :identify => return "Stet,Bench Power Supply,0,1.0"
-    :sync => return "1"
-    :save(slot) => {
-      @supply.save(slot)
-      return none
-    }
-    :clear_errors => {
-      @errors.clear()
-      return none
-    }
-    :next_error => return @errors.pop()?.text() else `0,"No error"`
-    :count_errors => return "{@errors.entries.size}"
-    :get_ramp(id, quantity) =>
-      return seconds_text(@supply.channels[id].control(quantity).setting.time_left)
-    :get(id, quantity) => return number_text(@supply.channels[id].level(quantity))
-    :get_protection(id, quantity) =>
-      return number_text(@supply.channels[id].control(quantity).protection)
-    :get_trip(id) => return @supply.board.trips[id]?.trip_label else "NONE"
-    :get_switch(id) => return flag_text(@supply.board.is_on[id])
-    :get_mode(id) => return @mode_text(id, @supply.measure(id))
-    :measure(id, :voltage) => return number_text(@supply.measure(id).volts)
-    :measure(id, :current) => return number_text(@supply.measure(id).amps)
-    :measure_all(id) => return @point_text(id, @supply.measure(id))
-    :measure_output(id) => return @point_text(id, @supply.measure_output(id))
-    :get_group => return @supply.board.group.map(group_text) else "NONE"
-    :list_loads(id) => {
-      loads = @supply.channels[id].loads
-      return if loads.is_empty() {
-        "NONE"
-      } else {
-        loads.map(each => load_text(each.load)).join(",")
-      }
-    }
-    :get_rating(id, index) => return rating_text(@supply.find_load(id, index).rating)
-    :get_state(id, index) => {
-      burn = @supply.find_load(id, index).burn else return "OK"
-      return "BURNED,{burn.cause.label},{seconds_text(burn.time)}"
-    }
-    :count_burned => return "{@supply.count_burned()}"
-    :get_peaks(id, index) => {
-      peaks = @supply.find_load(id, index).peaks
-      return Gauge.all.map(gauge => number_text(peaks.on(gauge))).join(",")
-    }
+    :change(change) => change_supply(edit @supply, edit @errors, change)
+    :query(query) => return @answer(query)
+    :save(slot) => @supply.save(slot)
     :pause(is_paused) => @is_paused = is_paused
-    :get_pause => return flag_text(@is_paused)
-    :get_time => return seconds_text(@supply.time)
-    :reset
-      | :recall(_)
-      | :ramp(_, _, _, _)
-      | :set_protection(_, _, _)
-      | :clear_trips(_)
-      | :switch(_, _)
-      | :join(_)
-      | :separate
-      | :add_load(_, _)
-      | :remove_load(_, _)
-      | :clear_loads(_)
-      | :rate_load(_, _, _)
-      | :clear_peaks(_)
-      | :advance(_) => {}
+    :next_error => return @errors.pop()?.text() else `0,"No error"`
+    :clear_errors => @errors.clear()
   }
 
-  change_supply(edit @supply, edit @errors, request)
   none
 }
 
-// Carries out a command that has no reply, and queues the trips and burns that follow.
-fn change_supply(edit supply: Supply, edit errors: ErrorQueue, request: Command) {
-  proved require request is not :save(_)
-
+// Carries out a change, and queues the trips and burns that follow.
+fn change_supply(edit supply: Supply, edit errors: ErrorQueue, change: Change) {
   spec was = old supply
-  claim if not rules.reads_load(request) { fails == rules.is_refused(was, request) }
+  claim fails == rules.refuses_change(was, change)
   claim if fails { identical(supply, was) and identical(errors, old errors) }
   claim if succeeds { supply.is_protected() and supply.is_judged() }
-  claim if succeeds { rules.keeps_supply(was, supply, request) }
-  claim if succeeds { has_queued_events(was, old errors, supply, errors, request) }
+  claim if succeeds { rules.is_changed(was, supply, change) }
+  claim if succeeds { has_queued_events(was, old errors, supply, errors, change) }
 
   // Nothing is judged on a setup that's only partly recalled.
   claim before advance(judged, _, _) {
-    if request is :recall(slot) { judged.matches_slot(slot) }
+    if change is :recall(slot) { judged.matches_slot(slot) }
   }
 
-  carry_out(edit supply, request)
+  carry_out(edit supply, change)
   spec commanded = supply
 
-  // Any command can trip an output or burn a load, even if the next one would undo it.
-  advance(edit supply, edit errors, if request is :advance(span) { span } else { 0s })
-  proof rules.outlasts_judging(was, commanded, supply, request)
+  // Any change can trip an output or burn a load, even if the next one would undo it.
+  advance(edit supply, edit errors, if change is :advance(span) { span } else { 0s })
+  proof rules.outlasts_judging(was, commanded, supply, change)
 }
 
-fn carry_out(edit supply: Supply, request: Command) {
+fn carry_out(edit supply: Supply, change: Change) {
   spec was = old supply
-  claim if not rules.reads_load(request) { fails == rules.is_refused(was, request) }
+  claim fails == rules.refuses_change(was, change)
   claim if fails { identical(supply, was) }
   claim supply.time == was.time and identical(supply.setups, was.setups)
-  claim if succeeds { rules.keeps_switchboard(was, supply.board, request) }
-  claim if succeeds { rules.joins_at_lowest(was, supply, request) }
+  claim if succeeds { rules.keeps_switchboard(was, supply.board, change) }
+  claim if succeeds { rules.joins_at_lowest(was, supply, change) }
   claim every id in 0..channel_count {
     if was.board.trips[id] is none { supply.board.trips[id] is none }
   }
@@ -315,25 +244,25 @@ fn carry_out(edit supply: Supply, request: Command) {
     every id in 0..channel_count {
       identical(
         supply.channels[id].loads,
-        rules.commanded_loads(was.channels[id].loads, request, id),
+        rules.commanded_loads(was.channels[id].loads, change, id),
       )
     }
   }
 
   claim if succeeds {
     every id in 0..channel_count {
-      every quantity: Quantity { rules.sets_control(was, supply, request, id, quantity) }
+      every quantity: Quantity { rules.sets_control(was, supply, change, id, quantity) }
     }
   }
 
-  match request {
+  match change {
     :reset => supply.reset()
     :recall(slot) => {
       supply.recall(slot)
 
       // This spares the prover its longer search.
       prove every id in 0..channel_count {
-        every quantity: Quantity { rules.sets_control(was, supply, request, id, quantity) }
+        every quantity: Quantity { rules.sets_control(was, supply, change, id, quantity) }
       }
     }
     :ramp(id, quantity, target, duration) => supply.ramp(id, quantity, target, duration)
@@ -347,11 +276,62 @@ fn carry_out(edit supply: Supply, request: Command) {
     :clear_loads(id) => supply.clear_loads(id)
     :rate_load(id, index, rating) => supply.rate_load(id, index, rating)
     :clear_peaks(id) => supply.clear_peaks(id)
-    else => {}
+    :advance(_) => {}  // Its time passes as the supply is judged.
   }
 
-  // Taking one command at a time spares the prover its longer search.
-  prove rules.reads_load(request) or not rules.is_refused(was, request) by { cases request }
+  // Taking one change at a time spares the prover its longer search.
+  prove not rules.refuses_change(was, change) by { cases change }
+}
+
+fn Instrument.answer(self, query: Query) -> Text {
+  claim fails == rules.is_refused(@supply, :query(query))
+  claim if succeeds { shows_measurement(self, query, result) }
+
+  match query {
+    :identify => "Stet,Bench Power Supply,0,1.0"
+    :sync => "1"
+    :count_errors => "{@errors.entries.size}"
+    :get_ramp(id, quantity) =>
+      seconds_text(@supply.channels[id].control(quantity).setting.time_left)
+    :get(id, quantity) => number_text(@supply.channels[id].level(quantity))
+    :get_protection(id, quantity) => number_text(@supply.channels[id].control(quantity).protection)
+    :get_trip(id) => @supply.board.trips[id]?.trip_label else "NONE"
+    :get_switch(id) => flag_text(@supply.board.is_on[id])
+    :get_mode(id) => @mode_text(id, @supply.measure(id))
+    :measure(id, :voltage) => number_text(@supply.measure(id).volts)
+    :measure(id, :current) => number_text(@supply.measure(id).amps)
+    :measure_all(id) => @point_text(id, @supply.measure(id))
+    :measure_output(id) => @point_text(id, @supply.measure_output(id))
+    :get_group => @supply.board.group.map(group_text) else "NONE"
+    :list_loads(id) => {
+      loads = @supply.channels[id].loads
+      if loads.is_empty() { "NONE" } else { loads.map(each => load_text(each.load)).join(",") }
+    }
+    :get_rating(id, index) => rating_text(@supply.find_load(id, index).rating)
+    :get_state(id, index) => {
+      burn = @supply.find_load(id, index).burn else return "OK"
+      "BURNED,{burn.cause.label},{seconds_text(burn.time)}"
+    }
+    :count_burned => "{@supply.count_burned()}"
+    :get_peaks(id, index) => {
+      peaks = @supply.find_load(id, index).peaks
+      Gauge.all.map(gauge => number_text(peaks.on(gauge))).join(",")
+    }
+    :get_pause => flag_text(@is_paused)
+    :get_time => seconds_text(@supply.time)
+  }
+}
+
+// A measurement shows the asked channel's own reading, or its whole output's.
+spec fn shows_measurement(now: Instrument, query: Query, reply: Text?) -> Bool {
+  match query {
+    :measure_all(id) => reply == now.point_text(id, now.supply.measure(id))
+    :measure_output(id) => reply == now.point_text(id, now.supply.measure_output(id))
+    :measure(id, :voltage) => reply == number_text(now.supply.measure(id).volts)
+    :measure(id, :current) => reply == number_text(now.supply.measure(id).amps)
+    :get_mode(id) => reply == now.mode_text(id, now.supply.measure(id))
+    else => true
+  }
 }
 
 fn Instrument.point_text(self, id: ChannelId, point: Point) -> Text {

@@ -1,14 +1,23 @@
 // What each command may do to the supply. Instrument.run is proved to keep these rules.
 import ./channel { Channel, ChannelId, Quantity, channel_count, loads_follow }
-import ./command { Command }
+import ./command { Change, Command }
 import ./component { Component }
 import ./output { common_quantity }
-import ./supply { Setup, Supply, slot_count }
+import ./supply { Setup, Slot, Supply, slot_count }
 import ./switchboard { Group, Switchboard, are_partners, group_of }
 
 // These are the only reasons to refuse a command that's well formed.
 pub spec fn is_refused(was: Supply, request: Command) -> Bool {
   match request {
+    :change(change) => refuses_change(was, change)
+    :query(:get_rating(id, index) | :get_state(id, index) | :get_peaks(id, index)) =>
+      not (0 <= index < was.channels[id].loads.size)
+    else => false
+  }
+}
+
+pub spec fn refuses_change(was: Supply, change: Change) -> Bool {
+  match change {
     :switch(id, is_on) => is_on and any other in 0..channel_count {
       are_partners(was.board.group, id, other) and was.board.trips[other] is not none
     }
@@ -23,48 +32,50 @@ pub spec fn is_refused(was: Supply, request: Command) -> Bool {
       }
     }
     :add_load(id, _) => was.channels[id].loads.size == 16
-    :remove_load(id, index)
-      | :get_rating(id, index)
-      | :get_state(id, index)
-      | :get_peaks(id, index) => not (0 <= index < was.channels[id].loads.size)
+    :remove_load(id, index) => not (0 <= index < was.channels[id].loads.size)
     :rate_load(id, index, _) =>
       not (0 <= index < was.channels[id].loads.size and was.channels[id].loads[index].burn is none)
     else => false
   }
 }
 
-pub spec fn reads_load(request: Command) -> Bool {
-  request is :get_rating(_, _) | :get_state(_, _) | :get_peaks(_, _)
-}
-
-// All of the rules below, for a command that wasn't refused. Only an advance moves the time.
+// What a command that wasn't refused has done to the supply.
 pub spec fn keeps_supply(was: Supply, now: Supply, request: Command) -> Bool {
-  keeps_switchboard(was, now.board, request)
-    and keeps_setups(was, now, request)
-    and joins_at_lowest(was, now, request)
-    and now.time == (if request is :advance(span) { was.time + span } else { was.time })
-    and (every id in 0..channel_count {
-      keeps_loads(was.channels[id], now.channels[id], request, id)
-    })
-    and every id in 0..channel_count {
-      every quantity: Quantity { keeps_control(was, now, request, id, quantity) }
-    }
+  match request {
+    :change(change) => is_changed(was, now, change)
+    :save(slot) => is_saved(was, now, slot)
+    :query(_) | :pause(_) | :next_error | :clear_errors => identical(now, was)
+  }
 }
 
-// A slot only changes when it's saved, and a save changes nothing else.
-pub spec fn keeps_setups(was: Supply, now: Supply, request: Command) -> Bool {
-  :save(slot) = request else return identical(now.setups, was.setups)
+// A save fills its own slot, and changes nothing else.
+spec fn is_saved(was: Supply, now: Supply, slot: Slot) -> Bool {
   now.matches_slot(slot)
     and identical(now.channels, was.channels)
     and identical(now.board, was.board)
+    and now.time == was.time
     and every other in 0..slot_count {
       if other != slot { identical(now.setups[other], was.setups[other]) }
     }
 }
 
+// All of the rules below. No change touches a slot, and only an advance moves the time.
+pub spec fn is_changed(was: Supply, now: Supply, change: Change) -> Bool {
+  keeps_switchboard(was, now.board, change)
+    and identical(now.setups, was.setups)
+    and joins_at_lowest(was, now, change)
+    and now.time == (if change is :advance(span) { was.time + span } else { was.time })
+    and (every id in 0..channel_count {
+      keeps_loads(was.channels[id], now.channels[id], change, id)
+    })
+    and every id in 0..channel_count {
+      every quantity: Quantity { keeps_control(was, now, change, id, quantity) }
+    }
+}
+
 // A join only lowers a setting as far as a partner's.
-pub spec fn joins_at_lowest(was: Supply, now: Supply, request: Command) -> Bool {
-  if request is :join(group) {
+pub spec fn joins_at_lowest(was: Supply, now: Supply, change: Change) -> Bool {
+  if change is :join(group) {
     common = common_quantity(group.coupling)
     every id in 0..channel_count {
       if group.has[id] {
@@ -78,17 +89,17 @@ spec fn has_live_member(board: Switchboard, group: Group?) -> Bool {
   any id in 0..channel_count { board.is_on[id] and group_of(group, id) is not none }
 }
 
-pub spec fn keeps_switchboard(was: Supply, now: Switchboard, request: Command) -> Bool {
-  keeps_group(was, now, request) and every id in 0..channel_count {
-    keeps_switch(was, now, request, id) and keeps_trip(was.board, now, request, id)
+pub spec fn keeps_switchboard(was: Supply, now: Switchboard, change: Change) -> Bool {
+  keeps_group(was, now, change) and every id in 0..channel_count {
+    keeps_switch(was, now, change, id) and keeps_trip(was.board, now, change, id)
   }
 }
 
 // A channel is only joined or separated while it's off. A reset or a recall may switch it off
 // first, or a recall may switch it on afterwards, but never both.
-spec fn keeps_group(was: Supply, now: Switchboard, request: Command) -> Bool {
+spec fn keeps_group(was: Supply, now: Switchboard, change: Change) -> Bool {
   (every id in 0..channel_count {
-    is_live = match request {
+    is_live = match change {
       :reset => now.is_on[id]
       :recall(_) => now.is_on[id] and was.board.is_on[id]
       else => now.is_on[id] or was.board.is_on[id]
@@ -96,7 +107,7 @@ spec fn keeps_group(was: Supply, now: Switchboard, request: Command) -> Bool {
 
     if is_live { group_of(now.group, id) == group_of(was.board.group, id) }
   })
-    and match request {
+    and match change {
       :join(group) => now.group == group
       :separate | :reset => now.group is none
       :recall(slot) => was.setups[slot] is some(setup) and now.group == setup.group
@@ -105,8 +116,8 @@ spec fn keeps_group(was: Supply, now: Switchboard, request: Command) -> Bool {
 }
 
 // A channel is on just if it was last switched on, and neither it nor a partner has tripped since.
-spec fn keeps_switch(was: Supply, now: Switchboard, request: Command, id: ChannelId) -> Bool {
-  is_wanted = match request {
+spec fn keeps_switch(was: Supply, now: Switchboard, change: Change, id: ChannelId) -> Bool {
+  is_wanted = match change {
     :switch(named, is_on) if are_partners(was.board.group, named, id) => is_on
     :reset => false
     :recall(slot) => was.setups[slot] is some(setup) and setup.is_on[id]
@@ -120,25 +131,25 @@ spec fn keeps_switch(was: Supply, now: Switchboard, request: Command, id: Channe
 }
 
 // A trip lasts until it's cleared.
-spec fn keeps_trip(was: Switchboard, now: Switchboard, request: Command, id: ChannelId) -> Bool {
+spec fn keeps_trip(was: Switchboard, now: Switchboard, change: Change, id: ChannelId) -> Bool {
   is_cleared =
-    request is :reset or (request is :clear_trips(named) and are_partners(was.group, named, id))
+    change is :reset or (change is :clear_trips(named) and are_partners(was.group, named, id))
   if was.trips[id] is not none {
     now.trips[id] == if is_cleared { none } else { was.trips[id] }
   }
 }
 
 // A command does just what it says to the loads, and then they're judged. Only time charges them.
-pub spec fn keeps_loads(was: Channel, now: Channel, request: Command, id: ChannelId) -> Bool {
-  span = if request is :advance(asked) { asked } else { 0s }
-  loads_follow(now.loads, commanded_loads(was.loads, request, id), span)
+pub spec fn keeps_loads(was: Channel, now: Channel, change: Change, id: ChannelId) -> Bool {
+  span = if change is :advance(asked) { asked } else { 0s }
+  loads_follow(now.loads, commanded_loads(was.loads, change, id), span)
 }
 
 // Only a command that names a channel adds, removes or rates its loads, or clears their peaks.
-pub spec fn commanded_loads(was: [Component], request: Command, id: ChannelId) -> [Component] {
+pub spec fn commanded_loads(was: [Component], change: Change, id: ChannelId) -> [Component] {
   opaque
 
-  match request {
+  match change {
     :add_load(named, load) if named == id => was + [Component(load)]
     :remove_load(named, index) if named == id and 0 <= index < was.size => was.without(index)
     :clear_loads(named) if named == id => []
@@ -153,33 +164,33 @@ pub spec fn commanded_loads(was: [Component], request: Command, id: ChannelId) -
 pub spec fn keeps_control(
   was: Supply,
   now: Supply,
-  request: Command,
+  change: Change,
   id: ChannelId,
   quantity: Quantity,
 ) -> Bool {
   (before, after) = (was.channels[id].control(quantity), now.channels[id].control(quantity))
-  if request is :reset {
+  if change is :reset {
     (level, protection) = if quantity is :voltage { (0.0, 33.0) } else { (1.0, 3.3) }
     return after.setting.target == level
       and after.setting.time_left == 0s
       and after.protection == protection
   }
 
-  if request is :recall(slot) {
+  if change is :recall(slot) {
     return was.setups[slot] is some(setup)
       and after.setting.target == setup.preset(id, quantity).level
       and after.setting.time_left == 0s
       and after.protection == setup.preset(id, quantity).protection
   }
 
-  protection = match request {
+  protection = match change {
     :set_protection(named, which, level) if named == id and which == quantity => level
     else => before.protection
   }
 
   is_shared = group_of(now.board.group, id) is some(group)
     and (group.coupling is :series) == (quantity is :current)
-  after.protection == protection and match request {
+  after.protection == protection and match change {
     :ramp(named, which, target, duration)
       if which == quantity
         and (named == id or (is_shared and are_partners(now.board.group, named, id))) =>
@@ -199,25 +210,25 @@ pub spec fn keeps_control(
 pub spec fn sets_control(
   was: Supply,
   now: Supply,
-  request: Command,
+  change: Change,
   id: ChannelId,
   quantity: Quantity,
 ) -> Bool {
-  if request is :advance(_) {
+  if change is :advance(_) {
     identical(now, was)
   } else {
-    keeps_control(was, now, request, id, quantity)
+    keeps_control(was, now, change, id, quantity)
   }
 }
 
-pub proof fn outlasts_judging(was: Supply, commanded: Supply, now: Supply, request: Command) {
+pub proof fn outlasts_judging(was: Supply, commanded: Supply, now: Supply, change: Change) {
   require now.board.group == commanded.board.group
   require every id in 0..channel_count {
-    every quantity: Quantity { sets_control(was, commanded, request, id, quantity) }
+    every quantity: Quantity { sets_control(was, commanded, change, id, quantity) }
   }
 
   require every id in 0..channel_count {
-    if request is :advance(span) {
+    if change is :advance(span) {
       now.channels[id].controls_follow(commanded.channels[id], span)
     } else {
       now.channels[id].has_same_controls(commanded.channels[id])
@@ -225,6 +236,6 @@ pub proof fn outlasts_judging(was: Supply, commanded: Supply, now: Supply, reque
   }
 
   claim every id in 0..channel_count {
-    every quantity: Quantity { keeps_control(was, now, request, id, quantity) }
+    every quantity: Quantity { keeps_control(was, now, change, id, quantity) }
   }
 }

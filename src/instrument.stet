@@ -1,4 +1,6 @@
-// The instrument as a script sees it: it runs lines of commands, and words the replies.
+// The instrument as a script sees it: it runs lines of commands.
+part queuing, replying
+
 import ./channel { ChannelId, Quantity, channel_count, channel_name }
 import ./command { Change, Command, Query }
 import ./errors { Code, Entry, ErrorQueue, queued }
@@ -105,83 +107,6 @@ fn Instrument.catch_up(edit self, now: MonotonicTime) {
   @last_seen = now
 }
 
-fn advance(edit supply: Supply, edit errors: ErrorQueue, span: Span) {
-  claim supply.is_protected() and supply.is_judged()
-  claim every id in 0..channel_count {
-    supply.channels[id].controls_follow((old supply).channels[id], span)
-  }
-
-  // Each trip and each burn enters the queue once, in the order of time, and nothing else does.
-  claim last Supply.advance returned events
-    and lists_new_trips(events, (old supply).board, supply.board)
-    and lists_new_burns(events, old supply, supply)
-    and errors.entries
-      == queued((old errors).entries, events.map(event => event_entry(event, (old supply).time)))
-
-  start = supply.time
-  events = supply.advance(span)
-  for at, event in events {
-    invariant errors.entries
-      == queued((old errors).entries, events[..at].map(each => event_entry(each, start)))
-
-    errors.push(event_entry(event, start))
-  }
-}
-
-// Only two commands take errors out of the queue, only trips and burns go in, and other queries
-// change nothing.
-spec fn keeps_errors(was: Instrument, now: Instrument, request: Command, reply: Text?) -> Bool {
-  match request {
-    :next_error => if was.errors.entries.first() is some(oldest) {
-      reply == oldest.text() and now.errors.entries == was.errors.entries[1..]
-    } else {
-      reply == `0,"No error"` and now.errors.entries.is_empty()
-    }
-    :clear_errors => now.errors.entries.is_empty()
-    :change(change) => has_queued_events(was.supply, was.errors, now.supply, now.errors, change)
-    :query(_) => identical(now, was)
-    :save(_) | :pause(_) => now.errors == was.errors
-  }
-}
-
-// The queue has gained one entry for each channel that has tripped and each load that has burned,
-// in the order that the supply gave them, and no others.
-spec fn has_queued_events(
-  was: Supply,
-  held: ErrorQueue,
-  now: Supply,
-  errors: ErrorQueue,
-  change: Change,
-) -> Bool {
-  last Supply.advance returned events
-    and errors.entries == queued(held.entries, events.map(event => event_entry(event, was.time)))
-    and every id in 0..channel_count {
-      is_new = was.board.trips[id] is none and now.board.trips[id] is not none
-      events.count(event => event.is_trip_of(id)) == if is_new { 1 } else { 0 }
-    }
-    and every id in 0..channel_count {
-      loads = rules.commanded_loads(was.channels[id].loads, change, id)
-      counts_new_burns(events, id, loads, now.channels[id].loads)
-    }
-}
-
-fn event_entry(event: Event, start: Duration) -> Entry {
-  claim result.code == match event.kind {
-    :trip(:voltage) => Code.overvoltage
-    :trip(:current) => Code.overcurrent
-    :burn(_, _) => Code.load_burned
-  }
-
-  (name, time) = (channel_name(event.id), seconds_text(start + event.delay))
-  match event.kind {
-    :trip(cause) => Entry { code: cause.trip_code, detail: "{name} at {time} s" }
-    :burn(index, cause) => Entry {
-      code: :load_burned,
-      detail: "{name} load {index + 1} {cause.label} at {time} s",
-    }
-  }
-}
-
 fn Instrument.run(edit self, request: Command) -> Text? {
   spec was = (old self).supply
 
@@ -281,115 +206,4 @@ fn carry_out(edit supply: Supply, change: Change) {
 
   // Taking one change at a time spares the prover its longer search.
   prove not rules.refuses_change(was, change) by { cases change }
-}
-
-fn Instrument.answer(self, query: Query) -> Text {
-  claim fails == rules.is_refused(@supply, :query(query))
-  claim if succeeds { shows_measurement(self, query, result) }
-
-  match query {
-    :identify => "Stet,Bench Power Supply,0,1.0"
-    :sync => "1"
-    :count_errors => "{@errors.entries.size}"
-    :get_ramp(id, quantity) =>
-      seconds_text(@supply.channels[id].control(quantity).setting.time_left)
-    :get(id, quantity) => number_text(@supply.channels[id].level(quantity))
-    :get_protection(id, quantity) => number_text(@supply.channels[id].control(quantity).protection)
-    :get_trip(id) => @supply.board.trips[id]?.trip_label else "NONE"
-    :get_switch(id) => flag_text(@supply.board.is_on[id])
-    :get_mode(id) => @mode_text(id, @supply.measure(id))
-    :measure(id, :voltage) => number_text(@supply.measure(id).volts)
-    :measure(id, :current) => number_text(@supply.measure(id).amps)
-    :measure_all(id) => @point_text(id, @supply.measure(id))
-    :measure_output(id) => @point_text(id, @supply.measure_output(id))
-    :get_group => @supply.board.group.map(group_text) else "NONE"
-    :list_loads(id) => {
-      loads = @supply.channels[id].loads
-      if loads.is_empty() { "NONE" } else { loads.map(each => load_text(each.load)).join(",") }
-    }
-    :get_rating(id, index) => rating_text(@supply.find_load(id, index).rating)
-    :get_state(id, index) => {
-      burn = @supply.find_load(id, index).burn else return "OK"
-      "BURNED,{burn.cause.label},{seconds_text(burn.time)}"
-    }
-    :count_burned => "{@supply.count_burned()}"
-    :get_peaks(id, index) => {
-      peaks = @supply.find_load(id, index).peaks
-      Gauge.all.map(gauge => number_text(peaks.on(gauge))).join(",")
-    }
-    :get_pause => flag_text(@is_paused)
-    :get_time => seconds_text(@supply.time)
-  }
-}
-
-// A measurement shows the asked channel's own reading, or its whole output's.
-spec fn shows_measurement(now: Instrument, query: Query, reply: Text?) -> Bool {
-  match query {
-    :measure_all(id) => reply == now.point_text(id, now.supply.measure(id))
-    :measure_output(id) => reply == now.point_text(id, now.supply.measure_output(id))
-    :measure(id, :voltage) => reply == number_text(now.supply.measure(id).volts)
-    :measure(id, :current) => reply == number_text(now.supply.measure(id).amps)
-    :get_mode(id) => reply == now.mode_text(id, now.supply.measure(id))
-    else => true
-  }
-}
-
-fn Instrument.point_text(self, id: ChannelId, point: Point) -> Text {
-  claim result
-    == number_text(point.volts) + "," + number_text(point.amps) + "," + @mode_text(id, point)
-
-  "{number_text(point.volts)},{number_text(point.amps)},{@mode_text(id, point)}"
-}
-
-fn Instrument.mode_text(self, id: ChannelId, point: Point) -> Text {
-  claim result == match (@supply.board.is_on[id], point.mode) {
-    (false, _) => "OFF"
-    (true, :constant_voltage) => "CV"
-    (true, :constant_current) => "CC"
-  }
-
-  if @supply.board.is_on[id] { point.mode.label } else { "OFF" }
-}
-
-fn group_text(group: Group) -> Text {
-  "{group.coupling.label},{group.members().map(channel_name).join(",")}"
-}
-
-fn load_text(load: Load) -> Text {
-  match load {
-    :resistor(ohms) => "\"RES {ohms}\""
-    :diode(knee, ohms) => "\"DIOD {knee},{ohms}\""
-    :capacitor(farads, ohms, volts) => "\"CAP {farads},{ohms},{number_text(volts)}\""
-    :battery(cell, percent) => {
-      range = "{cell.empty_volts},{cell.full_volts}"
-      "\"BATT {range},{cell.amp_hours},{cell.ohms},{number_text(percent)}\""
-    }
-  }
-}
-
-fn rating_text(rating: Rating) -> Text {
-  limits =
-    [rating.volts, rating.amps, rating.watts].map(limit => limit.map(number_text) else "NONE")
-  "{limits.join(",")},{seconds_text(rating.delay)},{rating.failure.label}"
-}
-
-// Volts and amps are shown to four places, and never as a negative zero.
-fn number_text(number: F64) -> Text {
-  text = number.to_fixed(4)
-  if text == "-0.0000" { "0.0000" } else { text }
-}
-
-fn seconds_text(time: Duration) -> Text { time.float_seconds().to_fixed(6) }
-
-fn flag_text(flag: Bool) -> Text {
-  if flag { "1" } else { "0" }
-}
-
-const max_detail_size = 80
-
-// Returns the start of a client's text, in a form that's safe to send to another's terminal.
-fn printable(text: Str) -> Text {
-  text.bytes.first_items(max_detail_size)
-    .map(c => if c is ' '..='~' { c } else { '?' })
-    .utf8_lossy()
 }

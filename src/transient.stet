@@ -84,6 +84,8 @@ fn approach_event(
   thresholds: [Threshold],
   edit peaks: Peaks,
 ) -> Duration {
+  claim if step >= tick { tick <= result <= step }
+
   wait = time_to_event(start, step, thresholds)
   if wait > tick { peaks.fill_gap(start, start.after(wait - tick), wait - tick) }
   wait

@@ -88,17 +88,14 @@ fn Instrument.catch_up(edit self, now: MonotonicTime) {
   spec was = (old self).supply
   spec span = now - (old self).last_seen
   claim if (old self).is_paused { identical(@supply, was) and @errors == (old self).errors }
-  claim if not (old self).is_paused {
-    has_queued_events(was, (old self).errors, @supply, @errors, :advance(0s))
-  }
+  claim if not (old self).is_paused { has_queued_events(was, (old self).errors, @supply, @errors) }
 
   // Each stretch of real time is run once, or never if it was spent paused.
   claim @last_seen == now and @is_paused == (old self).is_paused
   claim if not @is_paused { @supply.time == was.time + span }
 
-  // Real time keeps the same rules as a command to advance.
-  claim rules.keeps_switchboard(was, @supply.board, :advance(0s))
-  claim identical(@supply.setups, was.setups)
+  // Apart from those trips and burns, it only moves the ramps and the loads on.
+  claim @supply.board.group == was.board.group and identical(@supply.setups, was.setups)
   claim if not (old self).is_paused {
     every id in 0..channel_count { @supply.channels[id].follows(was.channels[id], span) }
   }
@@ -139,7 +136,9 @@ fn change_supply(edit supply: Supply, edit errors: ErrorQueue, change: Change) {
   claim if fails { identical(supply, was) and identical(errors, old errors) }
   claim if succeeds { supply.is_protected() and supply.is_judged() }
   claim if succeeds { rules.is_changed(was, supply, change) }
-  claim if succeeds { has_queued_events(was, old errors, supply, errors, change) }
+  claim if succeeds {
+    has_queued_events_of(was, old errors, supply, errors, change)
+  }
 
   // Nothing is judged on a setup that's only partly recalled.
   claim before advance(judged, _, _) {

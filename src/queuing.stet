@@ -1,18 +1,14 @@
 // What enters the error queue and what leaves it, and how each entry is worded.
 part of instrument
 
+// Lets time pass, and queues the trips and burns in it.
 fn advance(edit supply: Supply, edit errors: ErrorQueue, span: Span) {
   claim supply.is_protected() and supply.is_judged()
   claim every id in 0..channel_count {
     supply.channels[id].controls_follow((old supply).channels[id], span)
   }
 
-  // Each trip and each burn enters the queue once, in the order of time, and nothing else does.
-  claim last Supply.advance returned events
-    and lists_new_trips(events, (old supply).board, supply.board)
-    and lists_new_burns(events, old supply, supply)
-    and errors.entries
-      == queued((old errors).entries, events.map(event => event_entry(event, (old supply).time)))
+  claim has_queued_events(old supply, old errors, supply, errors)
 
   start = supply.time
   events = supply.advance(span)
@@ -34,15 +30,24 @@ spec fn keeps_errors(was: Instrument, now: Instrument, request: Command, reply: 
       reply == `0,"No error"` and now.errors.entries.is_empty()
     }
     :clear_errors => now.errors.entries.is_empty()
-    :change(change) => has_queued_events(was.supply, was.errors, now.supply, now.errors, change)
+    :change(change) => has_queued_events_of(was.supply, was.errors, now.supply, now.errors, change)
     :query(_) => identical(now, was)
     :save(_) | :pause(_) => now.errors == was.errors
   }
 }
 
-// The queue has gained one entry for each channel that has tripped and each load that has burned,
-// in the order that the supply gave them, and no others.
-spec fn has_queued_events(
+// Each trip and each burn of an advance has entered the queue once, in the order of time, and
+// nothing else has. Those trips are all that has switched a channel.
+spec fn has_queued_events(was: Supply, held: ErrorQueue, now: Supply, errors: ErrorQueue) -> Bool {
+  last Supply.advance returned events
+    and lists_new_trips(events, was.board, now.board)
+    and lists_new_burns(events, was, now)
+    and errors.entries == queued(held.entries, events.map(event => event_entry(event, was.time)))
+}
+
+// The same, but counted from before a change, which may itself have switched channels and moved
+// loads. The queue has one entry for each channel that has tripped and each load that has burned.
+spec fn has_queued_events_of(
   was: Supply,
   held: ErrorQueue,
   now: Supply,

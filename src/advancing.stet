@@ -20,6 +20,7 @@ pub fn Supply.advance(edit self, span: Span) -> List<Event> {
 
   claim never uses Switchboard.trip except [Supply.trip_faults]
   claim never uses Component.judge except [Supply.judge_loads]
+  claim never uses Supply.judge_loads except [Supply.trip_output, Supply.judge_output]
   claim @is_protected() and @is_judged()
   claim lists_new_trips(result, (old self).board, @board)
   claim lists_new_burns(result, old self, self)
@@ -142,18 +143,18 @@ fn Supply.advance_output(edit self, id: ChannelId, span: Span) -> List<Event> {
       }
     }
 
-    trips = @trip_faults(id, delay, round)
-    events.append(trips)
-
     spec unjudged = self
-    reached = if trips.is_empty() { none } else { @volts_at_trip(id) }
-    burns = @judge_loads(id, reached, delay, round)
-    proof runs_on(old self, unjudged, self, id, delay, 0s, events, burns)
-    if not burns.is_empty() {
-      events.append(burns)
-      round += 1
-    } else if reached is not none {
-      continue  // The loads have yet to be judged with the output off.
+    found = if @is_due_to_trip(id) {
+      @trip_output(id, delay, round)
+    } else {
+      @judge_output(id, delay, round)
+    }
+
+    proof runs_on(old self, unjudged, self, id, delay, 0s, events, found)
+    if not found.is_empty() {
+      // After a trip that burns nothing, the same round goes on with the output off.
+      if found.any(event => event.kind is :burn(_, _)) { round += 1 }
+      events.append(found)
     } else if delay < span {
       spec judged = self
       elapsed = @run_output(id, span - delay)
@@ -166,19 +167,100 @@ fn Supply.advance_output(edit self, id: ChannelId, span: Span) -> List<Event> {
   }
 }
 
-// Judges all of the output's loads at one voltage, so that those that are due burn together. That's
-// the one that they reached as the output tripped, if it's given, and otherwise the present one.
+fn Supply.is_due_to_trip(self, id: ChannelId) -> Bool {
+  claim if result { @board.is_on[id] and not @has_no_fault(id) } else { @has_no_fault(id) }
+
+  for other in 0..channel_count {
+    if are_partners(@board.group, id, other) and @fault(other) is not none { return true }
+  }
+
+  false
+}
+
+// Trips the output, and judges its loads as far as its protection let them go. Returns the trips,
+// and then any burns.
+fn Supply.trip_output(edit self, id: ChannelId, delay: Duration, round: Int) -> List<Event> {
+  proved require @board.is_on[id] and not @has_no_fault(id)
+
+  claim not result.is_empty() and lists_instant(result, old self, self, id, delay)
+  claim is_judged_at(old self, self, id, (old self).output(id).volts_at_trip(), delay)
+
+  volts = @output(id).volts_at_trip()
+  trips = @trip_faults(id, delay, round)
+  spec tripped = self
+  burns = @judge_loads(id, volts, delay, round)
+  proof runs_on(old self, tripped, self, id, 0s, 0s, trips, burns)
+  trips + burns
+}
+
+// Judges the output's loads at its present voltage, and returns any burns.
+fn Supply.judge_output(edit self, id: ChannelId, delay: Duration, round: Int) -> List<Event> {
+  proved require @has_no_fault(id)
+
+  claim lists_instant(result, old self, self, id, delay)
+  claim is_judged_at(old self, self, id, (old self).measure_output(id).volts, delay)
+  claim every other in 0..channel_count {
+    if result.is_empty() and are_partners(@board.group, id, other) { @is_settled(other) }
+  }
+
+  burns = @judge_loads(id, @measure_output(id).volts, delay, round)
+
+  // With no burns in the list, the circuit is as it was.
+  prove every other in 0..channel_count {
+    every at in 0..@channels[other].loads.size {
+      if burns.is_empty() {
+        @channels[other].loads[at].burn == (old self).channels[other].loads[at].burn
+      }
+    }
+  }
+
+  prove every other in 0..channel_count {
+    if burns.is_empty() and are_partners(@board.group, id, other) { @is_settled(other) }
+  } by {
+    settles(old self, self, id, other, @time + delay)
+  }
+
+  burns
+}
+
+// No time has passed, and the list has all that happened, which was all on this output.
+spec fn lists_instant(
+  events: [Event],
+  was: Supply,
+  now: Supply,
+  id: ChannelId,
+  delay: Duration,
+) -> Bool {
+  now.time == was.time
+    and now.board.group == was.board.group
+    and only_output_ran(was, now, id, 0s)
+    and lists_new_trips(events, was.board, now.board)
+    and lists_new_burns(events, was, now)
+    and every event in events {
+      event.delay == delay and are_partners(was.board.group, id, event.id)
+    }
+}
+
+// Each of the output's loads has burned if it's over its rating at this voltage and its time is up,
+// and for no other reason.
+spec fn is_judged_at(was: Supply, now: Supply, id: ChannelId, volts: F64, delay: Duration) -> Bool {
+  every other in 0..channel_count {
+    if are_partners(was.board.group, id, other) {
+      now.channels[other].is_judgment_of(was.channels[other], volts, was.time + delay)
+    }
+  }
+}
+
+// Judges all of the output's loads at one voltage, so that those that are due burn together.
 fn Supply.judge_loads(
   edit self,
   id: ChannelId,
-  reached: F64?,
+  volts: F64,
   delay: Duration,
   round: Int,
 ) -> List<Event> {
   // Trips come first.
   proved require @has_no_fault(id) or not @board.is_on[id]
-  proved require reached is none
-    or (not @board.is_on[id] and identical(reached, @volts_at_trip(id)))
 
   claim identical(@board, (old self).board) and @time == (old self).time
   claim only_output_ran(old self, self, id, 0s) and lists_new_burns(result, old self, self)
@@ -186,25 +268,8 @@ fn Supply.judge_loads(
     event.kind is :burn(_, _) and event.delay == delay and are_partners(@board.group, id, event.id)
   }
 
-  // A load burns if it's over its rating at that voltage and its time is up, and for no
-  // other reason.
-  claim every other in 0..channel_count {
-    if are_partners(@board.group, id, other) {
-      @channels[other].is_judgment_of(
-        (old self).channels[other],
-        reached else (old self).measure_output(id).volts,
-        @time + delay,
-      )
-    }
-  }
+  claim is_judged_at(old self, self, id, volts, delay)
 
-  claim if result.is_empty() and reached is none {
-    every other in 0..channel_count {
-      if are_partners(@board.group, id, other) { @is_settled(other) }
-    }
-  }
-
-  volts = reached else @measure_output(id).volts
   var burns = List<Event>()
   for other in 0..channel_count {
     invariant lists_new_burns(burns, old self, self)
@@ -226,23 +291,6 @@ fn Supply.judge_loads(
     if are_partners(@board.group, id, other) {
       burns.append(judge_channel(edit @channels[other], other, volts, @time, delay, round))
     }
-  }
-
-  // With no burns in the list, the circuit is as it was.
-  prove every other in 0..channel_count {
-    every at in 0..@channels[other].loads.size {
-      if burns.is_empty() {
-        @channels[other].loads[at].burn == (old self).channels[other].loads[at].burn
-      }
-    }
-  }
-
-  prove every other in 0..channel_count {
-    if burns.is_empty() and reached is none and are_partners(@board.group, id, other) {
-      @is_settled(other)
-    }
-  } by {
-    settles(old self, self, id, other, @time + delay)
   }
 
   burns

@@ -114,11 +114,6 @@ pub fn Supply.fault(self, id: ChannelId) -> Quantity? {
   @channels[id].fault(own.volts, own.amps)
 }
 
-// Returns the voltage that the loads got to, on an output that has only just tripped.
-fn Supply.volts_at_trip(self, id: ChannelId) -> F64? {
-  Output { ..@output(id), is_on: true }.volts_at_trip()
-}
-
 // No live channel is over a protection level.
 pub spec fn Supply.is_protected(self) -> Bool {
   every id in 0..channel_count { @fault(id) is none }

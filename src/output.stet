@@ -97,10 +97,16 @@ pub fn Output.reading(self, channel: Channel, whole: Point) -> Point {
     identical(result.volts, whole.volts / F64(@channels.size))
   }
 
-  if @channels.size == 1 { return whole }
+  (volts, amps) = @own_part(channel, whole.volts, whole.amps)
+  Point { mode: whole.mode, volts, amps }
+}
+
+// Returns the channel's part of the whole output's volts and amps.
+fn Output.own_part(self, channel: Channel, volts: F64, amps: F64) -> (F64, F64) {
+  if @channels.size == 1 { return (volts, amps) }
   match @coupling {
-    :series => Point { ..whole, volts: @series_volts(channel, whole.volts) }
-    :parallel => Point { ..whole, amps: @share(channel, :current, whole.amps) }
+    :series => (@series_volts(channel, volts), amps)
+    :parallel => (volts, @share(channel, :current, amps))
   }
 }
 
@@ -187,39 +193,52 @@ pub proof fn same_reading(a: Output, b: Output, own_a: Channel, own_b: Channel, 
   prove every quantity: Quantity { identical(a.setting(quantity), b.setting(quantity)) }
 }
 
-// Returns whether any channel would trip at this point. Only a live output can trip.
-pub fn Output.has_fault(self, whole: Point, margin: F64 = trip_margin) -> Bool {
+// Whether any channel would trip at this point. Only a live output can trip.
+pub spec fn Output.has_fault(self, whole: Point) -> Bool {
   @is_on and @channels.any(channel => {
     own = @reading(channel, whole)
-    channel.fault(own.volts, own.amps, margin) is not none
+    channel.fault(own.volts, own.amps) is not none
   })
 }
 
-// Returns how far the protection lets the loads go, from the voltage that they'd have with the
-// output off toward the one that trips it. It's none if they start past a level.
-pub fn Output.volts_at_trip(self) -> F64? {
-  spec start = Output { ..self, is_on: false }.point().volts
-  claim (result is none) == @has_fault(@point_at(start))
+// The trip margin only decides whether an output trips. Its loads stop at the level itself, so that
+// they see no more than they would with the output set there.
+const no_margin = 0.0
+
+// Returns how far the protection lets the loads of a tripping output go, from their resting voltage
+// toward the one that trips it.
+pub fn Output.volts_at_trip(self) -> F64 {
+  proved require @is_on
+
+  // Loads that rest past a level don't move.
+  claim if @is_past_level(@resting_volts(), trip_margin) { identical(result, @resting_volts()) }
 
   // Protection saves a load from all that lies beyond its level.
-  claim if result is some(volts) {
-    identical(volts, start) or not @has_fault(@point_at(volts), 0.0)
-  }
+  claim identical(result, @resting_volts()) or not @is_past_level(result, margin: 0.0)
 
-  var near = Output { ..self, is_on: false }.point().volts, far = @point().volts
-  if @has_fault(@point_at(near)) { return none }
+  var near = @resting_volts(), far = @point().volts
+  if @is_past_level(near, trip_margin) { return near }
 
   // No reading that rises on the way falls again. Halving down to neighboring floats lands on the
   // level itself, so a peak is rounded just as it would be with the output set there.
   loop {
     middle = (near + far) / 2.0
     if middle == near or middle == far { return near }
-    if @has_fault(@point_at(middle), 0.0) { far = middle } else { near = middle }
+    if @is_past_level(middle, no_margin) { far = middle } else { near = middle }
   }
 }
 
-fn Output.point_at(self, volts: F64) -> Point {
-  Point { mode: :constant_voltage, volts, amps: total_amps(@loads(), volts) }
+// Returns the voltage that the loads have when no current flows at the terminals.
+fn Output.resting_volts(self) -> F64 { operating_point(regulator.switched_off, @loads()).volts }
+
+// Returns whether any channel would be over a protection level by more than the margin, if the
+// loads had this voltage across them.
+fn Output.is_past_level(self, volts: F64, margin: F64) -> Bool {
+  amps = total_amps(@loads(), volts)
+  @channels.any(channel => {
+    (own_volts, own_amps) = @own_part(channel, volts, amps)
+    channel.fault(own_volts, own_amps, margin) is not none
+  })
 }
 
 pub spec fn Output.follows(self, was: Output, span: Duration) -> Bool {

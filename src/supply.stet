@@ -1,5 +1,5 @@
 // The supply's three channels, and all that can be done to them.
-part advancing, measuring, saving
+part advancing, judging, measuring, saving
 
 import ./channel { Channel, ChannelId, Preset, Quantity, channel_count }
 import ./component { Burn, Component, follows_on }

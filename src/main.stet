@@ -11,7 +11,7 @@ import ./instrument { Instrument }
 import ./talk { Bench }
 
 // Only these two functions run the instrument, and they decide what happens if that's stopped.
-claim never uses Bench except [talk.use_bench, talk.queue_error]
+claim never uses Bench except [talk.run_lines, talk.queue_error]
 
 data Options is cli.Cli {
   listen: net.Address,  // where clients connect

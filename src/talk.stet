@@ -1,4 +1,7 @@
 // Handles one connection: it reads each line, runs it on the instrument, and sends any reply.
+//
+// A connection queues one error at most, as it ends. If it was served, `handle_connection` does
+// that. If it was turned away, `handle_end` does. The claims on those two keep them apart.
 import net
 import shared_state { SharedState }
 import tasks
@@ -26,17 +29,22 @@ pub fn handle_connection(
   edit connection: listener.Connection,
   cpu_limit: Duration = line_cpu_limit,
 ) {
-  run_lines(edit connection, cpu_limit) catch reason {
+  claim queue_error.calls.size <= 1
+  claim if fails reason { reason is not :full }
+
+  run_lines(edit connection, cpu_limit, run_now) catch reason {
     if error_at_end(reason, connection.buffered()) is some(code) { queue_error(code, cpu_limit) }
 
-    // An evicted client has now been dealt with, so `handle_end` mustn't take it for a new one.
-    fail if reason is :full { listener.EndReason.idle } else { reason }
+    // An evicted client just gets an ordinary close. The listener sees to any other ending.
+    if reason is not :full { fail reason }
   }
 }
 
 // A client that's turned away never gets to `handle_connection`, so all that it has sent is lost.
 // It's told nothing, since an instrument only speaks when it's asked.
 pub fn handle_end(socket: net.Conn, reason: listener.EndReason) {
+  claim queue_error.calls.size <= if reason is :full { 1 } else { 0 }
+
   if reason is not :full { return }
   Net.shutdown(socket)
   var input = List<u8>()
@@ -59,44 +67,42 @@ fn error_at_end(reason: listener.EndReason, unread: [u8]) -> Code? {
   }
 }
 
-fn run_lines(edit connection: listener.Connection, cpu_limit: Duration) {
+fn queue_error(code: Code, cpu_limit: Duration) {
+  {
+    use_bench(cpu_limit, bench => bench.report(code, Clock.monotonic()))
+  } catch tasks.StopReport(stop) {
+    Log.line("couldn't queue error {code.number}: {stop}")
+  }
+}
+
+// Answers lines until the connection ends, and fails with the reason. A test passes its own `run`.
+fn run_lines(
+  edit connection: listener.Connection,
+  cpu_limit: Duration,
+  run: fn(edit Instrument, Str) -> Text?,
+) {
   loop {
     connection.mark_idle()  // A shutdown doesn't wait for a connection that is between requests.
 
     // A line that's too long ends the connection, since the client may speak some other protocol.
-    line = connection.read_line(max_line_size)
-    reply = use_bench(
-      edit connection,
-      cpu_limit,
-      bench => bench.run_line(line.utf8_lossy(), Clock.monotonic()),
-    )
+    line = connection.read_line(max_line_size).utf8_lossy()
+    reply = use_bench(cpu_limit, bench => run(edit bench, line)) catch tasks.StopReport(stop) {
+      // So does one that's stopped, once the replies to the lines before it have been sent.
+      connection.flush()
+      fail listener.EndReason.stopped(stop.reason)
+    }
+
     if reply is some(text) { connection.send("{text}\n") }
   }
 }
 
-// If the change panics or passes a limit, it's undone, and the connection ends once the replies to
-// its earlier lines have been sent.
-fn use_bench<R: Copy + Owned>(
-  edit connection: listener.Connection,
-  cpu_limit: Duration,
-  change: fn(edit Instrument) -> R,
-) -> R {
-  {
-    catch_up(cpu_limit)
-    change_bench(cpu_limit, change)
-  } catch tasks.StopReport(report) {
-    connection.flush()
-    fail listener.EndReason.stopped(report.reason)
-  }
-}
+fn run_now(edit bench: Instrument, line: Str) -> Text? { bench.run_line(line, Clock.monotonic()) }
 
-fn queue_error(code: Code, cpu_limit: Duration) {
-  {
-    catch_up(cpu_limit)
-    change_bench(cpu_limit, bench => bench.report(code, Clock.monotonic()))
-  } catch tasks.StopReport(stop) {
-    Log.line("couldn't queue error {code.number}: {stop}")
-  }
+// Brings the instrument up to the present, and then changes it. If the change panics or passes a
+// limit, it's undone, and this fails.
+fn use_bench<R: Copy + Owned>(cpu_limit: Duration, change: fn(edit Instrument) -> R) -> R {
+  catch_up(cpu_limit)
+  change_bench(cpu_limit, change)
 }
 
 const shortest_piece = 1ms  // a thousand steps at most

@@ -26,16 +26,10 @@ fn serve(server: Server) -> u8 {
 }
 
 fn echo(edit connection: listener.Connection) {
-  loop {
-    connection.mark_idle()
-    line = connection.read_line(max_line_size).utf8_lossy()
-    reply = use_bench(edit connection, 10s, _ => {
-      if line == "panic" { panic("it was asked to") }
-      line.repeat(if line == "grow" { 64 << 20 } else { 1 })
-    })
-
-    connection.send("{reply}\n")
-  }
+  run_lines(edit connection, 10s, (_, line) => {
+    if line == "panic" { panic("it was asked to") }
+    line.repeat(if line == "grow" { 64 << 20 } else { 1 })
+  })
 }
 
 test "however a line is stopped, the replies to those before it are sent" with scenarios {

@@ -1,9 +1,71 @@
 import ./stress { Stress }
 
-fn new_bench() -> Instrument { Instrument(Clock.monotonic()) }
+// An instrument with the helpers that every test of commands shares.
+pub type TestBench { instrument: Instrument }
+
+pub fn new_bench() -> TestBench { TestBench { instrument: Instrument(Clock.monotonic()) } }
+
+// Returns an instrument that has run these commands without an error.
+pub fn bench_after(line: Str) -> TestBench {
+  var bench = new_bench()
+  _ = bench.ask(line)
+  expect bench.ask("SYST:ERR?") == `0,"No error"`
+  bench
+}
 
 // Returns the reply to a line, or "" if it has none. No real time passes.
-fn Instrument.ask(edit self, line: Str) -> Text { @run_line(line, @last_seen) else "" }
+pub fn TestBench.ask(edit self, line: Str) -> Text {
+  @instrument.run_line(line, @instrument.last_seen) else ""
+}
+
+// Runs a command that must be refused and change nothing, and returns its error's number.
+pub fn TestBench.refusal(edit self, line: Str) -> Int? {
+  before = copy @instrument.supply
+  expect @ask(line) == ""
+  expect @instrument.supply == before
+  @instrument.errors.pop()?.code.number
+}
+
+// Takes every error, and returns the number and the detail of each.
+pub fn TestBench.events(edit self) -> List<Text> {
+  events = @instrument.errors.entries.map(entry => "{entry.code.number} {entry.detail}")
+  @instrument.errors.clear()
+  events
+}
+
+// Returns a copy of the supply, for what no query shows exactly.
+pub fn TestBench.snapshot(self) -> Supply { @instrument.supply }
+
+// Lets the time pass in one advance, in many, or on the real clock.
+pub fn TestBench.pass_somehow(edit self, span: Duration) {
+  count = each(1, 7, 100)
+  is_real = each(false, true)
+  for _ in 0..count {
+    if is_real {
+      _ = @instrument.run_line("", @instrument.last_seen + span / count)
+    } else {
+      _ = @ask("SIM:ADV {(span / count).float_seconds()}")
+    }
+  }
+}
+
+// Splits an event such as "301 CH1 at 2.5 s", or a state such as "BURNED,AMPS,2.5", into what
+// happened and when.
+pub fn split_time(event: Str) -> (Text, F64) {
+  (what, time) = if event.ends_with(" s") { event.cut_text(" at ") } else { event.cut_last(',') }
+  (copy what, time?.trim_suffix(" s").to_float() else panic("{event} has no time"))
+}
+
+// Returns whether the event is this one, within 0.1 ms of this time.
+pub fn is_near_time(event: Str, what: Str, seconds: F64) -> Bool {
+  (found, time) = split_time(event)
+  found == what and time.is_near(seconds, 1e-4)
+}
+
+// Returns whether CH1's first load burned from this cause, at about this time.
+pub fn TestBench.has_burned(edit self, cause: Str, seconds: F64) -> Bool {
+  is_near_time(@ask("LOAD:STAT? CH1,1"), "BURNED,{cause}", seconds)
+}
 
 test "errors are read back once each, oldest first" {
   var bench = new_bench()
@@ -39,22 +101,6 @@ test "an error quotes the command safely" {
   expect bench.ask("SYST:ERR?") == `-113,"Undefined header;""??""?X"`
   _ = bench.ask("X".repeat(500))
   expect bench.ask("SYST:ERR?") == "-113,\"Undefined header;{"X".repeat(80)}\""
-}
-
-// Returns an instrument that has run these commands without an error.
-fn bench_after(line: Str) -> Instrument {
-  var bench = new_bench()
-  _ = bench.ask(line)
-  expect bench.ask("SYST:ERR?") == `0,"No error"`
-  bench
-}
-
-// Runs a command that must be refused and change nothing, and returns its error's number.
-fn Instrument.refusal(edit self, line: Str) -> Int? {
-  before = copy @supply
-  expect @ask(line) == ""
-  expect @supply == before
-  @errors.pop()?.code.number
 }
 
 test "an output crosses between constant voltage and constant current" {
@@ -331,11 +377,11 @@ test "a peak trips however long the advance, even if it hardly moves the loads' 
 test "trips are queued in the order that they happened, ahead of a later error" {
   var bench = bench_after("VOLT:PROT CH1,8;VOLT:RAMP CH1,9,9;OUTP CH1,ON")
   _ = bench.ask("VOLT:PROT CH3,2;VOLT:RAMP CH3,9,9;OUTP CH3,ON")
-  later = bench.last_seen + 1m
+  later = bench.instrument.last_seen + 1m
   if each(true, false) {
-    bench.report(:line_too_long, later)
+    bench.instrument.report(:line_too_long, later)
   } else {
-    _ = bench.run_line("OOPS", later)
+    _ = bench.instrument.run_line("OOPS", later)
   }
 
   expect bench.ask("SYST:ERR?").starts_with(`301,"Overvoltage trip;CH3 at 2.0000`)
@@ -347,19 +393,20 @@ test "trips at one instant are queued in the order of their channels" {
   var bench =
     bench_after("JOIN PAR,CH1,CH3;VOLT:RAMP CH1,9,9;VOLT:RAMP CH2,9,9;OUTP CH1,1;OUTP CH2,1")
   _ = bench.ask("VOLT:PROT CH1,2;VOLT:PROT CH2,2;VOLT:PROT CH3,2;SIM:ADV 9")
-  expect bench.errors.entries.map(entry => entry.detail.first_bytes(3)) == ["CH1", "CH2", "CH3"]
+  expect bench.instrument.errors.entries.map(entry => entry.detail.first_bytes(3))
+    == ["CH1", "CH2", "CH3"]
 }
 
 test "trips stay in order after the clock has reached its end" {
   var bench = new_bench()
 
   // A script gets there in about a million of the longest advances.
-  _ = bench.supply.advance(40_000 * 365 * 24h)
+  _ = bench.instrument.supply.advance(40_000 * 365 * 24h)
   expect bench.ask("SIM:TIME?") == bench.ask("SIM:ADV 1;SIM:TIME?")
 
   _ = bench.ask("VOLT:PROT CH1,8;VOLT:RAMP CH1,9,9;OUTP CH1,ON")
   _ = bench.ask("VOLT:PROT CH3,2;VOLT:RAMP CH3,9,9;OUTP CH3,ON;SIM:ADV 9")
-  expect bench.errors.entries.map(entry => entry.detail.first_bytes(3)) == ["CH3", "CH1"]
+  expect bench.instrument.errors.entries.map(entry => entry.detail.first_bytes(3)) == ["CH3", "CH1"]
 }
 
 test "a capacitor charges at the limit, and then discharges through a resistor" {
@@ -506,13 +553,6 @@ test "a capacitor's peaks don't overshoot, however quickly it charges" {
   expect bench.ask("SIM:ADV 1e6;LOAD:PEAK? CH1,2").starts_with("12.0000,100.0000,")
 }
 
-// Takes every error, and returns the number and the detail of each.
-fn Instrument.events(edit self) -> List<Text> {
-  events = @errors.entries.map(entry => "{entry.code.number} {entry.detail}")
-  @errors.clear()
-  events
-}
-
 test "a load that's exactly at its rating is safe" {
   var bench = bench_after("LOAD:RES CH1,10;LOAD:RAT CH1,1,1.1,0.11,0.121;VOLT CH1,1.1;OUTP CH1,ON")
   expect bench.ask("SIM:ADV 1e6;LOAD:STAT? CH1,1;LOAD:RAT? CH1,1")
@@ -624,25 +664,6 @@ test "an LED on a charged capacitor burns with the output off, unless it can wai
     == "{state};11.9010,0.9901,11.7832"
 }
 
-// Lets the time pass in one advance, in many, or on the real clock.
-fn Instrument.pass_somehow(edit self, span: Duration) {
-  count = each(1, 7, 100)
-  is_real = each(false, true)
-  for _ in 0..count {
-    if is_real {
-      _ = @run_line("", @last_seen + span / count)
-    } else {
-      _ = @ask("SIM:ADV {(span / count).float_seconds()}")
-    }
-  }
-}
-
-// Returns whether CH1's first load burned from this cause, within 0.1 ms of this time.
-fn Instrument.has_burned(edit self, cause: Str, seconds: F64) -> Bool {
-  @ask("LOAD:STAT? CH1,1").strip_prefix("BURNED,{cause},")?.to_float() is some(time)
-    and time.is_near(seconds, 1e-4)
-}
-
 test "a current that turns round is a break, however low the limit" {
   // The current passes through 0 after 4 s, and the ramp ends after 11 s.
   limit = each(0.0, 0.001, 0.5)
@@ -696,11 +717,12 @@ test "a reset burns a load that only the output was holding down" {
 test "a save fills its own slot, and changes nothing else" {
   var bench = bench_after("LOAD:RES CH1,10;LOAD:RAT CH1,1,1,NONE,NONE,9;OUTP CH1,ON")
   _ = bench.ask("VOLT:RAMP CH1,10,10;SIM:ADV 4;OOPS")
-  before = copy bench.supply
+  before = bench.snapshot()
   slot = each(0..10)
   expect bench.ask("*SAV {slot};SYST:ERR:COUN?;SIM:TIME?") == "1;4.000000"
-  expect bench.supply.channels == before.channels and bench.supply.board == before.board
-  for at, setup in bench.supply.setups { expect (setup is not none) == (at == slot) }
+  after = bench.snapshot()
+  expect after.channels == before.channels and after.board == before.board
+  for at, setup in after.setups { expect (setup is not none) == (at == slot) }
 }
 
 test "a slot that was never saved can't be recalled" {
@@ -897,11 +919,11 @@ test "a mistake that trips is never kinder to a load than a smaller one that doe
   (wiring, stacked) = each(("SEP", 1.0), ("JOIN PAR,CH1,CH2", 1.0), ("JOIN SER,CH1,CH2", 2.0))
   var ready = bench_after("{wiring};CURR CH1,3;{parts.map(part => part.command()).join(";")}")
   _ = ready.ask("LOAD:PEAK:CLE CH1;VOLT:PROT CH1,{max_volts};CURR:PROT CH1,{max_amps}e-1")
-  (resting, highest) = (ready.supply.measure_output(0).volts, F64(max_volts) * stacked)
+  (resting, highest) = (ready.snapshot().measure_output(0).volts, F64(max_volts) * stacked)
   outcomes = List.filled_by(31, volts => {
     var bench = copy ready
     has_tripped = bench.ask("VOLT CH1,{volts};VOLT CH2,{volts};OUTP CH1,ON;OUTP? CH1") == "0"
-    peaks = bench.supply.channels[0].loads.map(wired => wired.peaks)
+    peaks = bench.snapshot().channels[0].loads.map(wired => wired.peaks)
     Outcome { set_volts: F64(volts) * stacked, has_tripped, peaks }
   })
 
@@ -929,8 +951,7 @@ test "one advance of any length finds an overvoltage that only microamps feed" {
   var protected = copy ready, rated = copy ready
   expect protected.ask("VOLT:PROT CH1,3.6;{advance};OUTP:PROT:TRIP? CH1") == "OVP"
   [trip] = protected.events() else panic("there should be one error")
-  expect trip.strip_prefix("301 CH1 at ")?.trim_suffix(" s").to_float() is some(time)
-    and time.is_near(0.0036, 1e-4)
+  expect is_near_time(trip, "301 CH1", 0.0036)
 
   expect rated.ask("LOAD:RAT CH1,1,3.6,NONE,NONE;{advance};LOAD:BURN?;SYST:ERR:COUN?") == "1;1"
   expect rated.has_burned("VOLTS", 0.0036)
@@ -966,7 +987,7 @@ data Rail { leak: Leak, decade: OhmsDecade, time_constant: Millis, rise_time: Mi
 
 // Its limit ramps up from 0, and takes the rise time to pass what 10 V would drive through the
 // leak.
-fn Rail.bench(self) -> Instrument {
+fn Rail.bench(self) -> TestBench {
   ohms = 10.0.powi(@decade)
   leak = match @leak {
     :battery => "BATT CH1,12,12,1,{ohms},50"
@@ -979,14 +1000,6 @@ fn Rail.bench(self) -> Instrument {
   bench_after(
     "LOAD:CAP CH1,{max(farads, 1e-12)},0.1,3.3;LOAD:{leak};CURR CH1,0;CURR:RAMP CH1,{amps},100"
   )
-}
-
-// Takes every trip and burn, and returns what each was and when.
-fn Instrument.timed_events(edit self) -> List<(Text, F64)> {
-  @events().map(event => {
-    (what, time) = event.cut_text(" at ")
-    (copy what, time?.trim_suffix(" s").to_float() else panic("{event} has no time"))
-  })
 }
 
 test "one advance trips, burns and peaks as many do, however small the currents" (rail: Rail) {
@@ -1006,12 +1019,17 @@ test "one advance trips, burns and peaks as many do, however small the currents"
   for doublings in 0..25 { _ = split.ask("SIM:ADV {2.pow(doublings)}e-6") }
   _ = whole.ask("SIM:ADV {split.ask("SIM:TIME?")}")
 
-  (found, wanted) = (whole.timed_events(), split.timed_events())
-  expect found.map(event => event.0) == wanted.map(event => event.0)
-  for at, (_, time) in found { expect time.is_near(wanted[at].1, 1e-4) }
+  (found, wanted) = (whole.events(), split.events())
+  expect found.size == wanted.size
+  for at, event in wanted {
+    (what, seconds) = split_time(event)
+    expect is_near_time(found[at], what, seconds)
+  }
+
   if wanted.is_empty() {
-    expect whole.supply.find_load(0, 0).peaks.volts
-      .is_near(split.supply.find_load(0, 0).peaks.volts, 1e-3)
+    expect whole.snapshot()
+      .find_load(0, 0).peaks.volts
+      .is_near(split.snapshot().find_load(0, 0).peaks.volts, 1e-3)
   }
 }
 

@@ -1,6 +1,7 @@
 // These tests run the real main on a simulated network and clock.
 import tasks
 import server/scenarios { checkpoint, close, send_sigterm, wait, write_bytes }
+import ./instrument { is_near_time }
 
 fn with_server(scenario: fn()) {
   scenarios.run(main, settings: ["--listen", "127.0.0.1:8090"], scenario)
@@ -102,9 +103,8 @@ test "a lost line is queued behind a trip that nobody saw" with scenarios {
     _ = send("b", "*CLS")
     close("b")
     wait(1s)
-    time = send("a", "SYST:ERR?\n").trim_prefix(`301,"Overvoltage trip;CH1 at `)
-    expect time.trim_suffix(" s\"\n").to_float() is some(seconds)
-      and seconds.is_near(start + 0.1, 1e-4)
+    trip = send("a", "SYST:ERR?\n").trim_suffix("\"\n")
+    expect is_near_time(trip, `301,"Overvoltage trip;CH1`, start + 0.1)
     expect send("a", "SYST:ERR?;SYST:ERR?\n") == "{lost};0,\"No error\"\n"
   })
 }

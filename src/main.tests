@@ -1,14 +1,14 @@
-// These tests run the real main on a simulated network and clock.
+// These tests run the real main on a simulated network and clock. How a connection ends is tested
+// in talk.tests.
 import tasks
-import server/scenarios { checkpoint, close, send_sigterm, wait, write_bytes }
-import ./instrument { is_near_time }
+import server/scenarios { wait, write_bytes }
 
-fn with_server(scenario: fn()) {
+pub fn with_server(scenario: fn()) {
   scenarios.run(main, settings: ["--listen", "127.0.0.1:8090"], scenario)
 }
 
 // Sends text on the named connection, which stays open, and returns what arrives within a second.
-fn send(connection: Str, text: Str) -> Text {
+pub fn send(connection: Str, text: Str) -> Text {
   write_bytes(connection, text, 1s).bytes().utf8_lossy()
 }
 
@@ -20,92 +20,11 @@ test "only queries are answered, and an error leaves the connection open" with s
   })
 }
 
-test "a line that's too long closes the connection, and is reported" with scenarios {
-  with_server(() => {
-    expect send("a", "*OPC?".pad_end(1024) + "\n") == "1\n"
-    reply = write_bytes("a", "*OPC?".pad_end(1025) + "\n*OPC?\n", 1s)
-    expect reply.bytes().is_empty() and reply.is_closed()
-    expect send("b", "SYST:ERR?\n") == "-363,\"Input buffer overrun\"\n"
-  })
-}
-
-test "a web page can't send commands" with scenarios {
-  with_server(() => {
-    expect write_bytes("a", "POST / HTTP/1.1\r\nHost: x\r\n\r\nOOPS\n", 1s).is_closed()
-    expect send("b", "SYST:ERR:COUN?\n") == "0\n"
-  })
-}
-
 test "clients that read errors at once each get a different one" with scenarios {
   with_server(() => {
     _ = send("a", "A\nB\nC\n")
     replies = simulate(only: [], () => tasks.map_index(3, i => send("client-{i}", "SYST:ERR?\n")))
     expect replies.sorted() == ["A", "B", "C"].map(name => "-113,\"Undefined header;{name}\"\n")
-  })
-}
-
-test "a script may sleep overnight, and a shutdown doesn't wait for it" with scenarios {
-  with_server(() => {
-    expect send("a", "*OPC?\n") == "1\n"
-    wait(12h)
-    expect not write_bytes("a", "*OPC?\n", 1s).is_closed()
-
-    since = checkpoint()
-    send_sigterm()
-    expect since.exit_codes() == [0]
-    expect checkpoint().at - since.at < 1000
-  })
-}
-
-test "a connection that's closed, or silent for two days, leaves the outputs on" with scenarios {
-  with_server(() => {
-    _ = send("a", "VOLT CH1,5;OUTP CH1,ON\n")
-    _ = send("b", "VOLT CH2,6;OUTP CH2,ON\n")
-    close("a")
-    wait(47h)
-    expect not write_bytes("b", "", 1s).is_closed()
-    wait(2h)
-    expect write_bytes("b", "", 1s).is_closed()
-    expect send("c", "MEAS? CH1;MEAS? CH2\n") == "5.0000,0.0000,CV;6.0000,0.0000,CV\n"
-  })
-}
-
-test "a line that's never finished isn't run, has a minute to arrive, and is reported"
-    with scenarios {
-  with_server(() => {
-    _ = send("a", "OUTP CH1,ON")
-    close("a")
-    _ = send("b", "OUTP CH2,ON")
-    wait(55s)
-    expect not write_bytes("b", "", 1s).is_closed()
-    wait(10s)
-    expect write_bytes("b", "", 1s).is_closed()
-    expect send("c", "OUTP? CH1;OUTP? CH2;SYST:ERR:COUN?\n") == "0;0;2\n"
-    expect send("c", "SYST:ERR?;SYST:ERR?\n") == "{lost};{lost}\n"
-  })
-}
-
-const lost = `-360,"Communication error"`
-
-test "a last switch-off with no newline leaves an error" with scenarios {
-  with_server(() => {
-    _ = send("a", "OUTP CH1,ON\nOUTP CH1,OFF")
-    close("a")
-    wait(1s)
-    expect send("b", "OUTP? CH1;SYST:ERR?;SYST:ERR?\n") == "1;{lost};0,\"No error\"\n"
-  })
-}
-
-test "a lost line is queued behind a trip that nobody saw" with scenarios {
-  with_server(() => {
-    start = send("a", "SIM:PAUS ON;SIM:TIME?\n").trim().to_float() else panic("it's a number")
-    _ = write_bytes("a", "VOLT:PROT CH1,5;OUTP CH1,ON;VOLT:RAMP CH1,10,0.2;SIM:PAUS OFF\n", 0s)
-    _ = send("b", "*CLS")
-    close("b")
-    wait(1s)
-    trip = send("a", "SYST:ERR?\n").trim_suffix("\"\n")
-    expect is_near_time(trip, `301,"Overvoltage trip;CH1`, start + 0.1)
-    expect send("a", "SYST:ERR?;SYST:ERR?\n") == "{lost};0,\"No error\"\n"
   })
 }
 

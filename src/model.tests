@@ -645,6 +645,16 @@ fn Rig.wire(edit self, wiring: Wiring?) {
   }
 }
 
+// Gives each channel a capacitor or a battery that holds these volts.
+fn Rig.add_charged_loads(edit self, held: [Volts; 3]) {
+  @run([:add_capacitor(0, held[0]), :add_battery(1, held[1]), :add_capacitor(2, held[2])])
+}
+
+// Rates the first two loads of each channel.
+fn Rig.rate_loads(edit self, ratings: [ModelRating; 6]) {
+  for at, rating in ratings { @run([:rate(at / 2, at % 2 + 1, rating)]) }
+}
+
 test "the instrument agrees with a plain model" (wiring: Wiring?, actions: List<Action>) {
   set_time_limit(120s)
   var rig = Rig()
@@ -663,7 +673,7 @@ test "the instrument agrees with the model as time passes" (
 ) {
   set_time_limit(120s)
   var rig = Rig()
-  rig.run([:add_capacitor(0, held[0]), :add_battery(1, held[1]), :add_capacitor(2, held[2])])
+  rig.add_charged_loads(held)
   rig.wire(wiring)
   for step in steps {
     rig.run([step.action])
@@ -706,14 +716,14 @@ test "rated loads burn when the model's do, and in its order" (
 ) {
   set_time_limit(120s)
   var rig = Rig()
-  rig.run([:add_capacitor(0, held[0]), :add_battery(1, held[1]), :add_capacitor(2, held[2])])
+  rig.add_charged_loads(held)
   for id in 0..3 { rig.run([:set_volts(id, held[id])]) }
   rig.wire(wiring)
   for id, (volts, seconds) in ramps {
     rig.run([:protect_volts(id, 6), :switch_on(id), :ramp_volts(id, volts, seconds)])
   }
 
-  for at, rating in ratings { rig.run([:rate(at / 2, at % 2 + 1, rating)]) }
+  rig.rate_loads(ratings)
   for step in steps {
     rig.pass(step.quarters, step.is_real)
     rig.run([step.action])
@@ -741,9 +751,9 @@ test "outputs that trip at one instant do the same harm as the model's, and in i
   }
 
   rig.run([:switch_on(0), :switch_on(1), :switch_on(2), :save(0), :reset])
-  rig.run([:add_capacitor(0, held[0]), :add_battery(1, held[1]), :add_capacitor(2, held[2])])
+  rig.add_charged_loads(held)
   rig.run([:add_resistor(0), :add_resistor(1), :add_resistor(2)])
-  for at, rating in ratings { rig.run([:rate(at / 2, at % 2 + 1, rating)]) }
+  rig.rate_loads(ratings)
   rig.run([:recall(0)])
   rig.drain_errors()
 }

@@ -8,17 +8,30 @@ type Amps = Int where 0 <= it <= 3
 type Small = Int where 1 <= it <= 9
 data Ramps { from_volts: Volts, to_volts: Volts, from_amps: Amps, to_amps: Amps, seconds: Small }
 
-fn ramped(from: Int, to: Int, seconds: Int) -> Control {
-  var setting = Setting.steady(F64(from))
-  setting.ramp_to(F64(to), seconds * 1s)
-  Control { setting, protection: 33.0 }
+fn live_output(voltage: Setting, current: Setting, loads: [Load]) -> Output {
+  channel = Channel {
+    voltage: Control { setting: voltage, protection: 33.0 },
+    current: Control { setting: current, protection: 33.0 },
+    loads: loads.map(Component.new),
+  }
+
+  Output { coupling: :series, is_on: true, channels: [channel] }
 }
 
-fn live_output(ramps: Ramps, loads: [Load]) -> Output {
-  voltage = ramped(ramps.from_volts, ramps.to_volts, ramps.seconds)
-  current = ramped(ramps.from_amps, ramps.to_amps, ramps.seconds)
-  channel = Channel { voltage, current, loads: loads.map(Component.new) }
-  Output { coupling: :series, is_on: true, channels: [channel] }
+fn steady_output(volts: F64, amps: F64, loads: [Load]) -> Output {
+  live_output(Setting.steady(volts), Setting.steady(amps), loads)
+}
+
+fn ramp(from: Int, to: Int, seconds: Int) -> Setting {
+  var setting = Setting.steady(F64(from))
+  setting.ramp_to(F64(to), seconds * 1s)
+  setting
+}
+
+fn ramping_output(ramps: Ramps, loads: [Load]) -> Output {
+  voltage = ramp(ramps.from_volts, ramps.to_volts, ramps.seconds)
+  current = ramp(ramps.from_amps, ramps.to_amps, ramps.seconds)
+  live_output(voltage, current, loads)
 }
 
 // A plain model of a resistor beside a 1 F capacitor that has 1 ohm in series. It takes many equal
@@ -39,7 +52,7 @@ fn plain_model(ramps: Ramps, ohms: F64, start_volts: F64) -> (F64, F64) {
 }
 
 test "ramps into a capacitor agree with a plain model" (ramps: Ramps, ohms: Small, start: Volts) {
-  var output = live_output(ramps, [:resistor(F64(ohms)), :capacitor(1.0, 1.0, F64(start))])
+  var output = ramping_output(ramps, [:resistor(F64(ohms)), :capacitor(1.0, 1.0, F64(start))])
   expect run_until_event(edit output, 5s) == 5s
   (volts, amps) = plain_model(ramps, F64(ohms), F64(start))
   expect output.point().volts.is_near(volts, 1e-3)
@@ -49,15 +62,13 @@ test "ramps into a capacitor agree with a plain model" (ramps: Ramps, ohms: Smal
 test "a decay is right to the last digit shown, at any time scale" {
   time_constant = each(10ms, 1s, 24h)
   ohms = time_constant.float_seconds() * 1000.0
-  ramps = Ramps { from_volts: 0, to_volts: 0, from_amps: 0, to_amps: 0, seconds: 1 }
-  var output = live_output(ramps, [:resistor(ohms * 0.9), :capacitor(0.001, ohms * 0.1, 30.0)])
+  var output = steady_output(0.0, 0.0, [:resistor(ohms * 0.9), :capacitor(0.001, ohms * 0.1, 30.0)])
   _ = run_until_event(edit output, time_constant)
   expect output.point().volts.is_near(27.0 * (-1.0).exp(), 5e-5)
 }
 
 test "a peak is found between loads whose currents cancel at first" {
-  ramps = Ramps { from_volts: 5, to_volts: 5, from_amps: 3, to_amps: 3, seconds: 1 }
-  var output = live_output(ramps, [:capacitor(0.001, 2.0, 10.0), :capacitor(0.002, 2.0, 0.0)])
+  var output = steady_output(5.0, 3.0, [:capacitor(0.001, 2.0, 10.0), :capacitor(0.002, 2.0, 0.0)])
   output.channels[0].current.protection = each(0.6, 0.65)
 
   // The current is 2.5 (e^(-t/4ms) - e^(-t/2ms)), which peaks at 0.625 A.
@@ -78,13 +89,10 @@ data Scales { ohms: Decade, amps: Decade, time_constant: Decade, span: SpanDecad
 fn trips_on_peak(scales: Scales, slower: F64, peak: F64, level: F64) -> Bool {
   (ohms, amps) = (10.0.powi(scales.ohms), peak / peak_per_amp(slower))
   farads = 10.0.powi(scales.time_constant) / ohms
-  ramps = Ramps { from_volts: 5, to_volts: 5, from_amps: 3, to_amps: 3, seconds: 1 }
-  var output = live_output(ramps, [])
-  _ = run_until_event(edit output, 1s)  // The ramps end, or they'd keep the steps short.
-  output.channels[0].loads = [
-    Component(:capacitor(farads, ohms, 5.0 + amps * ohms)),
-    Component(:capacitor(farads * slower, ohms, 5.0 - amps * ohms)),
-  ]
+  var output = steady_output(5.0, 3.0, [
+    :capacitor(farads, ohms, 5.0 + amps * ohms),
+    :capacitor(farads * slower, ohms, 5.0 - amps * ohms),
+  ])
 
   output.channels[0].current.protection = level
   span = 10.pow(scales.span) * 1s
@@ -118,7 +126,7 @@ type Loads = List<Load> where it.size <= 3
 
 test "how often an output is measured doesn't change what it does" (ramps: Ramps, loads: Loads) {
   set_time_limit(120s)
-  var ignored = live_output(ramps, loads), watched = live_output(ramps, loads)
+  var ignored = ramping_output(ramps, loads), watched = ramping_output(ramps, loads)
   var watched_time = 0s
   ignored_time = run_until_event(edit ignored, 10s)
   for _ in 0..20 { watched_time += run_until_event(edit watched, 500ms) }

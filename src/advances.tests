@@ -164,7 +164,7 @@ test "one advance trips, burns and peaks as many do, however small the currents"
 
   if wanted.is_empty() {
     expect whole.snapshot()
-      .find_load(0, 0).peaks.volts
-      .is_near(split.snapshot().find_load(0, 0).peaks.volts, 1e-3)
+      .find_component(0, 0).peaks.volts
+      .is_near(split.snapshot().find_component(0, 0).peaks.volts, 1e-3)
   }
 }

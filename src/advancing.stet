@@ -90,12 +90,13 @@ pub spec fn lists_new_burns(events: [Event], was: Supply, now: Supply) -> Bool {
 
   (every event in events {
     if event.kind is :burn(index, cause) {
-      0 <= index < now.channels[event.id].loads.size
-        and now.channels[event.id].loads[index].burn == Burn { cause, time: was.time + event.delay }
+      0 <= index < now.channels[event.id].components.size
+        and now.channels[event.id].components[index].burn
+          == Burn { cause, time: was.time + event.delay }
     }
   })
     and every id in 0..channel_count {
-      counts_new_burns(events, id, was.channels[id].loads, now.channels[id].loads)
+      counts_new_burns(events, id, was.channels[id].components, now.channels[id].components)
     }
 }
 
@@ -226,16 +227,16 @@ proof fn runs_on(
   claim lists_new_burns(earlier + later, a, c)
 
   prove every other in 0..channel_count {
-    every at in 0..c.channels[other].loads.size {
+    every at in 0..c.channels[other].components.size {
       if are_partners(a.board.group, id, other) {
-        c.channels[other].loads[at].follows(a.channels[other].loads[at], first + second)
+        c.channels[other].components[at].follows(a.channels[other].components[at], first + second)
       }
     }
   } by {
     follows_on(
-      a.channels[other].loads[at],
-      b.channels[other].loads[at],
-      c.channels[other].loads[at],
+      a.channels[other].components[at],
+      b.channels[other].components[at],
+      c.channels[other].components[at],
       first,
       second,
     )

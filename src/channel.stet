@@ -12,10 +12,10 @@ pub type ChannelId = Int where 0 <= it < channel_count
 
 pub fn channel_name(id: ChannelId) -> Text { "CH{id + 1}" }
 
-// The rating is the most that can be set. Protection can be set a tenth higher, and starts there.
-pub table Quantity | rating: F64 | max_protection: F64 | trip_label: Str | trip_code: Code {
-  voltage          | 30.0        | 33.0                | "OVP"           | :overvoltage
-  current          | 3.0         | 3.3                 | "OCP"           | :overcurrent
+// Protection can be set a tenth higher than the highest setting, and starts there.
+pub table Quantity | max_setting: F64 | max_protection: F64 | trip_label: Str | trip_code: Code {
+  voltage          | 30.0             | 33.0                | "OVP"           | :overvoltage
+  current          | 3.0              | 3.3                 | "OCP"           | :overcurrent
 }
 
 pub data Control { setting: Setting, protection: Level }
@@ -40,7 +40,7 @@ pub data Channel {
     setting: Setting.steady(1.0),
     protection: Quantity.current.max_protection,
   },
-  loads: List<Component> = [],
+  components: List<Component> = [],
 }
 
 pub fn Channel.control(self, quantity: Quantity) -> edit Control {
@@ -52,31 +52,40 @@ pub fn Channel.control(self, quantity: Quantity) -> edit Control {
 
 pub fn Channel.level(self, quantity: Quantity) -> Level { @control(quantity).setting.level() }
 
-pub fn Channel.circuit(self) -> List<Load> { @loads.filter_map(wired => wired.circuit()) }
-
-pub fn Channel.endure(edit self, span: Span, peaks: [Stress]) {
-  claim @is_record_of(old self, span)
-
-  for at, edit wired in @loads { wired.endure(span, peaks[at]) }
+// Returns the loads that the output sees, now that some components may have burned.
+pub fn Channel.circuit(self) -> List<Load> {
+  @components.filter_map(component => component.circuit())
 }
 
-pub spec fn Channel.is_record_of(self, was: Channel, span: Duration) -> Bool {
+pub fn Channel.endure(edit self, span: Span, peaks: [Stress]) {
+  claim @has_only_tallied(old self, span)
+
+  for at, edit component in @components { component.endure(span, peaks[at]) }
+}
+
+// What `endure` does. Its loads have tallied the span, but its ramps haven't moved, as they would
+// have for `follows` or `has_endured`.
+pub spec fn Channel.has_only_tallied(self, was: Channel, span: Duration) -> Bool {
   @has_same_controls(was)
-    and @loads.size == was.loads.size
-    and every at in 0..@loads.size { @loads[at].is_record_of(was.loads[at], span) }
+    and @components.size == was.components.size
+    and every at in 0..@components.size {
+      @components[at].has_only_tallied(was.components[at], span)
+    }
 }
 
 pub fn Channel.clear_peaks(edit self) {
-  claim @has_same_controls(old self) and @loads.size == (old self).loads.size
-  claim every at in 0..@loads.size { identical(@loads[at], (old self).loads[at].without_peaks()) }
+  claim @has_same_controls(old self) and @components.size == (old self).components.size
+  claim every at in 0..@components.size {
+    identical(@components[at], (old self).components[at].without_peaks())
+  }
 
-  for edit wired in @loads { wired.clear_peaks() }
+  for edit component in @components { component.clear_peaks() }
 }
 
 // Only this much time has happened to it. Its ramps have moved on, and its loads may have charged
 // or burned.
 pub spec fn Channel.follows(self, was: Channel, span: Duration) -> Bool {
-  @controls_follow(was, span) and loads_follow(@loads, was.loads, span)
+  @controls_follow(was, span) and components_follow(@components, was.components, span)
 }
 
 pub spec fn Channel.has_same_controls(self, was: Channel) -> Bool {
@@ -90,7 +99,7 @@ pub spec fn Channel.controls_follow(self, was: Channel, span: Duration) -> Bool 
     and identical(@current.protection, was.current.protection)
 }
 
-pub spec fn loads_follow(now: [Component], was: [Component], span: Duration) -> Bool {
+pub spec fn components_follow(now: [Component], was: [Component], span: Duration) -> Bool {
   opaque
 
   now.size == was.size and every at in 0..now.size { now[at].follows(was[at], span) }
@@ -98,28 +107,31 @@ pub spec fn loads_follow(now: [Component], was: [Component], span: Duration) -> 
 
 // Its loads are the same but for their charge.
 pub spec fn Channel.has_same_parts(self, was: Channel) -> Bool {
-  @loads.size == was.loads.size
-    and every at in 0..@loads.size { @loads[at].is_same_but_charge(was.loads[at]) }
+  @components.size == was.components.size
+    and every at in 0..@components.size { @components[at].is_same_but_charge(was.components[at]) }
 }
 
 pub spec fn Channel.is_judgment_of(self, was: Channel, volts: F64, time: Duration) -> Bool {
-  @has_same_controls(was) and @loads.size == was.loads.size and every at in 0..@loads.size {
-    @loads[at].is_judgment_of(was.loads[at], volts, time)
-      and @loads[at].follows(was.loads[at], 0s)
-      and @loads[at].is_judged(volts)
-  }
+  @has_same_controls(was)
+    and @components.size == was.components.size
+    and every at in 0..@components.size {
+      @components[at].is_judgment_of(was.components[at], volts, time)
+        and @components[at].follows(was.components[at], 0s)
+        and @components[at].is_judged(volts)
+    }
 }
 
-// None of its loads has burned in this span, and their counts have run for all of it.
+// It `follows`, but none of its loads has burned in this span, and their counts have run for all of
+// it.
 pub spec fn Channel.has_endured(self, was: Channel, span: Duration) -> Bool {
   @controls_follow(was, span)
-    and @loads.size == was.loads.size
-    and every at in 0..@loads.size { @loads[at].has_endured(was.loads[at], span) }
+    and @components.size == was.components.size
+    and every at in 0..@components.size { @components[at].has_endured(was.components[at], span) }
 }
 
 pub spec fn Channel.has_only_changed_setting(self, was: Channel, quantity: Quantity) -> Bool {
   other: Quantity = if quantity is :voltage { :current } else { :voltage }
-  identical(@loads, was.loads)
+  identical(@components, was.components)
     and identical(@control(other), was.control(other))
     and identical(@control(quantity).protection, was.control(quantity).protection)
 }

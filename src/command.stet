@@ -180,11 +180,11 @@ fn read_command(header: Header, edit args: Arguments) -> Command {
 }
 
 fn read_set(edit args: Arguments, quantity: Quantity) -> Change {
-  :ramp(args.channel(), quantity, args.number(0.0, quantity.rating), 0s)
+  :ramp(args.channel(), quantity, args.number(0.0, quantity.max_setting), 0s)
 }
 
 fn read_ramp(edit args: Arguments, quantity: Quantity) -> Change {
-  :ramp(args.channel(), quantity, args.number(0.0, quantity.rating), args.duration())
+  :ramp(args.channel(), quantity, args.number(0.0, quantity.max_setting), args.duration())
 }
 
 fn read_protection(edit args: Arguments, quantity: Quantity) -> Change {

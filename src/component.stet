@@ -75,7 +75,7 @@ pub fn Component.time_to_burn(self) -> Span {
 
 // Records a span in which it didn't cross a limit, and the highest readings in it.
 pub fn Component.endure(edit self, span: Span, peaks: Stress) {
-  claim @is_record_of(old self, span)
+  claim @has_only_tallied(old self, span)
 
   if @burn is not none { return }
   @peaks.raise_to(peaks)
@@ -131,7 +131,7 @@ pub proof fn follows_on(a: Component, b: Component, c: Component, first: Span, s
 
 spec fn Component.micros_left(self) -> Int { (@time_left else @rating.delay).micros() }
 
-// It hasn't burned in this span, and any count has run for all of it.
+// It `follows`, but it hasn't burned in this span, and any count has run for all of it.
 pub spec fn Component.has_endured(self, was: Component, span: Duration) -> Bool {
   @follows(was, span)
     and @burn == was.burn
@@ -141,7 +141,9 @@ pub spec fn Component.has_endured(self, was: Component, span: Duration) -> Bool 
     }
 }
 
-pub spec fn Component.is_record_of(self, was: Component, span: Duration) -> Bool {
+// What `endure` does. It `has_endured`, but only its count and its peaks have changed, and not its
+// charge. That's only promised for a span that ends by the time that it's due to burn.
+pub spec fn Component.has_only_tallied(self, was: Component, span: Duration) -> Bool {
   identical(@load, was.load) and if span <= was.time_to_burn() { @has_endured(was, span) }
 }
 

@@ -167,8 +167,8 @@ fn carry_out(edit supply: Supply, change: Change) {
   claim if succeeds {
     every id in 0..channel_count {
       identical(
-        supply.channels[id].loads,
-        rules.commanded_loads(was.channels[id].loads, change, id),
+        supply.channels[id].components,
+        rules.commanded_components(was.channels[id].components, change, id),
       )
     }
   }

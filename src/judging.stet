@@ -41,9 +41,9 @@ fn Supply.judge_output(edit self, id: ChannelId, delay: Duration, round: Int) ->
 
   // With no burns in the list, the circuit is as it was.
   prove every other in 0..channel_count {
-    every at in 0..@channels[other].loads.size {
+    every at in 0..@channels[other].components.size {
       if burns.is_empty() {
-        @channels[other].loads[at].burn == (old self).channels[other].loads[at].burn
+        @channels[other].components[at].burn == (old self).channels[other].components[at].burn
       }
     }
   }
@@ -139,18 +139,18 @@ fn judge_channel(
   round: Int,
 ) -> List<Event> {
   claim channel.is_judgment_of(old channel, volts, start + delay)
-  claim counts_new_burns(result, id, (old channel).loads, channel.loads)
+  claim counts_new_burns(result, id, (old channel).components, channel.components)
   claim every event in result {
     event.id == id
       and event.delay == delay
       and event.kind is :burn(index, cause)
-      and 0 <= index < channel.loads.size
-      and channel.loads[index].burn == Burn { cause, time: start + delay }
+      and 0 <= index < channel.components.size
+      and channel.components[index].burn == Burn { cause, time: start + delay }
   }
 
   var burns = List<Event>()
-  for index, edit wired in channel.loads {
-    cause = wired.judge(volts, start + delay) else continue
+  for index, edit component in channel.components {
+    cause = component.judge(volts, start + delay) else continue
     burns.push(Event { delay, round, id, kind: :burn(index, cause) })
   }
 

@@ -128,7 +128,7 @@ pub spec fn Supply.is_judged(self) -> Bool {
 
 spec fn Supply.has_judged(self, id: ChannelId) -> Bool {
   if @measure_output(id) returns point {
-    every wired in @channels[id].loads { wired.is_judged(point.volts) }
+    every component in @channels[id].components { component.is_judged(point.volts) }
   }
 }
 
@@ -156,8 +156,8 @@ proof fn settles(was: Supply, now: Supply, id: ChannelId, member: ChannelId, tim
   require every other in 0..channel_count {
     if are_partners(was.board.group, id, other) {
       now.channels[other].is_judgment_of(was.channels[other], was.measure_output(id).volts, time)
-        and every at in 0..now.channels[other].loads.size {
-          now.channels[other].loads[at].burn == was.channels[other].loads[at].burn
+        and every at in 0..now.channels[other].components.size {
+          now.channels[other].components[at].burn == was.channels[other].components[at].burn
         }
     }
   }
@@ -170,7 +170,7 @@ proof fn settles(was: Supply, now: Supply, id: ChannelId, member: ChannelId, tim
       identical(now.channels[other].circuit(), was.channels[other].circuit())
     }
   } by {
-    same_circuit(now.channels[other].loads, was.channels[other].loads)
+    same_circuit(now.channels[other].components, was.channels[other].components)
   }
 
   same_measurement(now, was, member)
@@ -204,5 +204,8 @@ proof fn same_measurement(a: Supply, b: Supply, id: ChannelId) {
 proof fn same_circuit(a: [Component], b: [Component]) {
   require a.size == b.size, every at in 0..a.size { identical(a[at].circuit(), b[at].circuit()) }
 
-  claim identical(a.filter_map(wired => wired.circuit()), b.filter_map(wired => wired.circuit()))
+  claim identical(
+    a.filter_map(component => component.circuit()),
+    b.filter_map(component => component.circuit()),
+  )
 }

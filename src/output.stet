@@ -53,10 +53,10 @@ fn Output.drive(self) -> Drive {
 pub fn Output.loads(self) -> List<Load> { @channels.flat_map(each => each.circuit()) }
 
 // Lists something about each of the loads, by channel and then by place.
-pub fn Output.map_loads<T: Plain>(self, f: fn(Component) -> T) -> List<T> {
+pub fn Output.map_components<T: Plain>(self, f: fn(Component) -> T) -> List<T> {
   var found = List<T>()
   for channel in @channels {
-    for wired in channel.loads { found.push(f(wired)) }
+    for component in channel.components { found.push(f(component)) }
   }
 
   found
@@ -64,26 +64,28 @@ pub fn Output.map_loads<T: Plain>(self, f: fn(Component) -> T) -> List<T> {
 
 pub fn Output.time_to_burn(self) -> Span {
   claim every channel in @channels {
-    every wired in channel.loads { result <= wired.time_to_burn() }
+    every component in channel.components { result <= component.time_to_burn() }
   }
 
   var soonest: Span = forever
   for channel in @channels {
-    for wired in channel.loads { soonest = min(soonest, wired.time_to_burn()) }
+    for component in channel.components { soonest = min(soonest, component.time_to_burn()) }
   }
 
   soonest
 }
 
-// Records a span in which no load crossed a limit. The peaks are in the order of `map_loads`.
+// Records a span in which no load crossed a limit. The peaks are in the order of `map_components`.
 pub fn Output.endure(edit self, span: Span, peaks: [Stress]) {
   claim @channels.size == (old self).channels.size
-  claim every at in 0..@channels.size { @channels[at].is_record_of((old self).channels[at], span) }
+  claim every at in 0..@channels.size {
+    @channels[at].has_only_tallied((old self).channels[at], span)
+  }
 
   var start = 0
   for edit channel in @channels {
     channel.endure(span, peaks[start..])
-    start += channel.loads.size
+    start += channel.components.size
   }
 }
 
@@ -259,8 +261,10 @@ pub fn Output.after(self, step: Span) -> Output {
   coarse = @after_euler_step(step)
   var fine = @after_euler_step(step / 2).after_euler_step(step - step / 2)
   for at, edit channel in fine.channels {
-    for index, edit wired in channel.loads {
-      wired.set_stored(2.0 * wired.load.stored() - coarse.channels[at].loads[index].load.stored())
+    for index, edit component in channel.components {
+      component.set_stored(
+        2.0 * component.load.stored() - coarse.channels[at].components[index].load.stored()
+      )
     }
   }
 
@@ -274,7 +278,7 @@ fn Output.after_euler_step(self, step: Span) -> Output {
   seconds = step.float_seconds()
   volts = operating_point(next.drive(), next.loads(), seconds).volts
   for edit channel in next.channels {
-    for edit wired in channel.loads { wired.charge(volts, seconds) }
+    for edit component in channel.components { component.charge(volts, seconds) }
   }
 
   next

@@ -1,7 +1,7 @@
 // Finds the highest readings that each load sees during a run, even between its samples.
 part of transient
 
-// The highest readings so far, in the order of `Output.map_loads`.
+// The highest readings so far, in the order of `Output.map_components`.
 type Peaks { highest: List<Stress> }
 
 fn Peaks.record(edit self, sample: Sample) {

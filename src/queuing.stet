@@ -61,8 +61,8 @@ spec fn has_queued_events_of(
       events.count(event => event.is_trip_of(id)) == if is_new { 1 } else { 0 }
     }
     and every id in 0..channel_count {
-      loads = rules.commanded_loads(was.channels[id].loads, change, id)
-      counts_new_burns(events, id, loads, now.channels[id].loads)
+      commanded = rules.commanded_components(was.channels[id].components, change, id)
+      counts_new_burns(events, id, commanded, now.channels[id].components)
     }
 }
 

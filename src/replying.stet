@@ -22,17 +22,17 @@ fn Instrument.answer(self, query: Query) -> Text {
     :measure_output(id) => @point_text(id, @supply.measure_output(id))
     :get_group => @supply.board.group.map(group_text) else "NONE"
     :list_loads(id) => {
-      loads = @supply.channels[id].loads
-      if loads.is_empty() { "NONE" } else { loads.map(each => load_text(each.load)).join(",") }
+      loads = @supply.channels[id].components.map(each => load_text(each.load))
+      if loads.is_empty() { "NONE" } else { loads.join(",") }
     }
-    :get_rating(id, index) => rating_text(@supply.find_load(id, index).rating)
+    :get_rating(id, index) => rating_text(@supply.find_component(id, index).rating)
     :get_state(id, index) => {
-      burn = @supply.find_load(id, index).burn else return "OK"
+      burn = @supply.find_component(id, index).burn else return "OK"
       "BURNED,{burn.cause.label},{seconds_text(burn.time)}"
     }
     :count_burned => "{@supply.count_burned()}"
     :get_peaks(id, index) => {
-      peaks = @supply.find_load(id, index).peaks
+      peaks = @supply.find_component(id, index).peaks
       Gauge.all.map(gauge => number_text(peaks.on(gauge))).join(",")
     }
     :get_pause => flag_text(@is_paused)

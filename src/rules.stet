@@ -1,5 +1,5 @@
 // What each command may do to the supply. Instrument.run is proved to keep these rules.
-import ./channel { Channel, ChannelId, Quantity, channel_count, loads_follow }
+import ./channel { Channel, ChannelId, Quantity, channel_count, components_follow }
 import ./command { Change, Command }
 import ./component { Component }
 import ./output { common_quantity }
@@ -11,7 +11,7 @@ pub spec fn is_refused(was: Supply, request: Command) -> Bool {
   match request {
     :change(change) => refuses_change(was, change)
     :query(:get_rating(id, index) | :get_state(id, index) | :get_peaks(id, index)) =>
-      not (0 <= index < was.channels[id].loads.size)
+      not (0 <= index < was.channels[id].components.size)
     else => false
   }
 }
@@ -31,10 +31,10 @@ pub spec fn refuses_change(was: Supply, change: Change) -> Bool {
           and (was.board.trips[id] is not none or (is_rewired and was.board.is_on[id]))
       }
     }
-    :add_load(id, _) => was.channels[id].loads.size == 16
-    :remove_load(id, index) => not (0 <= index < was.channels[id].loads.size)
-    :rate_load(id, index, _) =>
-      not (0 <= index < was.channels[id].loads.size and was.channels[id].loads[index].burn is none)
+    :add_load(id, _) => was.channels[id].components.size == 16
+    :remove_load(id, index) => not (0 <= index < was.channels[id].components.size)
+    :rate_load(id, index, _) => not (0 <= index < was.channels[id].components.size
+      and was.channels[id].components[index].burn is none)
     else => false
   }
 }
@@ -142,11 +142,11 @@ spec fn keeps_trip(was: Switchboard, now: Switchboard, change: Change, id: Chann
 // A command does just what it says to the loads, and then they're judged. Only time charges them.
 pub spec fn keeps_loads(was: Channel, now: Channel, change: Change, id: ChannelId) -> Bool {
   span = if change is :advance(asked) { asked } else { 0s }
-  loads_follow(now.loads, commanded_loads(was.loads, change, id), span)
+  components_follow(now.components, commanded_components(was.components, change, id), span)
 }
 
 // Only a command that names a channel adds, removes or rates its loads, or clears their peaks.
-pub spec fn commanded_loads(was: [Component], change: Change, id: ChannelId) -> [Component] {
+pub spec fn commanded_components(was: [Component], change: Change, id: ChannelId) -> [Component] {
   opaque
 
   match change {
@@ -155,7 +155,7 @@ pub spec fn commanded_loads(was: [Component], change: Change, id: ChannelId) -> 
     :clear_loads(named) if named == id => []
     :rate_load(named, index, rating) if named == id and 0 <= index < was.size =>
       was[..index] + [was[index].with_rating(rating)] + was[index + 1..]
-    :clear_peaks(named) if named == id => was.map(wired => wired.without_peaks())
+    :clear_peaks(named) if named == id => was.map(component => component.without_peaks())
     else => was
   }
 }

@@ -8,7 +8,7 @@ type Sample { output: Output, point: Point, readings: List<Point>, load_amps: Li
 fn Sample.new(take output: Output) -> Sample {
   point = output.point()
   readings = output.channels.map(channel => output.reading(channel, point))
-  load_amps = output.map_loads(wired => wired.amps_at(point.volts))
+  load_amps = output.map_components(component => component.amps_at(point.volts))
   Sample { output, point, readings, load_amps }
 }
 
@@ -71,7 +71,7 @@ fn Sample.thresholds(self) -> List<Threshold> {
   }
 
   for gauge in Gauge.all {
-    for at, threshold in @output.map_loads(wired => wired.threshold(gauge)) {
+    for at, threshold in @output.map_components(component => component.threshold(gauge)) {
       level = threshold else continue
       meter = Meter.load(at, gauge)
       found.push(Threshold { meter, level, was_over: @on(meter) > level })

@@ -57,11 +57,9 @@ pub fn Supply.save(edit self, slot: Slot) {
 }
 
 fn Supply.presets(self, quantity: Quantity) -> [Preset; channel_count] {
-  [
-    @channels[0].control(quantity).preset(),
-    @channels[1].control(quantity).preset(),
-    @channels[2].control(quantity).preset(),
-  ]
+  var presets = [Preset { level: 0.0, protection: 0.0 }; channel_count]
+  for id, each in @channels { presets[id] = each.control(quantity).preset() }
+  presets
 }
 
 // Nothing is judged in here, so the loads and the protection only ever see the finished setup.
@@ -81,7 +79,7 @@ pub fn Supply.recall(edit self, slot: Slot) {
   // It leaves no mark on the loads, and neither makes a trip nor clears one.
   claim @board.trips == (old self).board.trips
   claim every id in 0..channel_count {
-    identical(@channels[id].loads, (old self).channels[id].loads)
+    identical(@channels[id].components, (old self).channels[id].components)
   }
 
   // The setup that the supply is already in is never refused.

@@ -28,8 +28,8 @@ fn Step.bend_error(self) -> F64 {
   for at, channel in @start.output.channels {
     worst = max(worst, @trace(sample => sample.readings[at].volts).bend())
     worst = max(worst, @trace(sample => sample.readings[at].amps).bend())
-    for index in 0..channel.loads.size {
-      stored = @trace(sample => sample.output.channels[at].loads[index].load.stored())
+    for index in 0..channel.components.size {
+      stored = @trace(sample => sample.output.channels[at].components[index].load.stored())
       worst = max(worst, stored.bend())
     }
   }

@@ -21,7 +21,7 @@ pub type Supply {
   pub readonly time: Duration = 0s,  // simulated time since power-up
   pub readonly setups: [Setup?; slot_count] = [none; slot_count],
 }
-  claim every id in 0..channel_count { @channels[id].loads.size <= max_loads }
+  claim every id in 0..channel_count { @channels[id].components.size <= max_loads }
 
   // Joined channels have one setting for what they have in common, even in the middle of a ramp.
   claim if @board.group is some(group) {
@@ -45,7 +45,7 @@ pub fn Supply.reset(edit self) {
   claim every id in 0..channel_count {
     not @board.is_on[id]
       and @board.trips[id] is none
-      and identical(@channels[id], Channel { loads: (old self).channels[id].loads })
+      and identical(@channels[id], Channel { components: (old self).channels[id].components })
   }
 
   for id in 0..channel_count {
@@ -54,7 +54,7 @@ pub fn Supply.reset(edit self) {
   }
 
   @board.rewire(none)
-  for edit each in @channels { each = Channel { loads: each.loads } }
+  for edit each in @channels { each = Channel { components: each.components } }
 }
 
 // Moves a setting to the target in this much time, which is 0 for a plain change.
@@ -149,28 +149,28 @@ pub spec fn Supply.lowest_level(self, group: Group, quantity: Quantity) -> Level
 pub fn Supply.separate(edit self) { @board.rewire(none) }
 
 pub fn Supply.add_load(edit self, id: ChannelId, load: Load) {
-  if @channels[id].loads.size >= max_loads { fail Code.too_many_loads }
-  @channels[id].loads.push(Component(load))
+  if @channels[id].components.size >= max_loads { fail Code.too_many_loads }
+  @channels[id].components.push(Component(load))
 }
 
-pub fn Supply.find_load(self, id: ChannelId, index: Int) -> Component {
-  @channels[id].loads.get(index) else fail Code.no_such_load
+pub fn Supply.find_component(self, id: ChannelId, index: Int) -> Component {
+  @channels[id].components.get(index) else fail Code.no_such_load
 }
 
 pub fn Supply.rate_load(edit self, id: ChannelId, index: Int, rating: Rating) {
-  if not (0 <= index < @channels[id].loads.size) { fail Code.no_such_load }
-  @channels[id].loads[index].rate(rating)
+  if not (0 <= index < @channels[id].components.size) { fail Code.no_such_load }
+  @channels[id].components[index].rate(rating)
 }
 
 pub fn Supply.remove_load(edit self, id: ChannelId, index: Int) {
-  if not (0 <= index < @channels[id].loads.size) { fail Code.no_such_load }
-  @channels[id].loads.remove(index)
+  if not (0 <= index < @channels[id].components.size) { fail Code.no_such_load }
+  @channels[id].components.remove(index)
 }
 
-pub fn Supply.clear_loads(edit self, id: ChannelId) { @channels[id].loads.clear() }
+pub fn Supply.clear_loads(edit self, id: ChannelId) { @channels[id].components.clear() }
 
 pub fn Supply.clear_peaks(edit self, id: ChannelId) { @channels[id].clear_peaks() }
 
 pub fn Supply.count_burned(self) -> Int {
-  @channels.sum(each => each.loads.count(wired => wired.burn is not none))
+  @channels.sum(each => each.components.count(component => component.burn is not none))
 }

@@ -17,7 +17,7 @@ pub fn run_until_event(edit output: Output, span: Span) -> Duration {
     output.channels[at].has_endured((old output).channels[at], result)
   }
 
-  var peaks = Peaks { highest: output.map_loads(wired => wired.peaks) }
+  var peaks = Peaks { highest: output.map_components(component => component.peaks) }
   elapsed = take_steps(edit output, min(span, output.time_to_burn()), edit peaks)
   output.endure(elapsed, peaks.highest)
   elapsed

@@ -12,7 +12,7 @@ fn live_output(voltage: Setting, current: Setting, loads: [Load]) -> Output {
   channel = Channel {
     voltage: Control { setting: voltage, protection: 33.0 },
     current: Control { setting: current, protection: 33.0 },
-    loads: loads.map(Component.new),
+    components: loads.map(Component.new),
   }
 
   Output { coupling: :series, is_on: true, channels: [channel] }

@@ -174,7 +174,7 @@ test "a mistake that trips is never kinder to a load than a smaller one that doe
   outcomes = List.filled_by(31, volts => {
     var bench = copy ready
     has_tripped = bench.ask("VOLT CH1,{volts};VOLT CH2,{volts};OUTP CH1,ON;OUTP? CH1") == "0"
-    peaks = bench.snapshot().channels[0].loads.map(wired => wired.peaks)
+    peaks = bench.snapshot().channels[0].components.map(component => component.peaks)
     Outcome { set_volts: F64(volts) * stacked, has_tripped, peaks }
   })
 

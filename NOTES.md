@@ -47,8 +47,8 @@ These are the rules that neither SPEC.md nor README.md gives.
   divides its voltage evenly.
 
 ### Trips and burns
-- A channel trips at once, on its own reading. So an inrush trips, and a current that's held exactly
-  at the level doesn't. If both levels are passed at once, it's an overvoltage.
+- A live channel trips at once, on its own reading. So an inrush trips, and a current that's held
+  exactly at the level doesn't. If both levels are passed at once, it's an overvoltage.
 - A trip stays with its channel: a new partner can't be switched on, and a separated one can.
 - When an output trips, its loads move from the voltage that they'd have with it off toward the one
   that trips it, with nothing charging, until any of its channels would pass either of its levels.
@@ -69,8 +69,9 @@ These are the rules that neither SPEC.md nor README.md gives.
   channel and place.
 - A burn itself switches nothing off. Switching off, even by `*RST`, can burn a load that the output
   was holding below a battery's voltage.
-- Ratings, peaks, counts and burns belong to the load, and follow it when an earlier one is removed.
-  A burned load keeps its place, and the charge that it had as it burned.
+- Ratings, peaks, counts and burns belong to the load. They follow it when an earlier one is
+  removed, and outlast `*RST`, `*CLS`, clearing a trip, joining and separating. A burned load keeps
+  its place, and the charge that it had as it burned.
 
 ### Setups
 - A tripped channel is saved as off.

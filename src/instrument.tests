@@ -238,3 +238,50 @@ test "a reset leaves the unread errors, the time and the pause" {
   expect bench.ask("SYST:ERR?;SYST:ERR?")
     == `-113,"Undefined header;FIRST";-113,"Undefined header;SECOND"`
 }
+
+// --- README.md's examples ---
+
+const readme_session = """
+  > SIM:PAUS ON
+  > LOAD:RES CH1,100; LOAD:RAT CH1,1,NONE,NONE,0.25
+  > LOAD:CAP CH1,100e-6,0.1; LOAD:RAT CH1,2,16,NONE,NONE
+  > VOLT:PROT CH1,8; OUTP CH1,ON; VOLT:RAMP CH1,10,10
+  > SIM:ADV 4; MEAS? CH1
+  4.0000,0.0401,CV
+  > SIM:ADV 6; OUTP? CH1
+  0
+  > OUTP:PROT:TRIP? CH1; LOAD:BURN?
+  OVP;1
+  > LOAD:PEAK? CH1,1; LOAD:STAT? CH1,2
+  5.0000,0.0500,0.2500;OK
+  > SYST:ERR?
+  401,"Load burned;CH1 load 1 WATTS at 7.000010 s"
+  > SYST:ERR?
+  301,"Overvoltage trip;CH1 at 10.000002 s"
+  > SYST:ERR?
+  0,"No error"
+  > LOAD:RES CH2,10; VOLT CH2,5; CURR CH2,1; OUTP CH2,ON; MEAS? CH2
+  5.0000,0.5000,CV
+  > VOLT CH2,12; MEAS? CH2
+  10.0000,1.0000,CC
+  > JOIN SER,CH2,CH3
+  > SYST:ERR?
+  201,"Channel is live;JOIN SER,CH2,CH3"
+  > LOAD:BATT CH3,3,4.2,2,0.12,0; VOLT CH3,4.2; OUTP CH3,ON
+  > SIM:ADV 3600; MEAS? CH3; LOAD? CH3
+  3.7200,1.0000,CC;"BATT 3,4.2,2,0.12,50.0000"
+  > SIM:ADV 3600; MEAS? CH3
+  4.2000,0.3679,CV
+  """
+
+test "the examples run as shown, if the pause comes after 2 s" {
+  var bench = new_bench(), session = List<Text>()
+  _ = bench.instrument.run_line("", bench.instrument.last_seen + 2s)
+  for line in readme_session.lines() {
+    reply = bench.ask(line.strip_prefix("> ") else continue)
+    session.push(line)
+    if not reply.is_empty() { session.push(reply) }
+  }
+
+  expect session.join("\n") == readme_session
+}

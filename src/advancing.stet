@@ -133,7 +133,7 @@ fn Supply.advance_output(edit self, id: ChannelId, span: Span) -> List<Event> {
   loop {
     invariant 0s <= delay <= span and only_output_ran(old self, self, id, delay)
     invariant lists_new_trips(events, (old self).board, @board)
-    invariant lists_new_burns(events, old self, self)
+    invariant lists_new_burns(events, old self, self)  // `runs_on` carries this through each turn.
     invariant every event in events {
       0s <= event.delay <= span and are_partners(@board.group, id, event.id)
     }

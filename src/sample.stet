@@ -111,10 +111,7 @@ pub proof fn crossing_is_fault(was: Output, now: Output, span: Duration, thresho
 
   if Sample(now) returns sample {
     if threshold.meter is :channel(at, quantity) and sample.has_crossed(threshold) {
-      spec own = sample.readings[at]
-      prove identical(now.reading(now.channels[at], sample.point), own)
       prove identical(now.channels[at].threshold(quantity), threshold.level)
-      prove now.channels[at].fault(own.volts, own.amps) is not none by { cases quantity }
     }
   }
 }

@@ -18,7 +18,7 @@ pub fn Supply.advance(edit self, span: Span) -> List<Event> {
 
   claim @time == (old self).time + span and @board.group == (old self).board.group
 
-  claim never uses Switchboard.trip except [Supply.trip_faults]
+  claim never uses Switchboard.trip except [Supply.trip_output]
   claim never uses Component.judge except [Supply.judge_loads]
   claim never uses Supply.judge_loads except [Supply.trip_output, Supply.judge_output]
   claim @is_protected() and @is_judged()
@@ -145,12 +145,8 @@ fn Supply.advance_output(edit self, id: ChannelId, span: Span) -> List<Event> {
     }
 
     spec unjudged = self
-    found = if @is_due_to_trip(id) {
-      @trip_output(id, delay, round)
-    } else {
-      @judge_output(id, delay, round)
-    }
-
+    var found = @trip_output(id, delay, round)
+    if found.is_empty() { found = @judge_output(id, delay, round) }
     proof runs_on(old self, unjudged, self, id, delay, 0s, events, found)
     if not found.is_empty() {
       // After a trip that burns nothing, the same round goes on with the output off.

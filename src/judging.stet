@@ -1,26 +1,49 @@
 // Trips an output, and burns its loads, at one instant.
 part of supply
 
-fn Supply.is_due_to_trip(self, id: ChannelId) -> Bool {
-  claim if result { @board.is_on[id] and not @has_no_fault(id) } else { @has_no_fault(id) }
+// Trips each channel of the output that's over a protection level now, and judges the loads as far
+// as the protection let them go. Returns the trips, and then any burns.
+fn Supply.trip_output(edit self, id: ChannelId, delay: Duration, round: Int) -> List<Event> {
+  claim lists_instant(result, old self, self, id, delay)
 
-  for other in 0..channel_count {
-    if are_partners(@board.group, id, other) and @fault(other) is not none { return true }
+  // A channel trips if its own measurement is over a level, and for no other reason.
+  claim every other in 0..channel_count {
+    @board.trips[other]
+      == if are_partners(@board.group, id, other) {
+        (old self).fault(other) else (old self).board.trips[other]
+      } else {
+        (old self).board.trips[other]
+      }
   }
 
-  false
-}
+  claim if result.is_empty() { identical(self, old self) and @has_no_fault(id) }
+  claim if not result.is_empty() {
+    not @board.is_on[id]
+      and is_judged_at(old self, self, id, (old self).output(id).volts_at_trip(), delay)
+  }
 
-// Trips the output, and judges its loads as far as its protection let them go. Returns the trips,
-// and then any burns.
-fn Supply.trip_output(edit self, id: ChannelId, delay: Duration, round: Int) -> List<Event> {
-  proved require @board.is_on[id] and not @has_no_fault(id)
+  var trips = List<Event>()
+  for other in 0..channel_count {
+    if are_partners(@board.group, id, other) and @fault(other) is some(cause) {
+      trips.push(Event { delay, round, id: other, kind: :trip(cause) })
+    }
+  }
 
-  claim not result.is_empty() and lists_instant(result, old self, self, id, delay)
-  claim is_judged_at(old self, self, id, (old self).output(id).volts_at_trip(), delay)
-
+  if trips.is_empty() { return [] }
   volts = @output(id).volts_at_trip()
-  trips = @trip_faults(id, delay, round)
+  for trip in trips {
+    if trip.kind is :trip(cause) { @board.trip(trip.id, cause) }
+  }
+
+  // So far the list has only trips. Saying so spares the prover its longer search.
+  prove every trip in trips {
+    trip.kind is :trip(_) and trip.delay == delay and are_partners(@board.group, id, trip.id)
+  }
+
+  prove identical(@channels, (old self).channels) and @board.group == (old self).board.group
+  prove lists_new_trips(trips, (old self).board, @board)
+  prove lists_new_burns(trips, old self, self)
+
   spec tripped = self
   burns = @judge_loads(id, volts, delay, round)
   proof runs_on(old self, tripped, self, id, 0s, 0s, trips, burns)
@@ -155,45 +178,6 @@ fn judge_channel(
   }
 
   burns
-}
-
-// Trips each channel of the output that's over a protection level now.
-fn Supply.trip_faults(edit self, id: ChannelId, delay: Duration, round: Int) -> List<Event> {
-  claim identical(@channels, (old self).channels) and @time == (old self).time
-  claim @board.group == (old self).board.group
-  claim lists_new_trips(result, (old self).board, @board)
-  claim every trip in result {
-    trip.kind is :trip(_) and trip.delay == delay and are_partners(@board.group, id, trip.id)
-  }
-
-  // A channel trips if its own measurement is over a level, and for no other reason.
-  claim every other in 0..channel_count {
-    @board.trips[other]
-      == if are_partners(@board.group, id, other) {
-        (old self).fault(other) else (old self).board.trips[other]
-      } else {
-        (old self).board.trips[other]
-      }
-  }
-
-  claim if result.is_empty() {
-    identical(self, old self) and @has_no_fault(id)
-  } else {
-    not @board.is_on[id]
-  }
-
-  var trips = List<Event>()
-  for other in 0..channel_count {
-    if are_partners(@board.group, id, other) and @fault(other) is some(cause) {
-      trips.push(Event { delay, round, id: other, kind: :trip(cause) })
-    }
-  }
-
-  for trip in trips {
-    if trip.kind is :trip(cause) { @board.trip(trip.id, cause) }
-  }
-
-  trips
 }
 
 spec fn Supply.has_no_fault(self, id: ChannelId) -> Bool {

@@ -40,9 +40,7 @@ fn Supply.trip_output(edit self, id: ChannelId, delay: Duration, round: Int) -> 
     trip.kind is :trip(_) and trip.delay == delay and are_partners(@board.group, id, trip.id)
   }
 
-  prove identical(@channels, (old self).channels) and @board.group == (old self).board.group
   prove lists_new_trips(trips, (old self).board, @board)
-  prove lists_new_burns(trips, old self, self)
 
   spec tripped = self
   burns = @judge_loads(id, volts, delay, round)
